@@ -1,0 +1,192 @@
+// The types of record, and how each one's value is read.
+import addr
+import ./entries { Line, Token }
+import ./names { Mention, Name }
+
+const max_string_bytes = 255  // This limit comes from RFC 1035.
+
+// ALIAS and ANAME aren't standard, but many hosting companies offer them. They copy the addresses
+// of their target, and may sit beside other records.
+pub type Kind =
+  | a
+  | aaaa
+  | cname
+  | dname
+  | alias
+  | aname
+  | ns
+  | mx
+  | srv
+  | ptr
+  | soa
+  | txt
+  | spf
+  | afsdb
+  | apl
+  | caa
+  | cdnskey
+  | cds
+  | cert
+  | csync
+  | dhcid
+  | dlv
+  | dnskey
+  | ds
+  | eui48
+  | eui64
+  | hinfo
+  | hip
+  | https
+  | ipseckey
+  | key
+  | kx
+  | loc
+  | naptr
+  | nsec
+  | nsec3
+  | nsec3param
+  | openpgpkey
+  | rp
+  | rrsig
+  | sig
+  | smimea
+  | sshfp
+  | svcb
+  | tlsa
+  | uri
+  | zonemd
+  | unknown
+
+pub Kind is Shown {
+  fn text(self) -> Text { @name.upper_ascii() }
+}
+
+pub fn parse_kind(word: [u8]) -> Kind {
+  Kind.from_name(word.lower_ascii().utf8_lossy()) else :unknown
+}
+
+pub type Value =
+  | address(addr.Addr)
+  | target(Mention)
+  | authority(server: Mention, contact: Mention)
+  | text(List<u8>)  // A TXT record's strings, joined as their readers join them.
+  | other           // The checker has no use for the value.
+  | unread          // The line couldn't be read, so nothing can be concluded from it.
+
+// `file` is the file's position on the command line.
+pub data Place { file: Size, line: Line }
+
+pub data Record { place: Place, owner: Mention, kind: Kind, value: Value, written_value: Text }
+
+pub fn Record.target(self) -> read Name? {
+  if @value is :target(mention) { mention.name } else { none }
+}
+
+pub type BadValue = malformed(Text) | address_as_name(Text) | long_string(Int)
+
+// Shows tokens much as they were written, in printable ASCII.
+pub fn show(tokens: [Token]) -> Text {
+  tokens
+    .map(token => {
+      text = names.escaped(token.text)
+      if token.is_quoted { "\"{text}\"" } else { text }
+    })
+    .join(" ")
+}
+
+pub fn parse_value(kind: Kind, tokens: [Token], origin: Name?) -> Value {
+  if tokens.is_empty() { fail BadValue.malformed("the {kind} record has no value") }
+
+  match kind {
+    :a => {
+      [token] = tokens else fail expected(kind, "one IPv4 address")
+      some(:v4(number)) = addr.parse(token.text) else fail expected(kind, "one IPv4 address")
+      :address(:v4(number))
+    }
+    :aaaa => {
+      [token] = tokens else fail expected(kind, "one IPv6 address")
+      some(:v6(high, low)) = addr.parse(token.text) else fail expected(kind, "one IPv6 address")
+      :address(:v6(high, low))
+    }
+    :cname | :dname | :alias | :aname | :ns | :ptr => {
+      [name] = tokens else fail expected(kind, "one name")
+      :target(parse_target(name, origin))
+    }
+    :mx => {
+      if tokens.size != 2 or not is_u16(tokens[0]) { fail expected(kind, "a priority and a name") }
+      :target(parse_target(tokens[1], origin))
+    }
+    :srv => {
+      if tokens.size != 4 or not tokens[..3].all(is_u16) {
+        fail expected(kind, "a priority, a weight, a port and a name")
+      }
+
+      :target(parse_target(tokens[3], origin))
+    }
+    :soa => {
+      if tokens.size != 7 or not is_u32(tokens[2]) or not tokens[3..].all(is_duration) {
+        fail expected(kind, "a server, a contact, a serial number and four times")
+      }
+
+      :authority(parse_name(tokens[0], origin), parse_name(tokens[1], origin))
+    }
+    :txt | :spf => :text(tokens.flat_map(parse_string))
+    else => :other
+  }
+}
+
+fn expected(kind: Kind, what: Str) -> BadValue { :malformed("the {kind} record needs {what}") }
+
+pub fn parse_name(token: Token, origin: Name?) -> Mention {
+  names.parse_mention(token.text, origin) catch e {
+    fail BadValue.malformed("{show([token])} isn't a valid name: {e.reason}")
+  }
+}
+
+fn parse_target(token: Token, origin: Name?) -> Mention {
+  if addr.parse(token.text.strip_suffix(".") else token.text) is some(address) {
+    fail BadValue.address_as_name("{address}")
+  }
+
+  parse_name(token, origin)
+}
+
+fn parse_string(token: Token) -> List<u8> {
+  var bytes = List<u8>(), at = 0
+  while at < token.text.size {
+    byte = names.read_byte(token.text, edit at)
+      else fail BadValue.malformed("the text has a backslash that doesn't begin a valid escape")
+    bytes.push(byte)
+  }
+
+  if bytes.size > max_string_bytes { fail BadValue.long_string(bytes.size) }
+
+  bytes
+}
+
+fn is_u16(token: Token) -> Bool { token.text.to_u64() is some(n) and u16.of(n) is not none }
+fn is_u32(token: Token) -> Bool { token.text.to_u64() is some(n) and u32.of(n) is not none }
+
+// Accepts seconds, such as 3600, or numbers with units, such as 1h30m, that fit in 32 bits.
+pub fn is_duration(token: Token) -> Bool {
+  var seconds: i128 = 0, rest = token.text
+  loop {
+    digits = rest.find_where(byte => not byte.is_digit()) else rest.size
+    count = rest[..digits].to_u64() else return false
+    unit = unit_seconds((rest.get(digits) else 's').lower_ascii()) else return false
+    seconds += i128(count) * unit
+    if seconds > u32.max_value() { return false }
+    if digits + 1 >= rest.size { return true }
+
+    rest = rest[digits + 1..]
+  }
+}
+
+table unit_seconds(unit: u8) -> Int? {
+  's'  => 1
+  'm'  => 60
+  'h'  => 3600
+  'd'  => 86_400
+  'w'  => 604_800
+  else => none
+}
