@@ -20,7 +20,6 @@ pub table BadName | reason: Str {
   long_label      | "one of its parts is longer than 63 characters"
   long_name       | "it's longer than 253 characters"
   bad_escape      | "it has a backslash that isn't followed by a character or a number up to 255"
-  no_origin       | "it has no final dot, and the zone's name isn't known"
 }
 
 // A name as a zone file mentions it. If it has no final dot, the first `appended` of its labels
@@ -128,12 +127,16 @@ fn read_labels(written: [u8]) -> (Name, Bool) {
 pub fn parse(written: [u8]) -> Name { read_labels(written).0 }
 
 // Reads a name in a zone file, where `@` is the origin and a name with no final dot is below it.
-pub fn parse_mention(written: [u8], origin: Name?) -> Mention {
-  if written == "@" { return Mention { name: origin else fail BadName.no_origin } }
+pub fn parse_mention(written: [u8], origin: Name) -> Mention {
+  if written == "@" { return Mention { name: origin } }
 
   (name, has_final_dot) = read_labels(written)
   if has_final_dot { return Mention { name } }
 
-  base = origin else fail BadName.no_origin
-  Mention { name: name.moved(0, base) else fail BadName.long_name, appended: base.depth() }
+  Mention { name: name.moved(0, origin) else fail BadName.long_name, appended: origin.depth() }
+}
+
+// The name that this would be with a final dot, or none if a dot would change nothing.
+pub fn Mention.with_final_dot(self) -> Name? {
+  if @appended == 0 { none } else { Name { labels: @name.labels[@appended..] } }
 }

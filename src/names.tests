@@ -6,8 +6,6 @@ test "a name with no final dot is below the origin" {
   expect in_example("www.example.net.") == "www.example.net"
   expect in_example("www.example.com") == "www.example.com.example.com"
   expect in_example(".") == "."
-  expect parse_mention("www", none) fails :no_origin
-  expect parse_mention("@", none) fails :no_origin
 }
 
 test "an escaped dot is part of a label" {

@@ -94,7 +94,7 @@ pub fn show(tokens: [Token]) -> Text {
     .join(" ")
 }
 
-pub fn parse_value(kind: Kind, tokens: [Token], origin: Name?) -> Value {
+pub fn parse_value(kind: Kind, tokens: [Token], origin: Name) -> Value {
   if tokens.is_empty() { fail BadValue.malformed("the {kind} record has no value") }
 
   match kind {
@@ -137,13 +137,13 @@ pub fn parse_value(kind: Kind, tokens: [Token], origin: Name?) -> Value {
 
 fn expected(kind: Kind, what: Str) -> BadValue { :malformed("the {kind} record needs {what}") }
 
-pub fn parse_name(token: Token, origin: Name?) -> Mention {
+pub fn parse_name(token: Token, origin: Name) -> Mention {
   names.parse_mention(token.text, origin) catch e {
     fail BadValue.malformed("{show([token])} isn't a valid name: {e.reason}")
   }
 }
 
-fn parse_target(token: Token, origin: Name?) -> Mention {
+fn parse_target(token: Token, origin: Name) -> Mention {
   if addr.parse(token.text.strip_suffix(".") else token.text) is some(address) {
     fail BadValue.address_as_name("{address}")
   }

@@ -1,0 +1,23 @@
+// What the checker reports.
+import ./records { Place }
+
+// An error can't work, a warning probably isn't what the customer meant, and what's unverified
+// can't be judged from the supplied files.
+pub type Severity = error | warning | unverified
+
+pub table Problem | severity: Severity {
+  unreadable_line | :error
+  address_as_name | :error
+  skipped_line    | :unverified
+  missing_dot     | :error
+}
+
+pub type Sentence = Text where not it.is_empty()
+
+pub data Finding {
+  place: Place,
+  problem: Problem,
+  cause: Sentence,
+  symptom: Sentence,  // What the customer would notice.
+  advice: Sentence,
+}

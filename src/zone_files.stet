@@ -1,0 +1,235 @@
+// Reads a zone file's records, and reports each line that it can't read.
+import ./entries { Entry, Token }
+import ./findings { Finding, Problem }
+import ./names { Mention, Name }
+import ./records { BadValue, Kind, Place, Record }
+
+pub data ZoneFile {
+  apex: Name,
+  records: List<Record> = [],
+  findings: List<Finding> = [],
+  is_complete: Bool = true,  // False if lines that weren't read may define any name at all.
+}
+
+pub table NotAZone | reason: Str {
+  not_text         | "it isn't plain text (if it was saved as UTF-16, save it as UTF-8)"
+  empty            | "it has no records"
+  no_name          | "it has no $ORIGIN line or SOA record that names its zone, so pass --origin"
+}
+
+type Reader {
+  file: ZoneFile,
+  is_apex_settled: Bool,
+  origin: Name,
+  owner: Mention? = none,  // The name that an indented record belongs to.
+}
+
+// The zone's name is `given`, or else what the file says, or else what its file name suggests.
+pub fn read(contents: [u8], position: Size, file_name: Str, given: Name?) -> ZoneFile {
+  if contents.has(0) { fail NotAZone.not_text }
+
+  all = entries.split(contents)
+  if all.is_empty() { fail NotAZone.empty }
+
+  origin = given else stated_origin(all) else suggested_origin(file_name) else fail NotAZone.no_name
+  var reader = Reader {
+    file: ZoneFile { apex: origin },
+    is_apex_settled: given is not none,
+    origin,
+  }
+
+  for entry in all {
+    place = Place { file: position, line: entry.line }
+    reader.read_entry(entry, place) catch e { reader.file.findings.push(unreadable(place, e)) }
+  }
+
+  reader.file
+}
+
+// The name in an $ORIGIN line that comes before every record, or else the first SOA record's.
+fn stated_origin(all: [Entry]) -> Name? {
+  for entry in all {
+    if directive(entry) is none { break }
+    if directive(entry) == "$ORIGIN" { return full_name((try entry.tokens.get(1)).text) }
+  }
+
+  soa = try all.first_where(entry => {
+    not entry.is_indented
+      and entry.tokens.size > 1
+      and skip_ttl_and_class(entry.tokens[1..]).first() is some(word)
+      and records.parse_kind(word.text) == :soa
+  })
+
+  full_name(soa.tokens[0].text)
+}
+
+// Understands the usual names, such as db.example.com and example.com.zone.
+fn suggested_origin(file_name: Str) -> Name? {
+  (whole, after_slash) = file_name.cut_last('/')
+  base = (after_slash else whole).trim_prefix("db.")
+  (stem, extension) = base.cut_last('.')
+  full_name(if extension is some("zone" | "db" | "txt" | "hosts" | "dns") { stem } else { base })
+}
+
+// A word with no dot in it, such as @ or "customer", doesn't name a zone.
+fn full_name(written: [u8]) -> Name? {
+  if not written.has('.') { return none }
+
+  names.parse(written) catch _ { return none }
+}
+
+fn directive(entry: Entry) -> Text? {
+  first = try entry.tokens.first()
+  if first.text.starts_with("$") { names.escaped(first.text).upper_ascii() } else { none }
+}
+
+fn skip_ttl_and_class(tokens: [Token]) -> [Token] {
+  is_class_first = tokens.first() is some(first) and first.text.equals_no_case_ascii("IN")
+  var at = if is_class_first { 1 } else { 0 }
+  if tokens.get(at) is some(ttl) and records.is_duration(ttl) { at += 1 }
+  if not is_class_first
+      and tokens.get(at) is some(class)
+      and class.text.equals_no_case_ascii("IN") {
+    at += 1
+  }
+
+  tokens[at..]
+}
+
+fn Reader.read_entry(edit self, entry: Entry, place: Place) {
+  if entry.fault == :open_bracket { @file.is_complete = false }
+
+  if directive(entry) is some(word) {
+    check_balance(entry)
+    @read_directive(word, entry.tokens[1..], place)
+  } else if entry.tokens.is_empty() {
+    check_balance(entry)
+  } else {
+    @read_record(entry, place)
+  }
+}
+
+fn check_balance(entry: Entry) {
+  if entry.fault is some(fault) { fail BadValue.malformed(fault.reason) }
+}
+
+fn Reader.read_directive(edit self, word: Str, arguments: [Token], place: Place) {
+  match word {
+    "$ORIGIN" => {
+      [name] = arguments else fail BadValue.malformed("$ORIGIN needs one name")
+      @origin = @repair_dot(records.parse_name(name, @origin), "$ORIGIN line", place).name
+    }
+    "$TTL" => if arguments.size != 1 or not records.is_duration(arguments[0]) {
+      fail BadValue.malformed("$TTL needs one time, such as 3600 or 1h")
+    }
+    // A customer's file mustn't choose what else is read on this machine.
+    "$INCLUDE" | "$GENERATE" => {
+      @file.is_complete = false
+      @file.findings.push(skipped(place, "{word} lines"))
+    }
+    else => fail BadValue.malformed("{word} isn't a known directive")
+  }
+}
+
+fn Reader.read_record(edit self, entry: Entry, place: Place) {
+  if not entry.is_indented {
+    @owner = none  // If this name is invalid, the lines below it mustn't go to the one before.
+    @owner = records.parse_name(entry.tokens[0], @origin)
+  }
+
+  fields = skip_ttl_and_class(entry.tokens[if entry.is_indented { 0 } else { 1 }..])
+  kind = if fields.first() is some(word) { records.parse_kind(word.text) } else { Kind.unknown }
+  var owner = @owner else fail BadValue.malformed("it's indented, and has no valid name above it")
+  if kind == :soa {
+    owner = @repair_dot(owner, "SOA record", place)
+    @owner = owner
+    if not @is_apex_settled { @file.apex = owner.name }
+    @is_apex_settled = true
+  }
+
+  // A record whose value can't be read is kept, since its name still exists.
+  value = @read_value(entry, kind, fields, place) catch e {
+    @file.findings.push(unreadable(place, e))
+    records.Value.unread
+  }
+
+  written_value = records.show(fields.last_items(max(fields.size - 1, 0)))
+  @file.records.push(Record { place, owner, kind, value, written_value })
+}
+
+fn Reader.read_value(
+  edit self,
+  entry: Entry,
+  kind: Kind,
+  fields: [Token],
+  place: Place,
+) -> records.Value {
+  check_balance(entry)
+  if fields.is_empty() { fail BadValue.malformed("the record has no type") }
+
+  if fields.get(1) is some(first) and first.text == `\#` and not first.is_quoted {
+    @file.findings.push(skipped(place, "records in hexadecimal form"))
+    return :unread
+  }
+
+  if kind == :unknown {
+    hint = if entry.is_indented { " (a name has to begin its line, with no indent)" } else { "" }
+    fail BadValue.malformed("{records.show(fields[..1])} isn't a record type or a TTL{hint}")
+  }
+
+  records.parse_value(kind, fields[1..], @origin)
+}
+
+// A dot that's forgotten here would misplace every record after it. So it's reported once, and the
+// rest of the file is read as it was meant.
+fn Reader.repair_dot(edit self, mention: Mention, what: Str, place: Place) -> Mention {
+  meant = mention.with_final_dot() else return mention
+  if @file.apex.depth() == 0 or not meant.is_within(@file.apex) { return mention }
+
+  @file.findings.push(Finding {
+    place,
+    problem: :missing_dot,
+    cause: "the name in this {what} has no final dot, so it means {mention.name}",
+    symptom: "The zone doesn't load, or the names in it aren't found.",
+    advice: "Write \"{meant}.\" with its final dot. The rest was checked as if it had one.",
+  })
+
+  Mention { name: meant }
+}
+
+fn unreadable(place: Place, failure: BadValue) -> Finding {
+  refused = "The server rejects this record or the whole zone, so changes don't take effect."
+  match failure {
+    :malformed(reason) => Finding {
+      place,
+      problem: :unreadable_line,
+      cause: reason,
+      symptom: refused,
+      advice: "Correct the line, and check the zone again.",
+    }
+    :long_string(size) => Finding {
+      place,
+      problem: :unreadable_line,
+      cause: "a string is {size} bytes long, and the limit is 255",
+      symptom: refused,
+      advice: "Split it into several quoted strings in the same record.",
+    }
+    :address_as_name(address) => Finding {
+      place,
+      problem: :address_as_name,
+      cause: "{address} is an address, and this record needs a name",
+      symptom: "The address is looked up as if it were a name, so the server is never found.",
+      advice: "Put the address in an A or AAAA record, and use that record's name here.",
+    }
+  }
+}
+
+fn skipped(place: Place, what: Str) -> Finding {
+  Finding {
+    place,
+    problem: :skipped_line,
+    cause: "the checker doesn't read {what}",
+    symptom: "Unknown. A name that this line might define is never called missing.",
+    advice: "To have its records checked, write them out in this file.",
+  }
+}

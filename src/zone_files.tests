@@ -1,0 +1,111 @@
+fn read_example(text: Str) -> ZoneFile { read(text, 0, "example.com.zone", none) }
+
+fn ZoneFile.listed(self) -> List<Text> {
+  @records.map(record => "{record.place.line} {record.owner.name} {record.kind}")
+}
+
+fn ZoneFile.problems(self) -> List<Text> {
+  @findings.map(finding => "{finding.place.line} {finding.problem.name}")
+}
+
+test "owners, origins, times and classes" {
+  file = read_example("""
+    $TTL 1h
+    @ IN SOA ns admin ( 1 2 3
+                        4 5 )
+      300 IN NS ns
+    WWW in 300 a 192.0.2.1
+    $origin shop
+    \tAAAA ::1
+    cart CNAME @
+    """)
+  expect file.problems().is_empty()
+  expect file.listed() == [
+    "2 example.com SOA",
+    "4 example.com NS",
+    "5 www.example.com A",
+    "7 www.example.com AAAA",
+    "8 cart.shop.example.com CNAME",
+  ]
+}
+
+fn apex_of(text: Str, file_name: Str, given: Name? = none) -> Text {
+  "{read(text, 0, file_name, given).apex}"
+}
+
+test "the zone's name comes from the option, the contents or the file name" {
+  soa = "SOA a b 1 2 3 4 5"
+  expect apex_of("b.test. {soa}", "c.test", names.parse("a.test")) == "a.test"
+  expect apex_of("$TTL 5\n$ORIGIN b.test.\n@ {soa}", "c.test") == "b.test"
+  expect apex_of("b.test. 60 IN {soa}", "c.test") == "b.test"
+  expect apex_of("$ORIGIN .\nb.test {soa}", "c.test") == "b.test"
+  expect apex_of("@ {soa}", each("c.test", "a.b/db.c.test", "C.test.zone", "c.test.txt"))
+    == "c.test"
+  expect apex_of("@ {soa}", each("customer.zone", "a.b/customer")) fails :no_name
+}
+
+test "what isn't a zone file is refused" {
+  expect read_example(each("", "; only a comment")) fails :empty
+  expect read_example("w\u{0}w\u{0}") fails :not_text
+}
+
+test "a forgotten dot in $ORIGIN or the SOA record is reported once" {
+  file = read_example("$ORIGIN example.com\nexample.com SOA a b 1 2 3 4 5\n NS ns\nwww A 192.0.2.1")
+  expect file.problems() == ["1 missing_dot", "2 missing_dot"]
+  expect file.listed() == ["2 example.com SOA", "3 example.com NS", "4 www.example.com A"]
+}
+
+test "a line that can't be read is reported, and the next is still read" {
+  bad = each(
+    "a A 1.2.3",
+    "a CNMAE b",
+    "a",
+    "a 5x A 192.0.2.1",
+    "a..b A 192.0.2.1",
+    " A 192.0.2.1",
+    "a TXT \"x",
+    ")",
+    "$TTL",
+    "$TTL soon",
+    "$ORIGIN",
+    "$WHAT 1",
+  )
+  file = read_example("{bad}\nwww A 192.0.2.1")
+  expect file.problems() == ["1 unreadable_line"] and file.is_complete
+  expect file.listed().last() == "2 www.example.com A"
+}
+
+test "records below an invalid name aren't given to the name before it" {
+  file = read_example("a A 192.0.2.1\nb..c A 192.0.2.1\n AAAA ::1")
+  expect file.problems() == ["2 unreadable_line", "3 unreadable_line"]
+  expect file.listed() == ["1 a.example.com A"]
+}
+
+test "lines that could define any name make the file incomplete" {
+  file = read_example(each("$INCLUDE more.zone", "$GENERATE 1-9 host$ A 192.0.2.$"))
+  expect file.problems() == ["1 skipped_line"] and not file.is_complete
+  expect not read_example("a TXT ( x\nb A 192.0.2.1").is_complete
+  expect read_example(`a TYPE99 \# 1 00`).problems() == ["1 skipped_line"]
+}
+
+table Word | text: Str {
+  name     | "www"
+  bad_name | "a..b"
+  kind     | "A"
+  address  | "192.0.2.1"
+  ttl      | "60"
+  blank    | ""
+  quote    | "\""
+  close    | ")"
+  escape   | "\\"
+}
+
+test "every line gives a record or a finding" (lines: List<List<Word>>) {
+  texts = ["@ NS ns"] + lines.map(words => words.map(word => word.text).join(" "))
+  file = read_example(texts.join("\n"))
+  for index, text in texts {
+    is_read = file.records.any(record => record.place.line == index + 1 and record.value != :unread)
+    is_reported = file.findings.any(finding => finding.place.line == index + 1)
+    expect text.is_blank() or is_read != is_reported
+  }
+}
