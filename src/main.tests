@@ -1,0 +1,68 @@
+// These tests run the real main on a simulated machine.
+import server/scenarios { CommandResult, run_command, write_file }
+
+const healthy = """
+  $TTL 1h
+  @    SOA ns admin ( 1 2h 15m 2w 5m ) ; serial and timers
+       NS  ns
+       A   192.0.2.1
+  ns   A   192.0.2.53
+  www  CNAME @
+  """
+
+fn with_tool(scene: fn()) {
+  scenarios.run(main, autostart: false, files: [("example.com.zone", healthy)], scene)
+}
+
+fn refusal(message: Str) -> CommandResult {
+  CommandResult { exit_code: 2, stderr: "whydns: {message}\n" }
+}
+
+test "a healthy zone has no findings" with scenarios {
+  with_tool(() => {
+    expect run_command("check example.com.zone") == CommandResult {
+      stdout: """
+        Checked example.com (5 records in example.com.zone).
+        0 errors, 0 warnings, 0 unverified.
+
+        """,
+    }
+  })
+}
+
+test "each finding gives its line and symptom, and errors come first" with scenarios {
+  with_tool(() => {
+    write_file("ticket", "{healthy}\n$INCLUDE more\nshop A 192.0.2")
+    expect run_command("check --origin Example.NET ticket") == CommandResult {
+      exit_code: 1,
+      stdout: """
+        ticket:8: error: the A record needs one IPv4 address [unreadable-line]
+          Symptom: The server rejects this record or the whole zone, so changes don't take effect.
+          To do:   Correct the line, and check the zone again.
+
+        ticket:7: unverified: the checker doesn't read $INCLUDE lines [skipped-line]
+          Symptom: Unknown. A name that this line might define is never called missing.
+          To do:   To have its records checked, write them out in this file.
+
+        Checked example.net (6 records in ticket).
+        1 error, 0 warnings, 1 unverified.
+
+        """,
+    }
+  })
+}
+
+test "input that can't be checked exits with 2" with scenarios {
+  with_tool(() => {
+    write_file("ticket", healthy)
+    expect run_command("check gone") == refusal("gone: no such file or folder")
+    expect run_command("check ticket") == refusal(
+      "ticket: it has no $ORIGIN line or SOA record that names its zone, so pass --origin"
+    )
+    expect run_command("check --origin a.test ticket ticket")
+      == refusal("give --origin once for each file, or not at all")
+    expect run_command("check --origin a..test ticket")
+      == refusal("\"a..test\" isn't a valid name: it has two dots in a row, or begins with one")
+    expect run_command("check").exit_code == 2
+  })
+}
