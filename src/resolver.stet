@@ -1,0 +1,124 @@
+// Follows a name through the supplied zones, as a customer's resolver would.
+import ./names { Name }
+import ./records { Kind, Record }
+import ./zones { Node, Zones }
+
+// Real resolvers give up far sooner. Some limit is needed, since a few DNAME records can rename a
+// name billions of times without repeating it.
+pub const max_aliases = 32
+
+// `address` asks for A and AAAA together, as a browser or a mail server does.
+pub type Question = address | a | aaaa | mx | txt | ns | srv | ptr | caa
+
+pub table is_answer(question: Question, kind: Kind) -> Bool {
+  :address or :a    | :a    => true
+  :address or :aaaa | :aaaa => true
+  :mx               | :mx   => true
+  :txt              | :txt  => true
+  :ns               | :ns   => true
+  :srv              | :srv  => true
+  :ptr              | :ptr  => true
+  :caa              | :caa  => true
+  _                 | _     => false
+}
+
+// `source` is the name whose records were used, which is a wildcard's if one answered.
+pub type End =
+  | answered(source: Name)
+  | no_such_records(source: Name)
+  | no_such_name
+  | circular
+  | too_many_aliases
+  | name_too_long  // A DNAME record made it so.
+  | unverified(Gap)
+
+pub type Gap =
+  | outside
+  | delegated(Name)  // To a zone that wasn't supplied.
+  | unread           // The answer depends on a line that wasn't read.
+
+// `record` sends a query for `name` on to `next`.
+pub data Alias { name: Name, record: Record, next: Name }
+
+// `name` is where the aliases led.
+pub data Trace { aliases: List<Alias>, name: Name, end: End }
+
+type Step = follow(Alias) | stop(End)
+
+pub fn resolve(supplied: Zones, start: Name, question: Question) -> Trace {
+  var aliases = List<Alias>(), name = start
+  loop {
+    match step(supplied, name, question) {
+      :stop(end) => return Trace { aliases, name, end }
+      :follow(alias) => {
+        if aliases.any(earlier => earlier.name == name) {
+          return Trace { aliases, name, end: :circular }
+        }
+
+        if aliases.size == max_aliases { return Trace { aliases, name, end: :too_many_aliases } }
+
+        name = alias.next
+        aliases.push(alias)
+      }
+    }
+  }
+}
+
+fn step(supplied: Zones, name: Name, question: Question) -> Step {
+  zone = supplied.holder(name) else return :stop(:unverified(:outside))
+  outcome: Step = match zone.find(name) {
+    :delegated(cut) => return :stop(:unverified(:delegated(cut)))
+    :redirected(above) => redirect(name, above, zone.nodes[above].of_kind(:dname)[0])
+    :exact(source) => answer(name, source, zone.nodes[source], question)
+    // The lines that weren't read may define the name, and then the wildcard wouldn't answer.
+    :wildcard(_) if not zone.is_complete => :stop(:unverified(:unread))
+    :wildcard(source) if zone.delegates(source) => :stop(:unverified(:delegated(source)))
+    :wildcard(source) => answer(name, source, zone.nodes[source], question)
+    :missing => :stop(:no_such_name)
+  }
+
+  if not zone.is_complete and outcome is :stop(:no_such_name | :no_such_records(_)) {
+    return :stop(:unverified(:unread))
+  }
+
+  outcome
+}
+
+fn redirect(name: Name, above: Name, record: Record) -> Step {
+  target = record.target() else return :stop(:unverified(:unread))
+  next = name.moved(above.depth(), target) else return :stop(:name_too_long)
+  :follow(Alias { name, record, next })
+}
+
+fn answer(name: Name, source: Name, node: Node, question: Question) -> Step {
+  if node.of_kind(:cname).first() is some(record) { return follow(name, record) }
+  if node.sets.any(
+    (kind, set) => is_answer(question, kind) and set.any(each => each.value != :unread)
+  ) {
+    return :stop(:answered(source))
+  }
+
+  if node.sets.any((kind, _) => is_answer(question, kind) or kind == :unknown) {
+    return :stop(:unverified(:unread))
+  }
+
+  flattened = node.of_kind(:alias).first() else node.of_kind(:aname).first()
+  if flattened is some(record) and question is :address | :a | :aaaa { return follow(name, record) }
+
+  :stop(:no_such_records(source))
+}
+
+fn follow(name: Name, record: Record) -> Step {
+  next = record.target() else return :stop(:unverified(:unread))
+  :follow(Alias { name, record, next })
+}
+
+// The node that the trace ended at, if it ended at one.
+pub fn Trace.node(self, supplied: Zones) -> read Node? {
+  from supplied
+
+  match @end {
+    :answered(source) | :no_such_records(source) => (try supplied.holder(@name)).nodes.get(source)
+    else => none
+  }
+}
