@@ -3,9 +3,13 @@ import cli
 import io
 import printf
 import system
+import ./explain
+import ./findings { Finding }
 import ./names { Name }
 import ./report { Source }
-import ./zone_files { ZoneFile }
+import ./resolver { Question }
+import ./zone_files
+import ./zones { Zone, Zones }
 
 // Finds out why a domain misbehaves, from its zone files alone.
 data Options {
@@ -14,14 +18,22 @@ data Options {
 }
 
 type Command =
-  | check(files: Files)  // report every problem in the zones
+  | check(files: Files)                            // report every problem in the zones
+  | trace(name: Text, files: Files, TraceOptions)  // show how one name resolves
+
+data TraceOptions {
+  question: Text = "address",  // address, A, AAAA, MX, TXT, NS, SRV, PTR or CAA
+}
 
 type Files = List<cli.File> where it.size > 0
 
 Options is cli.Cli { origins as "--origin ZONE", command as "COMMAND" }
+TraceOptions is cli.Cli { question as "--type TYPE" }
 
 // A reason why nothing could be checked.
 type Refusal { message: Text }
+
+data Input { supplied: Zones, sources: List<Source>, found: List<Finding> }
 
 data Answer { text: Text, is_broken: Bool }
 
@@ -31,12 +43,12 @@ fn parse_argument(written: Str) -> Name {
   }
 }
 
-fn read_zone_files(files: [cli.File], origins: [Text]) -> (List<ZoneFile>, List<Source>) {
+fn read_zone_files(files: [cli.File], origins: [Text]) -> Input {
   if not origins.is_empty() and origins.size != files.size {
     fail Refusal { message: "give --origin once for each file, or not at all" }
   }
 
-  var loaded = List<ZoneFile>(), sources = List<Source>()
+  var input = Input { supplied: Zones(), sources: [], found: [] }
   for position, file in files {
     given: Name? = if origins.is_empty() { none } else { parse_argument(origins[position]) }
     file_name = printf.replace_control_chars(file.text())
@@ -45,25 +57,41 @@ fn read_zone_files(files: [cli.File], origins: [Text]) -> (List<ZoneFile>, List<
       fail Refusal { message: "{file_name}: {e.reason}" }
     }
 
-    sources.push(Source { file_name, apex: zone_file.apex, record_count: zone_file.records.size })
-    loaded.push(zone_file)
+    apex = zone_file.apex
+    input.sources.push(Source { file_name, apex, record_count: zone_file.records.size })
+    input.found.extend(zone_file.findings)
+    input.supplied.add(Zone(apex, zone_file.records, zone_file.is_complete)) catch _ {
+      fail Refusal { message: "{file_name}: an earlier file is also the zone {apex}" }
+    }
   }
 
-  (loaded, sources)
+  input
 }
 
-fn check(files: [cli.File], origins: [Text]) -> Answer {
-  (loaded, sources) = read_zone_files(files, origins)
-  found = loaded.flat_map(file => file.findings)
+fn check(input: Input) -> Answer {
+  found = input.found
   Answer {
-    text: report.of_findings(found, sources),
+    text: report.of_findings(found, input.sources),
     is_broken: found.any(finding => finding.problem.severity == :error),
+  }
+}
+
+fn trace_name(input: Input, name: Name, question: Question) -> Answer {
+  resolved = resolver.resolve(input.supplied, name, question)
+  Answer {
+    text: explain.in_full(input.supplied, resolved, question, input.sources),
+    is_broken: resolved.end.is_broken(),
   }
 }
 
 fn run(options: Options) -> Answer {
   match options.command {
-    :check(files) => check(files, options.origins)
+    :check(files) => check(read_zone_files(files, options.origins))
+    :trace(name, files, asked) => {
+      question = Question.from_name(asked.question.lower_ascii())
+        else fail Refusal { message: "--type can't be \"{asked.question}\" (see trace --help)" }
+      trace_name(read_zone_files(files, options.origins), parse_argument(name), question)
+    }
   }
 }
 

@@ -63,6 +63,41 @@ test "input that can't be checked exits with 2" with scenarios {
       == refusal("give --origin once for each file, or not at all")
     expect run_command("check --origin a..test ticket")
       == refusal("\"a..test\" isn't a valid name: it has two dots in a row, or begins with one")
+    expect run_command("check example.com.zone example.com.zone")
+      == refusal("example.com.zone: an earlier file is also the zone example.com")
+    expect run_command("trace www.example.com example.com.zone --type B")
+      == refusal("--type can't be \"B\" (see trace --help)")
     expect run_command("check").exit_code == 2
+  })
+}
+
+test "trace shows each alias, delegation and wildcard on the way" with scenarios {
+  with_tool(() => {
+    write_file("example.com.zone", "{healthy}\nshop NS ns\nbuy CNAME cart.shop")
+    write_file("shop.example.com.zone", "@ NS ns.example.com.\n* A 192.0.2.9")
+    expect run_command("trace BUY.example.com example.com.zone shop.example.com.zone")
+      == CommandResult {
+        stdout: """
+          buy.example.com -> cart.shop.example.com
+            example.com.zone:8: buy.example.com CNAME cart.shop
+            example.com.zone:7: shop.example.com NS ns
+            shop.example.com.zone:2: *.shop.example.com A 192.0.2.9
+          Found: cart.shop.example.com is answered by the wildcard *.shop.example.com.
+
+          """,
+      }
+  })
+}
+
+test "trace exits with 1 only if the name is broken" with scenarios {
+  with_tool(() => {
+    expect run_command("trace example.com example.com.zone --type MX") == CommandResult {
+      exit_code: 1,
+      stdout: "example.com\nBroken: example.com has no MX record.\n",
+    }
+
+    expect run_command("trace example.net example.com.zone") == CommandResult {
+      stdout: "example.net\nUnverified: example.net is outside the supplied zones.\n",
+    }
   })
 }

@@ -32,6 +32,8 @@ pub type End =
   | name_too_long  // A DNAME record made it so.
   | unverified(Gap)
 
+pub fn End.is_broken(self) -> Bool { self is not (:answered(_) | :unverified(_)) }
+
 pub type Gap =
   | outside
   | delegated(Name)  // To a zone that wasn't supplied.
