@@ -5,11 +5,19 @@ import ./records { Place }
 // can't be judged from the supplied files.
 pub type Severity = error | warning | unverified
 
-pub table Problem | severity: Severity {
-  unreadable_line | :error
-  address_as_name | :error
-  skipped_line    | :unverified
-  missing_dot     | :error
+pub table Problem       | severity: Severity {
+  unreadable_line       | :error
+  address_as_name       | :error
+  skipped_line          | :unverified
+  missing_dot           | :error
+  alias_loop            | :error
+  endless_aliases       | :error
+  missing_target        | :error
+  missing_address       | :error
+  alias_without_address | :warning
+  server_is_alias       | :warning
+  long_alias_chain      | :warning
+  unverified_target     | :unverified
 }
 
 pub type Sentence = Text where not it.is_empty()

@@ -3,6 +3,7 @@ import cli
 import io
 import printf
 import system
+import ./checks
 import ./explain
 import ./findings { Finding }
 import ./names { Name }
@@ -69,7 +70,7 @@ fn read_zone_files(files: [cli.File], origins: [Text]) -> Input {
 }
 
 fn check(input: Input) -> Answer {
-  found = input.found
+  found = input.found + checks.run_all(input.supplied)
   Answer {
     text: report.of_findings(found, input.sources),
     is_broken: found.any(finding => finding.problem.severity == :error),

@@ -48,6 +48,9 @@ pub fn Name.begins_with(self, label: [u8]) -> Bool {
   @labels.last() is some(own) and own[..] == label
 }
 
+// Names such as _dmarc and _sip._tcp hold settings, and nobody visits them.
+pub fn Name.is_for_a_service(self) -> Bool { @labels.any(label => label.starts_with("_")) }
+
 // Puts `origin` in place of the top `depth` labels, or returns none if the name would be too long.
 pub fn Name.moved(self, depth: Size, origin: Name) -> Name? {
   require depth <= @depth()

@@ -1,4 +1,6 @@
 // Helpers for tests that start from the text of zone files.
+import ./checks
+import ./findings { Finding }
 import ./names
 import ./zone_files
 import ./zones { Zone, Zones }
@@ -17,4 +19,22 @@ pub fn zones_of(texts: [Str]) -> Zones {
 // A name with no final dot is in example.com.
 pub fn name_of(written: Str) -> names.Name {
   names.parse_mention(written, names.parse("example.com")).name
+}
+
+// What a zone needs if it's to have no findings. It goes last, so that a test's lines count from 1.
+const basics = "\n@ SOA ns admin 1 2 3 4 5\n@ NS ns\nns A 192.0.2.53\n@ A 192.0.2.1"
+
+// Checks these lines of example.com's zone, and perhaps another zone `beside` it.
+pub fn findings_of(lines: Str, beside: Str? = none) -> List<Finding> {
+  var texts: List<Text> = [lines + basics]
+  if beside is some(other) { texts.push(other + basics) }
+  checks.run_all(zones_of(texts.map(text => text[..])))
+    .sorted_by(each => (each.place.file, each.place.line))
+}
+
+// Lists each finding's line and problem, with a + before a line of the other zone.
+pub fn problems_in(lines: Str, beside: Str? = none) -> List<Text> {
+  findings_of(lines, beside).map(finding => {
+    "{"+".repeat(finding.place.file)}{finding.place.line} {finding.problem.name}"
+  })
 }

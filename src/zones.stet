@@ -93,3 +93,26 @@ pub fn Zones.holder(self, name: Name) -> read Zone? {
 
   none
 }
+
+// Whether a zone's records for a name are the ones that the world sees.
+pub type Standing =
+  | served
+  | at_delegation
+  | below_delegation(Name)
+  | below_dname(Name)
+  | in_closer_zone(Name)
+
+pub fn Zones.standing(self, zone: Zone, name: Name) -> Standing {
+  match zone.find(name) {
+    :delegated(cut) => if cut == name { :at_delegation } else { :below_delegation(cut) }
+    :redirected(above) => :below_dname(above)
+    else => {
+      holder = @holder(name) else panic("the zone is one of these")
+      if holder.apex == zone.apex { :served } else { :in_closer_zone(holder.apex) }
+    }
+  }
+}
+
+pub fn Standing.serves(self, kind: Kind) -> Bool {
+  self == :served or (self == :at_delegation and kind is :ns | :ds | :nsec | :rrsig)
+}

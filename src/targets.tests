@@ -1,0 +1,56 @@
+import ./samples { findings_of, problems_in }
+
+test "targets with addresses have no findings" {
+  expect problems_in("www CNAME WEB\nweb AAAA ::1\n@ MX 10 web\n_sip._tcp SRV 0 0 5060 web")
+    .is_empty()
+  expect problems_in("@ MX 0 .\n_sip._tcp SRV 0 0 0 .").is_empty()
+}
+
+test "a target has to exist and have an address" {
+  record = each("www CNAME", "www ALIAS", "@ MX 10", "@ NS", "sub NS", "_a._tcp SRV 0 0 1")
+  expect problems_in("{record} gone") == ["1 missing_target"]
+  expect problems_in("{record} gone\nbelow.gone A 192.0.2.1") == ["1 missing_address"]
+}
+
+test "an alias of a name with other records may be meant" {
+  expect problems_in("www CNAME key\nkey TXT x") == ["1 alias_without_address"]
+  expect problems_in("_acme-challenge.www CNAME key\nkey TXT x").is_empty()
+  expect problems_in("@ MX 10 key\nkey TXT x") == ["1 missing_address"]
+}
+
+test "each alias in a loop, or that leads into one, is reported" {
+  expect problems_in("a CNAME b\nb CNAME A\nblog CNAME a\n@ MX 10 b")
+    == ["1 alias_loop", "2 alias_loop", "3 alias_loop", "4 alias_loop"]
+  expect problems_in("old DNAME new\nnew DNAME old") == ["1 alias_loop", "2 alias_loop"]
+  expect problems_in("old DNAME a.old") == ["1 endless_aliases"]
+  expect problems_in("old DNAME new\na.new A 192.0.2.1").is_empty()
+}
+
+test "a loop's finding shows the way round" {
+  finding = findings_of("a CNAME b\nb CNAME a")[0]
+  expect finding.cause
+    == "a.example.com is an alias of b.example.com, but the aliases go round in "
+      + "a loop (b.example.com -> a.example.com -> b.example.com)"
+  expect finding.symptom == "Visitors to a.example.com get \"server not found\"."
+}
+
+test "a target outside is unverified until its zone is supplied" {
+  zone = "{each("www CNAME", "@ MX 10", "@ NS", "_a._tcp SRV 0 0 1", "a PTR", "a DNAME")} gone.example.net."
+  expect problems_in(zone) == ["1 unverified_target"]
+  expect problems_in(zone, beside: "$ORIGIN example.net.") == ["1 missing_target"]
+}
+
+test "a target in a delegated zone is unverified" {
+  expect problems_in("blog CNAME gone.shop\nshop NS ns") == ["1 unverified_target"]
+}
+
+test "a server's name mustn't be an alias" {
+  expect problems_in("@ MX 10 mail\nmail CNAME ns") == ["1 server_is_alias"]
+  expect problems_in("@ MX 10 mail\nmail ALIAS ns").is_empty()
+}
+
+test "a chain of more than ten aliases gets a warning" {
+  var zone = ""
+  for index in 0..11 { zone.add("n{index} CNAME n{index + 1}\n") }
+  expect problems_in(zone + "n11 A 192.0.2.1") == ["1 long_alias_chain"]
+}
