@@ -1,5 +1,7 @@
 // Runs every check on the supplied zones.
+import ./dots
 import ./findings { Finding }
+import ./records { Record }
 import ./targets
 import ./zones { Zones }
 
@@ -9,12 +11,19 @@ pub fn run_all(supplied: Zones) -> List<Finding> {
     for name, node in zone.nodes {
       standing = supplied.standing(zone, name)
       for kind, set in node.sets {
-        if not standing.serves(kind) { continue }
-
-        for record in set { found.append(targets.check(supplied, record)) }
+        for record in set {
+          if dots.check_owner(zone.apex, record) is some(finding) { found.push(finding) }
+          if standing.serves(kind) { found.append(check_value(supplied, record)) }
+        }
       }
     }
   }
 
   found
+}
+
+// A forgotten dot explains why the target is missing, so only that is reported.
+fn check_value(supplied: Zones, record: Record) -> List<Finding> {
+  forgotten = dots.check_value(supplied, record)
+  if forgotten.is_empty() { targets.check(supplied, record) } else { forgotten }
 }

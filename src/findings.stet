@@ -10,6 +10,7 @@ pub table Problem       | severity: Severity {
   address_as_name       | :error
   skipped_line          | :unverified
   missing_dot           | :error
+  likely_missing_dot    | :warning
   alias_loop            | :error
   endless_aliases       | :error
   missing_target        | :error

@@ -21,7 +21,7 @@ type Reader {
   file: ZoneFile,
   is_apex_settled: Bool,
   origin: Name,
-  owner: Mention? = none,  // The name that an indented record belongs to.
+  owner: Name? = none,  // The name that an indented record belongs to.
 }
 
 // The zone's name is `given`, or else what the file says, or else what its file name suggests.
@@ -132,17 +132,12 @@ fn Reader.read_directive(edit self, word: Str, arguments: [Token], place: Place)
 }
 
 fn Reader.read_record(edit self, entry: Entry, place: Place) {
-  if not entry.is_indented {
-    @owner = none  // If this name is invalid, the lines below it mustn't go to the one before.
-    @owner = records.parse_name(entry.tokens[0], @origin)
-  }
-
+  var owner = @read_owner(entry)
   fields = skip_ttl_and_class(entry.tokens[if entry.is_indented { 0 } else { 1 }..])
   kind = if fields.first() is some(word) { records.parse_kind(word.text) } else { Kind.unknown }
-  var owner = @owner else fail BadValue.malformed("it's indented, and has no valid name above it")
   if kind == :soa {
     owner = @repair_dot(owner, "SOA record", place)
-    @owner = owner
+    @owner = owner.name
     if not @is_apex_settled { @file.apex = owner.name }
     @is_apex_settled = true
   }
@@ -155,6 +150,18 @@ fn Reader.read_record(edit self, entry: Entry, place: Place) {
 
   written_value = records.show(fields.last_items(max(fields.size - 1, 0)))
   @file.records.push(Record { place, owner, kind, value, written_value })
+}
+
+fn Reader.read_owner(edit self, entry: Entry) -> Mention {
+  if entry.is_indented {
+    name = @owner else fail BadValue.malformed("it's indented, and has no valid name above it")
+    return Mention { name }
+  }
+
+  @owner = none  // If this name is invalid, the lines below it mustn't go to the one before.
+  mention = records.parse_name(entry.tokens[0], @origin)
+  @owner = mention.name
+  mention
 }
 
 fn Reader.read_value(

@@ -1,0 +1,88 @@
+// Finds names whose final dot was forgotten, so that the zone's name was added to them.
+import ./findings { Finding, Problem }
+import ./names { Mention, Name }
+import ./records { Record }
+import ./targets
+import ./zones { Zones }
+
+// Any two letters count too. A miss here only costs the hint, since the target is still followed.
+const common_top_level_domains: List<Text> = """
+  com net org edu gov mil int arpa info biz name pro app dev cloud online site shop store tech xyz
+  email host hosting page blog network systems services microsoft google aws goog test example
+  """.words()
+  .map(word => "{word}")
+
+pub fn check_owner(apex: Name, record: Record) -> Finding? {
+  meant = try record.owner.with_final_dot()
+  if apex.depth() == 0 or not meant.is_within(apex) { return none }
+
+  Finding {
+    place: record.place,
+    problem: :missing_dot,
+    cause: "{meant} has no final dot, so this record is for {record.owner.name}",
+    symptom: "This {record.kind} record seems to be ignored: {meant} behaves as if it weren't there.",
+    advice: "Write \"{meant}.\" with its final dot.",
+  }
+}
+
+pub fn check_value(supplied: Zones, record: Record) -> List<Finding> {
+  match record.value {
+    :target(mention) => {
+      doubt = doubt_about(supplied, mention) else return []
+      symptom = if doubt.is_caught_by_wildcard {
+        "A wildcard answers for the longer name, so {record.owner.name} leads to the wrong server."
+      } else {
+        targets.symptom(record)
+      }
+
+      [finding(record, mention, doubt, symptom)]
+    }
+    // Ordinary lookups don't use these two names, so a mistake in one is only a warning.
+    :authority(server, contact) => [server, contact].filter_map(mention => {
+      doubt = Doubt { ..try doubt_about(supplied, mention), problem: :likely_missing_dot }
+      finding(
+        record,
+        mention,
+        doubt,
+        "Updates or mail meant for the zone's administrator get lost.",
+      )
+    })
+    else => []
+  }
+}
+
+data Doubt { meant: Name, problem: Problem, is_caught_by_wildcard: Bool }
+
+// A name is in doubt if it looks complete by itself, and nothing was set up for the longer one.
+fn doubt_about(supplied: Zones, mention: Mention) -> Doubt? {
+  meant = try mention.with_final_dot()
+  is_supplied = supplied.holder(meant) is some(holder) and holder.apex.depth() > 0
+  if not is_supplied and not looks_complete(meant) { return none }
+
+  zone = try supplied.holder(mention.name)
+  is_caught_by_wildcard = match zone.find(mention.name) {
+    :missing => false
+    :wildcard(source) if source.depth() <= mention.appended + 1 => true
+    else => return none
+  }
+
+  is_certain = is_supplied or (zone.is_complete and not is_caught_by_wildcard)
+  problem: Problem = if is_certain { :missing_dot } else { :likely_missing_dot }
+  Doubt { meant, problem, is_caught_by_wildcard }
+}
+
+fn looks_complete(name: Name) -> Bool {
+  [top, _, ..] = name.labels else return false
+  (top.size == 2 and top.all(byte => byte.is_letter()))
+    or common_top_level_domains.any(known => known.bytes == top[..])
+}
+
+fn finding(record: Record, mention: Mention, doubt: Doubt, symptom: Str) -> Finding {
+  Finding {
+    place: record.place,
+    problem: doubt.problem,
+    cause: "{doubt.meant} has no final dot, so it means {mention.name}",
+    symptom,
+    advice: "Write \"{doubt.meant}.\" with its final dot, or add the longer name if it was meant.",
+  }
+}

@@ -1,0 +1,40 @@
+import ./samples { findings_of, problems_in }
+
+test "a target that looks complete, and doesn't exist below the origin, lost its dot" {
+  record = each("www CNAME", "@ MX 10", "@ NS", "_a._tcp SRV 0 0 1", "1 PTR")
+  target = each("ns.example.com", "EXAMPLE.com", "ghs.Google.com", "mx.host.co.uk")
+  expect problems_in("{record} {target}") == ["1 missing_dot"]
+}
+
+test "the finding shows the name that the server sees" {
+  expect findings_of("@ MX 10 ns.example.com")[0].cause
+    == "ns.example.com has no final dot, so it means ns.example.com.example.com"
+}
+
+test "a name in any supplied zone looks complete" {
+  expect problems_in("www CNAME ns.corp.lan") == ["1 missing_target"]
+  expect problems_in("www CNAME ns.corp.lan", beside: "$ORIGIN corp.lan.") == ["1 missing_dot"]
+}
+
+test "a relative name that was set up is left alone" {
+  expect problems_in("www CNAME web.eu\nweb.eu A 192.0.2.1\neu A 192.0.2.1").is_empty()
+  expect problems_in("www CNAME web.eu\neu NS ns") == ["1 unverified_target"]
+  expect problems_in("www CNAME uk") == ["1 missing_target"]
+}
+
+test "a wildcard doesn't hide a forgotten dot" {
+  expect problems_in("www CNAME ns.example.com\n* A 192.0.2.1") == ["1 missing_dot"]
+  expect problems_in("www CNAME ghs.google.com\n* A 192.0.2.1") == ["1 likely_missing_dot"]
+  expect problems_in("www CNAME ghs.google.com\n$INCLUDE more") == ["1 likely_missing_dot"]
+}
+
+test "an owner that repeats the zone's name is reported on the line that has it" {
+  expect problems_in("{each("www.Example.com", "example.com")} A 192.0.2.1\n AAAA ::1")
+    == ["1 missing_dot"]
+  expect problems_in("example.com._report._dmarc TXT x\nshop.uk A 192.0.2.1").is_empty()
+}
+
+test "a forgotten dot in the SOA record's names is a warning" {
+  expect problems_in("@ SOA ns.example.com admin.example.com 1 2 3 4 5")
+    == ["1 likely_missing_dot", "1 likely_missing_dot"]
+}
