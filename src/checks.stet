@@ -1,6 +1,7 @@
 // Runs every check on the supplied zones.
 import ./dots
 import ./findings { Finding }
+import ./layout
 import ./records { Record }
 import ./targets
 import ./zones { Zones }
@@ -8,8 +9,10 @@ import ./zones { Zones }
 pub fn run_all(supplied: Zones) -> List<Finding> {
   var found = List<Finding>()
   for _, zone in supplied.by_apex {
+    found.append(layout.check_zone(zone))
     for name, node in zone.nodes {
       standing = supplied.standing(zone, name)
+      found.append(layout.check_node(zone, name, node))
       for kind, set in node.sets {
         for record in set {
           if dots.check_owner(zone.apex, record) is some(finding) { found.push(finding) }

@@ -19,6 +19,11 @@ pub table Problem       | severity: Severity {
   server_is_alias       | :warning
   long_alias_chain      | :warning
   unverified_target     | :unverified
+  mixed_alias           | :error
+  rival_aliases         | :error
+  outside_zone          | :error
+  extra_soa             | :error
+  incomplete_zone       | :warning
 }
 
 pub type Sentence = Text where not it.is_empty()

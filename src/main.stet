@@ -61,7 +61,7 @@ fn read_zone_files(files: [cli.File], origins: [Text]) -> Input {
     apex = zone_file.apex
     input.sources.push(Source { file_name, apex, record_count: zone_file.records.size })
     input.found.extend(zone_file.findings)
-    input.supplied.add(Zone(apex, zone_file.records, zone_file.is_complete)) catch _ {
+    input.supplied.add(Zone(apex, position, zone_file.records, zone_file.is_complete)) catch _ {
       fail Refusal { message: "{file_name}: an earlier file is also the zone {apex}" }
     }
   }

@@ -10,7 +10,7 @@ pub fn zones_of(texts: [Str]) -> Zones {
   var supplied = Zones()
   for position, text in texts {
     file = zone_files.read(text, position, "example.com", none)
-    supplied.add(Zone(file.apex, file.records, file.is_complete))
+    supplied.add(Zone(file.apex, position, file.records, file.is_complete))
   }
 
   supplied
@@ -21,13 +21,16 @@ pub fn name_of(written: Str) -> names.Name {
   names.parse_mention(written, names.parse("example.com")).name
 }
 
-// What a zone needs if it's to have no findings. It goes last, so that a test's lines count from 1.
-const basics = "\n@ SOA ns admin 1 2 3 4 5\n@ NS ns\nns A 192.0.2.53\n@ A 192.0.2.1"
+// Adds what a zone needs if it's to have no findings. It goes last, so a test's lines count from 1.
+fn with_basics(lines: Str) -> Text {
+  authority = if lines.contains(" SOA ") { "" } else { "@ SOA ns admin 1 2 3 4 5" }
+  "{lines}\n{authority}\n@ NS ns\nns A 192.0.2.53\n@ A 192.0.2.1"
+}
 
 // Checks these lines of example.com's zone, and perhaps another zone `beside` it.
 pub fn findings_of(lines: Str, beside: Str? = none) -> List<Finding> {
-  var texts: List<Text> = [lines + basics]
-  if beside is some(other) { texts.push(other + basics) }
+  var texts: List<Text> = [with_basics(lines)]
+  if beside is some(other) { texts.push(with_basics(other)) }
   checks.run_all(zones_of(texts.map(text => text[..])))
     .sorted_by(each => (each.place.file, each.place.line))
 }

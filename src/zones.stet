@@ -15,12 +15,13 @@ pub fn Node.of_kind(self, kind: Kind) -> [Record] {
 
 pub type Zone {
   pub readonly apex: Name,
+  pub readonly file: Size,
   pub readonly is_complete: Bool,
   pub readonly nodes: Map<Name, Node>,
   pub readonly strays: List<Record>,  // Records whose names are outside the zone.
 }
 
-pub fn Zone.new(apex: Name, take all: List<Record>, is_complete: Bool) -> Zone {
+pub fn Zone.new(apex: Name, file: Size, take all: List<Record>, is_complete: Bool) -> Zone {
   var nodes = Map<Name, Node>(), strays = List<Record>()
   nodes[apex] = Node {}
   for record in take all {
@@ -37,7 +38,7 @@ pub fn Zone.new(apex: Name, take all: List<Record>, is_complete: Bool) -> Zone {
     nodes.get_or_insert(owner, Node {}).sets.get_or_insert(record.kind, []).push(record)
   }
 
-  Zone { apex, is_complete, nodes, strays }
+  Zone { apex, file, is_complete, nodes, strays }
 }
 
 // Each case but `missing` holds the name of the node that decides the answer.

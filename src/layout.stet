@@ -1,0 +1,100 @@
+// Finds records that can't be where they are, and those that every zone needs.
+import ./findings { Finding }
+import ./names { Name }
+import ./records { Kind, Place, Record }
+import ./zones { Node, Zone }
+
+pub fn check_zone(zone: Zone) -> List<Finding> {
+  var found = zone.strays.map(record => Finding {
+    place: record.place,
+    problem: :outside_zone,
+    cause: "{record.owner.name} isn't in the zone {zone.apex}",
+    symptom: "This {record.kind} record is ignored, and some servers refuse the whole zone.",
+    advice: "Move it to its own zone, or remove a final dot that shouldn't be there.",
+  })
+
+  // Many control panels add these themselves, and leave them out of what they export.
+  for kind in [Kind.soa, Kind.ns] {
+    if zone.nodes[zone.apex].has(kind) or not zone.is_complete { continue }
+
+    found.push(Finding {
+      place: Place { file: zone.file, line: 1 },
+      problem: :incomplete_zone,
+      cause: "{zone.apex} has no {kind} record",
+      symptom: "If this is the whole zone, it doesn't load, and neither website nor mail works.",
+      advice: "Add one, unless the server adds it by itself.",
+    })
+  }
+
+  found
+}
+
+pub fn check_node(zone: Zone, name: Name, node: Node) -> List<Finding> {
+  var found = List<Finding>()
+  if mixed_alias(name, node, name == zone.apex) is some(finding) { found.push(finding) }
+  for kind in [Kind.cname, Kind.dname] { found.append(rival_aliases(node.of_kind(kind))) }
+
+  // A zone transfer ends by repeating its SOA record, so an exact copy is harmless.
+  authorities = node.of_kind(:soa)
+  for record in authorities {
+    if name == zone.apex and record.written_value == authorities[0].written_value { continue }
+
+    found.push(Finding {
+      place: record.place,
+      problem: :extra_soa,
+      cause: "a zone has one SOA record, at its top, and this is another or is below {zone.apex}",
+      symptom: "The server refuses the zone, so changes don't take effect.",
+      advice: "Remove it, or give its zone a file of its own.",
+    })
+  }
+
+  found
+}
+
+// DNSSEC's own records may sit beside an alias (RFC 4035, section 2.5).
+fn clashes_with_alias(kind: Kind) -> Bool {
+  kind is not (:cname | :rrsig | :nsec | :key | :sig | :unknown)
+}
+
+fn mixed_alias(name: Name, node: Node, is_apex: Bool) -> Finding? {
+  alias = try node.of_kind(:cname).first()
+  if is_apex {
+    return Finding {
+      place: alias.place,
+      problem: :mixed_alias,
+      cause: "{name} is the top of its zone, so it has SOA and NS records, and can't be an alias",
+      symptom: "The server refuses the zone, or mail to {name} follows the alias and goes astray.",
+      advice: "Use A and AAAA records here, or an ALIAS record if the server has those.",
+    }
+  }
+
+  others = node.sets.filter_map((kind, set) => {
+    if clashes_with_alias(kind) { "{kind} on line {set[0].place.line}" } else { none }
+  })
+
+  if others.is_empty() { return none }
+
+  Finding {
+    place: alias.place,
+    problem: :mixed_alias,
+    cause: "{name} is an alias, but also has other records ({others.join(", ")})",
+    symptom: "The server refuses the zone, or {name} works for some people and not for others.",
+    advice: "Keep either the CNAME record or the others.",
+  }
+}
+
+fn rival_aliases(set: [Record]) -> List<Finding> {
+  set.filter_map(record => {
+    first = set[0]
+    if try record.target() == try first.target() { return none }
+
+    name = record.owner.name
+    Finding {
+      place: record.place,
+      problem: :rival_aliases,
+      cause: "{name} already has a different {record.kind} record, on line {first.place.line}",
+      symptom: "The server refuses the zone, or visitors to {name} reach one target or the other.",
+      advice: "Keep just one of them.",
+    }
+  })
+}
