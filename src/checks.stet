@@ -1,4 +1,5 @@
 // Runs every check on the supplied zones.
+import ./delegations
 import ./dots
 import ./findings { Finding }
 import ./layout
@@ -10,6 +11,7 @@ pub fn run_all(supplied: Zones) -> List<Finding> {
   var found = List<Finding>()
   for _, zone in supplied.by_apex {
     found.append(layout.check_zone(zone))
+    found.append(delegations.check(supplied, zone))
     for name, node in zone.nodes {
       standing = supplied.standing(zone, name)
       found.append(layout.check_node(zone, name, node))

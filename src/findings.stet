@@ -24,6 +24,12 @@ pub table Problem       | severity: Severity {
   outside_zone          | :error
   extra_soa             | :error
   incomplete_zone       | :warning
+  hidden_record         | :warning
+  unreachable_zone      | :error
+  missing_glue          | :warning
+  stale_glue            | :warning
+  not_delegated         | :warning
+  servers_differ        | :warning
 }
 
 pub type Sentence = Text where not it.is_empty()

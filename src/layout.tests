@@ -2,9 +2,10 @@ import ./checks
 import ./samples { findings_of, problems_in, zones_of }
 
 test "an alias can't share its name with other records" {
-  other = each("A 192.0.2.1", "MX 10 ns", "TXT x", "CAA 0 issue x", "NS ns")
+  other = each("A 192.0.2.1", "MX 10 ns", "TXT x", "CAA 0 issue x")
   expect problems_in("www CNAME ns\nWWW {other}") == ["1 mixed_alias"]
   expect problems_in("www {other}\nwww CNAME ns") == ["2 mixed_alias"]
+  expect problems_in("www CNAME ns\nwww NS ns") == ["1 hidden_record", "1 mixed_alias"]
 }
 
 test "the finding names the other records' lines" {
