@@ -5,30 +5,43 @@ import ./findings { Finding }
 import ./layout
 import ./records { Record }
 import ./targets
-import ./zones { Zones }
+import ./wildcards
+import ./zones { Zone, Zones }
 
 pub fn run_all(supplied: Zones) -> List<Finding> {
   var found = List<Finding>()
   for _, zone in supplied.by_apex {
     found.append(layout.check_zone(zone))
     found.append(delegations.check(supplied, zone))
-    for name, node in zone.nodes {
-      standing = supplied.standing(zone, name)
-      found.append(layout.check_node(zone, name, node))
-      for kind, set in node.sets {
-        for record in set {
-          if dots.check_owner(zone.apex, record) is some(finding) { found.push(finding) }
-          if standing.serves(kind) { found.append(check_value(supplied, record)) }
-        }
-      }
-    }
+    if wildcards.check_apex(supplied, zone) is some(finding) { found.push(finding) }
+    check_names(supplied, zone, edit found)
   }
 
   found
 }
 
-// A forgotten dot explains why the target is missing, so only that is reported.
-fn check_value(supplied: Zones, record: Record) -> List<Finding> {
+fn check_names(supplied: Zones, zone: Zone, edit found: List<Finding>) {
+  for name, node in zone.nodes {
+    found.append(layout.check_node(zone, name, node))
+
+    standing = supplied.standing(zone, name)
+    if standing == :served and wildcards.check_name(supplied, zone, name, node) is some(finding) {
+      found.push(finding)
+    }
+
+    for kind, set in node.sets {
+      for record in set {
+        if dots.check_owner(zone.apex, record) is some(finding) { found.push(finding) }
+        if standing.serves(kind) { found.append(check_record(supplied, record)) }
+      }
+    }
+  }
+}
+
+fn check_record(supplied: Zones, record: Record) -> List<Finding> {
+  // A forgotten dot explains whatever else is wrong with the target, so only that is reported.
   forgotten = dots.check_value(supplied, record)
-  if forgotten.is_empty() { targets.check(supplied, record) } else { forgotten }
+  if not forgotten.is_empty() { return forgotten }
+
+  targets.check(supplied, record) + wildcards.check_record(supplied, record)
 }

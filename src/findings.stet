@@ -5,31 +5,35 @@ import ./records { Place }
 // can't be judged from the supplied files.
 pub type Severity = error | warning | unverified
 
-pub table Problem       | severity: Severity {
-  unreadable_line       | :error
-  address_as_name       | :error
-  skipped_line          | :unverified
-  missing_dot           | :error
-  likely_missing_dot    | :warning
-  alias_loop            | :error
-  endless_aliases       | :error
-  missing_target        | :error
-  missing_address       | :error
-  alias_without_address | :warning
-  server_is_alias       | :warning
-  long_alias_chain      | :warning
-  unverified_target     | :unverified
-  mixed_alias           | :error
-  rival_aliases         | :error
-  outside_zone          | :error
-  extra_soa             | :error
-  incomplete_zone       | :warning
-  hidden_record         | :warning
-  unreachable_zone      | :error
-  missing_glue          | :warning
-  stale_glue            | :warning
-  not_delegated         | :warning
-  servers_differ        | :warning
+pub table Problem           | severity: Severity {
+  unreadable_line           | :error
+  address_as_name           | :error
+  skipped_line              | :unverified
+  missing_dot               | :error
+  likely_missing_dot        | :warning
+  alias_loop                | :error
+  endless_aliases           | :error
+  missing_target            | :error
+  missing_address           | :error
+  alias_without_address     | :warning
+  server_is_alias           | :warning
+  long_alias_chain          | :warning
+  unverified_target         | :unverified
+  mixed_alias               | :error
+  rival_aliases             | :error
+  outside_zone              | :error
+  extra_soa                 | :error
+  incomplete_zone           | :warning
+  hidden_record             | :warning
+  unreachable_zone          | :error
+  missing_glue              | :warning
+  stale_glue                | :warning
+  not_delegated             | :warning
+  servers_differ            | :warning
+  wildcard_gap              | :warning
+  wildcard_target           | :warning
+  false_wildcard            | :warning
+  bare_name_without_address | :warning
 }
 
 pub type Sentence = Text where not it.is_empty()

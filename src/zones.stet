@@ -1,9 +1,12 @@
 // The supplied zones, and how a server finds a name in one (RFC 1034 section 4.3.2, and RFC 4592).
 import ./names { Name }
-import ./records { Kind, Record }
+import ./records { Kind, Place, Record }
 
 // The records of one name, by type. A name that only has names below it has an empty node.
-pub data Node { sets: Map<Kind, List<Record>> = Map() }
+pub data Node {
+  place: Place,  // The first line that makes the name exist.
+  sets: Map<Kind, List<Record>> = Map(),
+}
 
 pub fn Node.has(self, kind: Kind) -> Bool { @sets.has(kind) }
 
@@ -23,19 +26,20 @@ pub type Zone {
 
 pub fn Zone.new(apex: Name, file: Size, take all: List<Record>, is_complete: Bool) -> Zone {
   var nodes = Map<Name, Node>(), strays = List<Record>()
-  nodes[apex] = Node {}
+  nodes[apex] = Node { place: Place { file, line: 1 } }
   for record in take all {
     owner = record.owner.name
+    place = record.place
     if not owner.is_within(apex) {
       strays.push(record)
       continue
     }
 
     for depth in apex.depth()..owner.depth() {
-      _ = nodes.get_or_insert(owner.ancestor(depth), Node {})
+      _ = nodes.get_or_insert(owner.ancestor(depth), Node { place })
     }
 
-    nodes.get_or_insert(owner, Node {}).sets.get_or_insert(record.kind, []).push(record)
+    nodes.get_or_insert(owner, Node { place }).sets.get_or_insert(record.kind, []).push(record)
   }
 
   Zone { apex, file, is_complete, nodes, strays }

@@ -1,0 +1,115 @@
+// Finds wildcards that answer for more, or for less, than people expect.
+import ./findings { Finding }
+import ./names { Name }
+import ./records { Record }
+import ./resolver { Question }
+import ./targets
+import ./zones { Node, Zone, Zones }
+
+// Finds a name that would get an answer from the wildcard beside it, if only it didn't exist.
+pub fn check_name(supplied: Zones, zone: Zone, name: Name, node: Node) -> Finding? {
+  if name == zone.apex or name.is_for_a_service() or name.begins_with("*") { return none }
+
+  star = name.ancestor(name.depth() - 1).child("*")
+  wildcard = try zone.nodes.get(star)
+  loses_address = leads_to_address(supplied, star) and lacks(supplied, name, :address)
+  loses_mail = wildcard.of_kind(:mx)
+      .any(record => record.target() is some(server) and server.depth() > 0)
+    and lacks(supplied, name, :mx)
+  if not loses_address and not loses_mail { return none }
+
+  lost = if not loses_mail {
+    "address"
+  } else if loses_address {
+    "address or MX record"
+  } else {
+    "MX record"
+  }
+
+  reason = if node.sets.is_empty() {
+    "a name below it has records"
+  } else {
+    "it has records of its own"
+  }
+
+  Finding {
+    place: node.place,
+    problem: :wildcard_gap,
+    cause: "{name} gets no {lost} from {star} (line {wildcard.place.line}), because {reason}",
+    symptom: if loses_address {
+      "Visitors to {name} get \"server not found\", though made-up names beside it work."
+    } else {
+      "Mail to {name} doesn't reach the mail servers, though mail to made-up names beside it does."
+    },
+    advice: "If {name} should work like the rest, copy the wildcard's records to it.",
+  }
+}
+
+// Finds a domain that only works with www in front, often because a wildcard was meant to cover it.
+pub fn check_apex(supplied: Zones, zone: Zone) -> Finding? {
+  www = zone.apex.child("www")
+  if not lacks(supplied, zone.apex, :address) or not leads_to_address(supplied, www) { return none }
+
+  (source, remark) = match zone.find(www) {
+    :exact(own) => (own, "")
+    :wildcard(star) => (star, " ({star} doesn't cover the bare name)")
+    else => return none
+  }
+
+  Finding {
+    place: zone.nodes[source].place,
+    problem: :bare_name_without_address,
+    cause: "{www} is set up, but {zone.apex} has no address{remark}",
+    symptom: "The website opens with www in front, and gives \"server not found\" without it.",
+    advice: "Add an A or AAAA record for @.",
+  }
+}
+
+// An alias that leaves the supplied zones is presumably there to give an address.
+fn leads_to_address(supplied: Zones, name: Name) -> Bool {
+  trace = resolver.resolve(supplied, name, :address)
+  trace.end is :answered(_) or (trace.end is :unverified(_) and not trace.aliases.is_empty())
+}
+
+fn lacks(supplied: Zones, name: Name, question: Question) -> Bool {
+  trace = resolver.resolve(supplied, name, question)
+  trace.aliases.is_empty() and trace.end is :no_such_records(_)
+}
+
+pub fn check_record(supplied: Zones, record: Record) -> List<Finding> {
+  [misplaced_star(record), caught_target(supplied, record)].filter_map(finding => finding)
+}
+
+fn misplaced_star(record: Record) -> Finding? {
+  owner = record.owner.name
+  stars = owner.labels.sum(label => label.count(byte => byte == '*'))
+  if stars == if owner.begins_with("*") { 1 } else { 0 } { return none }
+
+  Finding {
+    place: record.place,
+    problem: :false_wildcard,
+    cause: "a * in {owner} is an ordinary character, since it isn't the whole first part of the name",
+    symptom: "The names that this pattern seems to cover don't get its {record.kind} record.",
+    advice: "Use a name of the form *.something, or list each name.",
+  }
+}
+
+// A wildcard makes a mistyped or deleted target look as if it worked.
+fn caught_target(supplied: Zones, record: Record) -> Finding? {
+  target = try record.target()
+  zone = try supplied.holder(target)
+  :wildcard(star) = zone.find(target) else return none
+  if not leads_to_address(supplied, target) { return none }
+
+  Finding {
+    place: record.place,
+    problem: :wildcard_target,
+    cause: "{targets.link(record, target)}, which doesn't exist, so {star} answers for it",
+    symptom: if record.kind == :mx {
+      "Mail to {record.owner.name} goes to the wildcard's server, which may refuse it."
+    } else {
+      "Whoever uses {record.owner.name} reaches the wildcard's server, which may be the wrong one."
+    },
+    advice: "Check the spelling. If it's right, give {target} records of its own.",
+  }
+}

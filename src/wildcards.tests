@@ -1,0 +1,47 @@
+import ./checks
+import ./samples { findings_of, problems_in, zones_of }
+
+const star = "* A 192.0.2.1"
+
+test "a name with other records doesn't get the wildcard's address" {
+  wildcard = each(star, "* CNAME ns")
+  expect problems_in("{wildcard}\nshop {each("TXT x", "MX 10 ns")}") == ["2 wildcard_gap"]
+  expect problems_in("{wildcard}\nshop {each("AAAA ::1", "CNAME ns", "NS ns")}").is_empty()
+}
+
+test "nor does a name that only has names below it" {
+  found = findings_of("{star}\n_acme-challenge.shop TXT x")
+  expect found.map(finding => (finding.place.line, finding.cause)) == [
+    (
+      2,
+      "shop.example.com gets no address from *.example.com (line 1), because a name below it has records",
+    ),
+  ]
+}
+
+test "names that hold settings aren't expected to have an address" {
+  expect problems_in("{star}\n_acme-challenge TXT x\n_sip._tcp SRV 0 0 1 ns").is_empty()
+}
+
+test "a name with an address doesn't get the wildcard's mail servers" {
+  expect problems_in("*.eu MX 10 ns\nweb.eu A 192.0.2.1") == ["2 wildcard_gap"]
+  expect problems_in("*.eu MX 10 ns\nweb.eu A 192.0.2.1\n MX 10 ns").is_empty()
+  expect problems_in("*.eu MX 0 .\nweb.eu A 192.0.2.1").is_empty()
+}
+
+test "a target that only a wildcard answers for gets a warning" {
+  expect problems_in("{star}\n@ MX 10 mial\nmail A 192.0.2.25") == ["2 wildcard_target"]
+  expect problems_in("{star}\n@ MX 10 mail\nmail A 192.0.2.25").is_empty()
+  expect problems_in("* CNAME www") == ["1 alias_loop"]
+}
+
+test "a star is a wildcard only as the whole first label" {
+  expect problems_in("{each("*shop", "shop*", "www.*.eu", "*.*.eu")} TXT x") == ["1 false_wildcard"]
+}
+
+test "the bare name needs an address if www has one" {
+  zone = "@ SOA ns admin 1 2 3 4 5\n@ NS ns\nns A 192.0.2.53\n"
+  found = checks.run_all(zones_of([zone + each(star, "www A 192.0.2.1")]))
+  expect found.map(each => (each.place.line, each.problem)) == [(4, :bare_name_without_address)]
+  expect checks.run_all(zones_of([zone])).is_empty()
+}
