@@ -4,6 +4,7 @@ import ./dots
 import ./findings { Finding }
 import ./layout
 import ./records { Record }
+import ./senders
 import ./targets
 import ./wildcards
 import ./zones { Zone, Zones }
@@ -16,6 +17,8 @@ pub fn run_all(supplied: Zones) -> List<Finding> {
     if wildcards.check_apex(supplied, zone) is some(finding) { found.push(finding) }
     check_names(supplied, zone, edit found)
   }
+
+  found.append(senders.check(supplied))
 
   found
 }

@@ -34,6 +34,14 @@ pub table Problem           | severity: Severity {
   wildcard_target           | :warning
   false_wildcard            | :warning
   bare_name_without_address | :warning
+  bad_sender_list           | :error
+  rival_sender_lists        | :error
+  missing_sender_list       | :error
+  sender_list_loop          | :error
+  includes_broken_list      | :error
+  too_many_lookups          | :error
+  anyone_may_send           | :warning
+  unused_sender_term        | :warning
 }
 
 pub type Sentence = Text where not it.is_empty()

@@ -1,0 +1,217 @@
+// Checks the sender lists (SPF records) of the supplied zones, and how they include each other.
+import graph
+import ./explain
+import ./findings { Finding, Problem }
+import ./names { Name }
+import ./records { Record }
+import ./resolver { Question, Trace }
+import ./spf { Lookup, SenderList }
+import ./zones { Node, Zones }
+
+const max_lookups = 10  // This limit comes from RFC 7208, section 4.6.4.
+
+// The sender list of one name.
+data Published {
+  record: Record,
+  list: SenderList = SenderList {},
+  is_faulty: Bool = false,  // A receiver gives up on this list itself.
+  includes: List<Include> = [],
+}
+
+// An include or a redirect that leads to the list at this position.
+data Include { written: Text, position: Size }
+
+pub fn check(supplied: Zones) -> List<Finding> {
+  var found = List<Finding>(), lists = List<Published>(), positions = Map<Name, Size>()
+  for _, zone in supplied.by_apex {
+    for name, node in zone.nodes {
+      if node.has(:txt) and supplied.standing(zone, name) == :served {
+        published = read_list(node, edit found) else continue
+        positions[name] = lists.size
+        lists.push(published)
+      }
+    }
+  }
+
+  for edit published in lists { published.follow_lookups(supplied, positions, edit found) }
+  check_includes(lists, edit found)
+
+  found
+}
+
+fn list_text(record: Record) -> [u8]? {
+  if record.value is :text(text) and spf.is_sender_list(text) { text } else { none }
+}
+
+fn read_list(node: Node, edit found: List<Finding>) -> Published? {
+  first = try node.of_kind(:txt).first_where(record => list_text(record) is not none)
+  var published = Published { record: first }
+  for record in node.of_kind(:txt) {
+    if list_text(record) is none or record.value == first.value { continue }
+
+    published.is_faulty = true
+    cause = "{record.owner.name} already has a sender list, on line {first.place.line}"
+    found.push(fatal(record, :rival_sender_lists, cause, "Merge them into one record."))
+  }
+
+  published.list = spf.parse(try list_text(first)) catch e {
+    cause = "{e.written} isn't valid in a sender list"
+    advice = "Correct it. If the record has several strings, they're joined with no space between."
+    found.push(fatal(first, :bad_sender_list, cause, advice))
+    return Published { record: first, is_faulty: true }
+  }
+
+  found.append(doubts_about(first, published.list))
+
+  published
+}
+
+fn doubts_about(record: Record, list: SenderList) -> List<Finding> {
+  owner = record.owner.name
+  var found = List<Finding>()
+  if list.allows_everyone {
+    found.push(Finding {
+      place: record.place,
+      problem: :anyone_may_send,
+      cause: "the sender list of {owner} allows every server in the world",
+      symptom: "Spammers can send mail as {owner}, and its real mail comes to be distrusted.",
+      advice: "End the list with ~all or -all.",
+    })
+  }
+
+  if list.first_unreachable is some(term) {
+    found.push(Finding {
+      place: record.place,
+      problem: :unused_sender_term,
+      cause: "{term} is never used, because \"all\" settles the matter first",
+      symptom: "Mail from the servers that it lists lands in spam or bounces.",
+      advice: "Make \"all\" the last term, and don't use it together with redirect.",
+    })
+  }
+
+  found
+}
+
+fn Published.follow_lookups(
+  edit self,
+  supplied: Zones,
+  positions: Map<Name, Size>,
+  edit found: List<Finding>,
+) {
+  for lookup in @list.lookups {
+    if lookup.mechanism == :ptr { continue }  // This one starts from the sender's address.
+
+    target = match lookup.domain {
+      :own => @record.owner.name
+      :named(name) => name
+      :computed => {
+        found.push(unverified(@record, lookup, "the name that it looks up depends on the message"))
+        continue
+      }
+    }
+
+    question = question_for(lookup.mechanism)
+    trace = resolver.resolve(supplied, target, question)
+    ending = explain.ending(trace, question)
+    if trace.end is :unverified(_) {
+      found.push(unverified(@record, lookup, ending))
+    } else if question != :txt {
+      if trace.end.is_broken() { found.push(matches_nothing(@record, lookup, ending)) }
+    } else if trace.end is :answered(source) and positions.get(source) is some(position) {
+      @includes.push(Include { written: lookup.written, position })
+    } else if trace.end is :answered(_) and may_have_unread_text(supplied, trace) {
+      found.push(unverified(@record, lookup, "its list may be on a line that wasn't read"))
+    } else {
+      @is_faulty = true
+      reason = if trace.end is :answered(_) { "{trace.name} has no sender list" } else { ending }
+      advice = "Publish a sender list at {target}, or correct or remove the term."
+      found.push(
+        fatal(@record, :missing_sender_list, uses(@record, lookup.written, reason), advice)
+      )
+    }
+  }
+}
+
+table question_for(mechanism: spf.Mechanism) -> Question {
+  :include or :redirect => :txt
+  :a                    => :address
+  :exists               => :a
+  :mx                   => :mx
+  :ptr                  => :ptr
+}
+
+fn may_have_unread_text(supplied: Zones, trace: Trace) -> Bool {
+  zone = supplied.holder(trace.name) else panic("a supplied zone answered")
+  node = trace.node(supplied) else panic("the trace ended at a node")
+  not zone.is_complete
+    or node.has(:unknown)
+    or node.of_kind(:txt).any(record => record.value == :unread)
+}
+
+fn check_includes(lists: [Published], edit found: List<Finding>) {
+  includes = graph.Graph.of(lists, (edges, published) => {
+    for include in published.includes { edges.add(include.position) }
+  })
+
+  loops = includes.cycles()
+  is_faulty = List.filled_by(lists.size, at => lists[at].is_faulty or loops[at] is not none)
+  leads_to_fault = includes.ancestors(is_faulty)
+
+  for at, published in lists {
+    record = published.record
+    for include in published.includes {
+      other = lists[include.position].record.owner.name
+      if loops[at] is not none and loops[at] == loops[include.position] {
+        cause = uses(record, include.written, "that leads back to {record.owner.name}")
+        found.push(fatal(record, :sender_list_loop, cause, "Remove one of the terms in the loop."))
+      } else if leads_to_fault[include.position] {
+        cause = uses(record, include.written, "the list of {other} is broken")
+        found.push(fatal(record, :includes_broken_list, cause, "Mend that list first."))
+      }
+    }
+
+    if not leads_to_fault[at] and lookups_left(lists, at, max_lookups) is none {
+      cause = "the sender list of {record.owner.name} needs more than {max_lookups} DNS lookups"
+      advice = "Remove includes that aren't needed, or list addresses with ip4: and ip6:."
+      found.push(fatal(record, :too_many_lookups, cause, advice))
+    }
+  }
+}
+
+// Returns none if the list and those that it includes need more than `budget`. A list that's
+// outside the supplied zones counts as needing none of its own.
+fn lookups_left(lists: [Published], at: Size, budget: Size) -> Size? {
+  var left = try Size.of(budget - lists[at].list.lookups.size)
+  for include in lists[at].includes { left = try lookups_left(lists, include.position, left) }
+  left
+}
+
+fn uses(record: Record, term: Str, trouble: Str) -> Text {
+  "the sender list of {record.owner.name} has {term}, but {trouble}"
+}
+
+// A finding about something that makes receivers give up on the list.
+fn fatal(record: Record, problem: Problem, cause: Str, advice: Str) -> Finding {
+  symptom = "Mail from {record.owner.name} fails its SPF check, and lands in spam or bounces."
+  Finding { place: record.place, problem, cause, symptom, advice }
+}
+
+fn matches_nothing(record: Record, lookup: Lookup, ending: Str) -> Finding {
+  Finding {
+    place: record.place,
+    problem: :unused_sender_term,
+    cause: uses(record, lookup.written, ending),
+    symptom: "Mail from the server that this was meant to allow lands in spam or bounces.",
+    advice: "Add the missing record, or correct or remove the term.",
+  }
+}
+
+fn unverified(record: Record, lookup: Lookup, reason: Str) -> Finding {
+  Finding {
+    place: record.place,
+    problem: :unverified_target,
+    cause: uses(record, lookup.written, reason),
+    symptom: "None if it works. If it doesn't: Mail from {record.owner.name} may land in spam.",
+    advice: "Test this sender list against live DNS.",
+  }
+}

@@ -1,0 +1,73 @@
+import ./samples { findings_of, problems_in }
+
+fn list(owner: Str, terms: Str) -> Text { "{owner} TXT \"v=spf1 {terms}\"\n" }
+
+test "sound lists have no findings, even if two include the same one" {
+  zone = list("@", "a include:x.example.com include:Y.example.com -all")
+    + list("x", "redirect=z.example.com")
+    + list("y", "include:z.example.com")
+    + list("z", "ip4:192.0.2.1 a:ns.example.com ptr")
+  expect problems_in(zone + "@ TXT other").is_empty()
+}
+
+test "lists that include each other are a loop, across zones and aliases" {
+  expect problems_in(list("@", "include:EXAMPLE.com")) == ["1 sender_list_loop"]
+  expect problems_in(list("*.eu", "include:x.eu.example.com")) == ["1 sender_list_loop"]
+  expect problems_in(list("@", "include:_x.example.com") + "_x CNAME @") == ["1 sender_list_loop"]
+
+  other = "$ORIGIN example.net.\n" + list("@", "redirect=example.com")
+  expect problems_in(list("@", "include:example.net"), beside: other)
+    == ["1 sender_list_loop", "+2 sender_list_loop"]
+  expect findings_of(list("@", "include:example.net"), beside: other)[0].cause
+    == "the sender list of example.com has include:example.net, but that leads back to example.com"
+}
+
+test "a list that leads to a broken one is broken too" {
+  zone = list("@", "include:x.example.com") + list("x", "include:y.example.com")
+  (terms, problem) = each(
+    ("include:y.example.com", "sender_list_loop"),
+    ("ip:1", "bad_sender_list"),
+    ("include:gone.example.com", "missing_sender_list"),
+  )
+  expect problems_in(zone + list("y", terms))
+    == ["1 includes_broken_list", "2 includes_broken_list", "3 {problem}"]
+}
+
+test "an include after all isn't a loop" {
+  expect problems_in(list("@", "-all include:example.com")) == ["1 unused_sender_term"]
+}
+
+test "an included name has to have a list" {
+  zone = list("@", "include:x.example.com")
+  expect problems_in(zone + each("", "x A 192.0.2.1", "x TXT other")) == ["1 missing_sender_list"]
+  expect problems_in(zone + "x TXT other\n{each("$INCLUDE more", "x TXT \"v=spf1")}")
+    == ["1 unverified_target"]
+}
+
+test "what's outside the supplied zones is unverified" {
+  term = each(
+    "include:example.net",
+    "redirect=example.net",
+    "a:example.net",
+    "mx:example.net",
+    `include:%{d}.example.com`,
+  )
+  expect problems_in(list("@", term)) == ["1 unverified_target"]
+}
+
+test "a name has one list at most" {
+  expect problems_in(list("@", "a") + list("@", "-all")) == ["2 rival_sender_lists"]
+  expect problems_in(list("@", "a") + list("@", "a")).is_empty()
+}
+
+test "ten lookups are allowed, and a list that's included twice counts twice" {
+  included = list("x", "a:example.com ".repeat(4))
+  twice = "include:x.example.com ".repeat(2)
+  expect problems_in(list("@", twice) + included).is_empty()
+  expect problems_in(list("@", twice + "a") + included) == ["1 too_many_lookups"]
+}
+
+test "terms that allow everyone or no one get a warning" {
+  expect problems_in(list("@", "+all")) == ["1 anyone_may_send"]
+  expect problems_in(list("@", each("mx", "a:gone.example.com"))) == ["1 unused_sender_term"]
+}
