@@ -3,6 +3,7 @@ import ./delegations
 import ./dots
 import ./findings { Finding }
 import ./layout
+import ./mail
 import ./records { Record }
 import ./senders
 import ./targets
@@ -28,8 +29,9 @@ fn check_names(supplied: Zones, zone: Zone, edit found: List<Finding>) {
     found.append(layout.check_node(zone, name, node))
 
     standing = supplied.standing(zone, name)
-    if standing == :served and wildcards.check_name(supplied, zone, name, node) is some(finding) {
-      found.push(finding)
+    if standing == :served {
+      if wildcards.check_name(supplied, zone, name, node) is some(finding) { found.push(finding) }
+      found.append(mail.check_node(supplied, zone, name, node))
     }
 
     for kind, set in node.sets {

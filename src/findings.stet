@@ -42,6 +42,12 @@ pub table Problem           | severity: Severity {
   too_many_lookups          | :error
   anyone_may_send           | :warning
   unused_sender_term        | :warning
+  ignored_sender_list       | :error
+  mail_refused              | :error
+  private_mail_server       | :warning
+  bad_signing_key           | :error
+  bad_mail_policy           | :error
+  misplaced_mail_policy     | :warning
 }
 
 pub type Sentence = Text where not it.is_empty()

@@ -1,7 +1,7 @@
 import ./samples { findings_of, problems_in }
 
 test "targets with addresses have no findings" {
-  expect problems_in("www CNAME WEB\nweb AAAA ::1\n@ MX 10 web\n_sip._tcp SRV 0 0 5060 web")
+  expect problems_in("www CNAME WEB\nweb AAAA 2001:db8::1\n@ MX 10 web\n_sip._tcp SRV 0 0 5060 web")
     .is_empty()
   expect problems_in("@ MX 0 .\n_sip._tcp SRV 0 0 0 .").is_empty()
 }

@@ -1,0 +1,171 @@
+// Checks the mail settings that a name's own records show to be wrong.
+import ./findings { Finding }
+import ./names { Name }
+import ./records { Record }
+import ./resolver
+import ./spf
+import ./targets
+import ./zones { Node, Zone, Zones }
+
+pub fn check_node(supplied: Zones, zone: Zone, name: Name, node: Node) -> List<Finding> {
+  texts = node.of_kind(:txt)
+  var found = node.of_kind(:mx).filter_map(record => private_server(supplied, record))
+  found.append(texts.filter_map(garbled_sender_list))
+  found.append(texts.filter_map(key_without_value))
+  if name.begins_with("_dmarc") { found.append(check_policies(texts)) }
+  if name == zone.apex { found.append(texts.filter_map(misplaced_policy)) }
+  if contradicted_null_mx(node.of_kind(:mx)) is some(finding) { found.push(finding) }
+  if zone.is_complete and obsolete_sender_list(node) is some(finding) { found.push(finding) }
+
+  found
+}
+
+// "MX 0 ." says that a name takes no mail (RFC 7505).
+fn contradicted_null_mx(set: [Record]) -> Finding? {
+  null = try set.first_where(record => record.target()?.depth() == 0)
+  real = try set.first_where(record => record.target() is some(server) and server.depth() > 0)
+  Finding {
+    place: null.place,
+    problem: :mail_refused,
+    cause: "this says that {null.owner.name} takes no mail, but line {real.place.line} names a server",
+    symptom: "Mail to {null.owner.name} bounces from some senders.",
+    advice: "Remove this record, if the name should get mail.",
+  }
+}
+
+fn private_server(supplied: Zones, record: Record) -> Finding? {
+  server = try record.target()
+  trace = resolver.resolve(supplied, server, :address)
+  if trace.end is not :answered(_) { return none }
+
+  node = trace.node(supplied) else panic("the trace ended at a node")
+  if node.of_kind(:a).any(may_be_reachable) or node.of_kind(:aaaa).any(may_be_reachable) {
+    return none
+  }
+
+  Finding {
+    place: record.place,
+    problem: :private_mail_server,
+    cause: "{targets.link(record, server)}, whose addresses can't be reached from the internet",
+    symptom: targets.symptom(record),
+    advice: "Give {trace.name} a public address, unless this zone is only for internal use.",
+  }
+}
+
+fn may_be_reachable(record: Record) -> Bool {
+  :address(address) = record.value else return true
+  address.scope() is :public | :special
+}
+
+fn text_of(record: Record) -> [u8]? {
+  if record.value is :text(text) { text } else { none }
+}
+
+// Whether the text begins with this lower-case version tag, give or take case, spaces and quotes.
+fn seems_to_begin(text: [u8], tag: Str) -> Bool {
+  text.filter(byte => byte is '!'..='~' and byte is not ('"' | '\'')).lower_ascii().starts_with(tag)
+}
+
+fn garbled_sender_list(record: Record) -> Finding? {
+  text = try text_of(record)
+  if not seems_to_begin(text, "v=spf") or spf.is_sender_list(text) { return none }
+
+  Finding {
+    place: record.place,
+    problem: :ignored_sender_list,
+    cause: "a sender list has to begin with v=spf1 and a space, and this one reads {excerpt(text)}",
+    symptom: "Receivers ignore it, so mail from {record.owner.name} may land in spam.",
+    advice: "Put the whole list inside one pair of straight quotes, with v=spf1 first.",
+  }
+}
+
+fn excerpt(text: [u8]) -> Text {
+  shown = text.first_items(30)
+  "\"{names.escaped(shown)}{if shown.size < text.size { "..." } else { "" }}\""
+}
+
+fn obsolete_sender_list(node: Node) -> Finding? {
+  record = try node.of_kind(:spf).first()
+  has_text_form =
+    node.of_kind(:txt).any(other => spf.is_sender_list(text_of(other) else return true))
+  if has_text_form { return none }
+
+  Finding {
+    place: record.place,
+    problem: :ignored_sender_list,
+    cause: "records of the type SPF are obsolete, and {record.owner.name} has no list in a TXT record",
+    symptom: "Receivers ignore it, so mail from {record.owner.name} may land in spam.",
+    advice: "Change its type to TXT.",
+  }
+}
+
+// The value of a tag in a list such as "v=DMARC1; p=none".
+fn tag_value(text: [u8], tag: Str) -> [u8]? {
+  from text
+
+  for part in text.split(';') {
+    (key, some(value)) = part.cut('=') else continue
+    if key.trim().equals_no_case_ascii(tag) { return value.trim() }
+  }
+
+  none
+}
+
+const quoting_advice = "Put the whole text in quotes, since a ; outside them begins a comment."
+
+fn key_without_value(record: Record) -> Finding? {
+  text = try text_of(record)
+  if not seems_to_begin(text, "v=dkim1") or tag_value(text, "p") is not none { return none }
+
+  Finding {
+    place: record.place,
+    problem: :bad_signing_key,
+    cause: "this DKIM record has no key in a p= tag",
+    symptom: "Signed mail fails its DKIM check, and lands in spam or bounces.",
+    advice: "Add the key. {quoting_advice}",
+  }
+}
+
+fn is_policy(record: Record) -> Bool {
+  text_of(record) is some(text) and seems_to_begin(text, "v=dmarc")
+}
+
+// Checks DMARC policies (RFC 7489, sections 6.3 and 6.6.3).
+fn check_policies(texts: [Record]) -> List<Finding> {
+  policies = texts.filter(is_policy)
+  policies.filter_map(record => {
+    text = try text_of(record)
+    action = (tag_value(text, "p") else "").lower_ascii().utf8_lossy()
+    if tag_value(text.cut(';').0, "v") != "DMARC1".bytes {
+      ignored_policy(record, "doesn't begin with exactly v=DMARC1;", "Correct its first tag.")
+    } else if action is not ("none" | "quarantine" | "reject") {
+      ignored_policy(record, "has no p=none, p=quarantine or p=reject", "Add one. {quoting_advice}")
+    } else if record.value != policies[0].value {
+      ignored_policy(
+        record,
+        "competes with the one on line {policies[0].place.line}",
+        "Keep just one.",
+      )
+    } else {
+      none
+    }
+  })
+}
+
+fn misplaced_policy(record: Record) -> Finding? {
+  if not is_policy(record) { return none }
+
+  finding =
+    ignored_policy(record, "isn't at _dmarc.{record.owner.name}", "Change its name to _dmarc.")
+  Finding { ..finding, problem: :misplaced_mail_policy }
+}
+
+fn ignored_policy(record: Record, trouble: Str, advice: Str) -> Finding {
+  Finding {
+    place: record.place,
+    problem: :bad_mail_policy,
+    cause: "this DMARC policy {trouble}",
+    symptom: "The policy isn't applied, so forged mail gets through and bulk mail may be refused.",
+    advice,
+  }
+}

@@ -1,0 +1,38 @@
+import ./samples { findings_of, problems_in }
+
+test "a name can't both refuse mail and have a mail server" {
+  expect problems_in("@ MX 10 ns\n@ MX 0 .") == ["2 mail_refused"]
+}
+
+test "a mail server needs an address that the internet can reach" {
+  zone = "@ MX 10 mail\nmail {each("A 127.0.0.1", "A 10.0.0.5", "A 0.0.0.0", "AAAA fe80::1")}"
+  expect problems_in(zone) == ["1 private_mail_server"]
+  expect problems_in(zone + "\n A 192.0.2.25").is_empty()
+}
+
+test "a sender list that receivers wouldn't recognize" {
+  text =
+    each("v=spf1 a -all", `" v=spf1 -all"`, `"v=spf2 -all"`, `"\"v=spf1 -all\""`, "“v=spf1 -all”")
+  expect problems_in("@ TXT {text}") == ["1 ignored_sender_list"]
+  expect findings_of("@ TXT v=spf1 a -all")[0].cause.ends_with(`reads "v=spf1a-all"`)
+}
+
+test "a record of the type SPF needs a TXT record beside it" {
+  expect problems_in(`@ SPF "v=spf1 -all"`) == ["1 ignored_sender_list"]
+  expect problems_in("@ SPF \"v=spf1 -all\"\n TXT \"v=spf1 -all\"").is_empty()
+}
+
+test "a signing key that a semicolon cut short" {
+  expect problems_in("s._domainkey TXT v=DKIM1; p=abc") == ["1 bad_signing_key"]
+  expect problems_in(`s._domainkey TXT "v=DKIM1; k=rsa; " "p=abc"`).is_empty()
+}
+
+test "a name has one valid DMARC policy, at _dmarc" {
+  good = `TXT "v=DMARC1; P = Reject; rua=mailto:a@example.com"`
+  expect problems_in("_dmarc {good}\n {good}\n TXT other").is_empty()
+  expect problems_in("_dmarc {good}\n TXT \"v=DMARC1;p=none\"") == ["2 bad_mail_policy"]
+  expect problems_in("@ {good}") == ["1 misplaced_mail_policy"]
+
+  bad = each("v=DMARC1; p=none", `"v=dmarc1; p=none"`, `"v=DMARC1 p=none"`, `"v=DMARC1; p=block"`)
+  expect problems_in("_DMARC TXT {bad}") == ["1 bad_mail_policy"]
+}
