@@ -101,3 +101,37 @@ test "trace exits with 1 only if the name is broken" with scenarios {
     }
   })
 }
+
+const bakery: [u8] = embed "../examples/bakery.example.zone"
+const hosting: [u8] = embed "../examples/hosting.example.zone"
+const shop: [u8] = embed "../examples/shop.bakery.example.zone"
+
+test "the example zones" with scenarios {
+  with_tool(() => {
+    write_file("bakery", bakery)
+    write_file("hosting", hosting)
+    write_file("shop", shop)
+    headings = run_command("check bakery hosting shop").stdout
+      .lines()
+      .filter(line => line.ends_with("]"))
+      .map(line => "{line.cut(' ').0} {line.cut_last(' ').1 else ""}")
+    expect headings == [
+      "bakery:8: [missing-dot]",
+      "bakery:9: [sender-list-loop]",
+      "bakery:13: [alias-loop]",
+      "bakery:14: [alias-loop]",
+      "bakery:15: [mixed-alias]",
+      "hosting:7: [sender-list-loop]",
+      "bakery:18: [wildcard-gap]",
+      "bakery:15: [unverified-target]",
+    ]
+  })
+}
+
+test "control characters in a zone don't reach the terminal" with scenarios {
+  with_tool(() => {
+    write_file("a.test", "\u{1B}[2J CNAME \u{1B}x\n@ \u{1B} y\n$\u{1B}\n@ TXT \"v=spf1 \u{1B}\"")
+    output = run_command(each("check a.test", "trace a.test a.test --type txt")).stdout
+    expect output.contains(`\027`) and not output.has(0x1B)
+  })
+}

@@ -1,0 +1,43 @@
+#!/bin/sh
+# Runs the built program on real files: a small zone, and then large and hostile ones.
+set -eu
+
+# Usage: expect_last_line EXIT_CODE LAST_LINE ARGUMENT...
+expect_last_line() {
+  expected="$1 $2"
+  shift 2
+  code=0
+  "$PROGRAM" "$@" > out 2>&1 || code=$?
+  actual="$code $(tail -n 1 out)"
+  [ "$actual" = "$expected" ] || { echo "$*: expected '$expected', but got '$actual'"; exit 1; }
+}
+
+# Writes big.example.zone, repeating an awk statement for each i below the count n.
+make_zone() {
+  printf '@ SOA ns admin 1 2 3 4 5\n@ NS ns\nns A 192.0.2.53\n@ A 192.0.2.1\n' > big.example.zone
+  awk -v n="$1" "BEGIN { for (i = 0; i < n; i++) $2 }" >> big.example.zone
+}
+
+make_zone 1 'print "www CNAME gone"'
+expect_last_line 1 '1 error, 0 warnings, 0 unverified.' check big.example.zone
+grep -q '^big.example.zone:5: error: .*\[missing-target\]$' out
+expect_last_line 1 "Broken: gone.big.example doesn't exist." trace WWW.big.example big.example.zone
+expect_last_line 2 'whydns: missing: no such file or folder' check missing
+
+# 300,000 healthy records.
+make_zone 100000 'printf "h%d A 192.0.2.1\n MX 10 h%d\nwww.h%d CNAME h%d\n", i, i, i, i'
+expect_last_line 0 '0 errors, 0 warnings, 0 unverified.' check big.example.zone
+expect_last_line 0 'Found: h99999.big.example has its own address.' \
+  trace www.h99999.big.example big.example.zone
+
+# One ring of aliases, and one of sender lists.
+make_zone 20000 'printf "h%d CNAME h%d\n", i, (i + 1) % n'
+expect_last_line 1 '20,000 errors, 0 warnings, 0 unverified.' check big.example.zone
+make_zone 50000 'printf "h%d TXT \"v=spf1 include:h%d.big.example\"\n", i, (i + 1) % n'
+expect_last_line 1 '50,000 errors, 0 warnings, 0 unverified.' check big.example.zone
+
+# Each list includes the next one twice, so following them all would take 2^100 lookups. Only the
+# last three stay within the limit.
+make_zone 101 'printf "h%d TXT \"v=spf1 %s\"\n", i,
+  i == n - 1 ? "-all" : "include:h" i + 1 ".big.example include:h" i + 1 ".big.example"'
+expect_last_line 1 '98 errors, 0 warnings, 0 unverified.' check big.example.zone
