@@ -100,12 +100,18 @@ fn Reader.read_entry(edit self, entry: Entry, place: Place) {
   if entry.fault == :open_bracket { @file.is_complete = false }
 
   if directive(entry) is some(word) {
-    check_balance(entry)
-    @read_directive(word, entry.tokens[1..], place)
+    @read_directive(word, entry, place) catch e {
+      // It may have been meant to add or move names.
+      if word != "$TTL" { @file.is_complete = false }
+      fail e
+    }
   } else if entry.tokens.is_empty() {
     check_balance(entry)
   } else {
-    @read_record(entry, place)
+    @read_record(entry, place) catch e {
+      check_balance(entry)  // This matters more than an invalid name, since it can swallow lines.
+      fail e
+    }
   }
 }
 
@@ -113,7 +119,9 @@ fn check_balance(entry: Entry) {
   if entry.fault is some(fault) { fail BadValue.malformed(fault.reason) }
 }
 
-fn Reader.read_directive(edit self, word: Str, arguments: [Token], place: Place) {
+fn Reader.read_directive(edit self, word: Str, entry: Entry, place: Place) {
+  check_balance(entry)
+  arguments = entry.tokens[1..]
   match word {
     "$ORIGIN" => {
       [name] = arguments else fail BadValue.malformed("$ORIGIN needs one name")

@@ -67,12 +67,21 @@ test "a line that can't be read is reported, and the next is still read" {
     ")",
     "$TTL",
     "$TTL soon",
-    "$ORIGIN",
-    "$WHAT 1",
   )
   file = read_example("{bad}\nwww A 192.0.2.1")
   expect file.problems() == ["1 unreadable_line"] and file.is_complete
   expect file.listed().last() == "2 www.example.com A"
+}
+
+test "after a directive that can't be read, any name may exist" {
+  file = read_example("{each("$ORIGIN", "$ORIGIN a..b", "$WHAT 1")}\nwww A 192.0.2.1")
+  expect file.problems() == ["1 unreadable_line"] and not file.is_complete
+  expect file.listed() == ["2 www.example.com A"]
+}
+
+test "an unclosed bracket is reported even on a line with an invalid name" {
+  expect read_example("a..b TXT (\nwww A 192.0.2.1").findings.map(finding => finding.cause)
+    == ["a ( is never closed, so the rest of the file can't be read"]
 }
 
 test "records below an invalid name aren't given to the name before it" {
