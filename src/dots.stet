@@ -30,7 +30,7 @@ pub fn check_value(supplied: Zones, record: Record) -> List<Finding> {
     :target(mention) => {
       doubt = doubt_about(supplied, mention) else return []
       symptom = if doubt.is_caught_by_wildcard {
-        "A wildcard answers for the longer name, so {record.owner.name} leads to the wrong server."
+        targets.wildcard_symptom(record)
       } else {
         targets.symptom(record)
       }

@@ -23,6 +23,8 @@ test "a relative name that was set up is left alone" {
 }
 
 test "a wildcard doesn't hide a forgotten dot" {
+  expect findings_of("@ MX 10 ns.example.com\n* A 192.0.2.1")[0].symptom
+    == "Mail to example.com goes to the wildcard's server, which may refuse it."
   expect problems_in("www CNAME ns.example.com\n* A 192.0.2.1") == ["1 missing_dot"]
   expect problems_in("www CNAME ghs.google.com\n* A 192.0.2.1") == ["1 likely_missing_dot"]
   expect problems_in("www CNAME ghs.google.com\n$INCLUDE more") == ["1 likely_missing_dot"]

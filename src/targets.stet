@@ -56,10 +56,11 @@ fn problem_at_end(supplied: Zones, record: Record, trace: Trace) -> Problem? {
 
 fn end_finding(record: Record, target: Name, trace: Trace, problem: Problem) -> Finding {
   route = if trace.aliases.is_empty() { "" } else { " ({explain.path(trace)})" }
+  conjunction = if problem == :unverified_target { "and" } else { "but" }
   Finding {
     place: record.place,
     problem,
-    cause: "{link(record, target)}, but {explain.ending(trace, :address)}{route}",
+    cause: "{link(record, target)}, {conjunction} {explain.ending(trace, :address)}{route}",
     symptom: if problem == :unverified_target {
       "None if {trace.name} works. If it doesn't: {symptom(record)}"
     } else {
@@ -125,5 +126,15 @@ pub fn symptom(record: Record) -> Text {
     :a | :aaaa | :cname | :alias | :aname if not owner.is_for_a_service() =>
       "Visitors to {owner} get \"server not found\"."
     else => "Whatever relies on {owner}, such as a mail signature or a certificate check, fails."
+  }
+}
+
+// What the customer notices if a wildcard answers in place of this record's target.
+pub fn wildcard_symptom(record: Record) -> Text {
+  owner = record.owner.name
+  if record.kind == :mx {
+    "Mail to {owner} goes to the wildcard's server, which may refuse it."
+  } else {
+    "Whoever uses {owner} reaches the wildcard's server, which may be the wrong one."
   }
 }

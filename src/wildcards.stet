@@ -105,11 +105,7 @@ fn caught_target(supplied: Zones, record: Record) -> Finding? {
     place: record.place,
     problem: :wildcard_target,
     cause: "{targets.link(record, target)}, which doesn't exist, so {star} answers for it",
-    symptom: if record.kind == :mx {
-      "Mail to {record.owner.name} goes to the wildcard's server, which may refuse it."
-    } else {
-      "Whoever uses {record.owner.name} reaches the wildcard's server, which may be the wrong one."
-    },
+    symptom: targets.wildcard_symptom(record),
     advice: "Check the spelling. If it's right, give {target} records of its own.",
   }
 }
