@@ -102,7 +102,9 @@ fn main() -> u8 {
     return io.report(2, "whydns: {system.unquoted_line(e.message)}")
   }
 
-  io.write_stdout(answer.text) catch e { return io.report(3, "whydns: output was lost: {e}") }
+  io.with_stdout(add => add(answer.text)) catch e {
+    return io.report(3, "whydns: output was lost: {e}")
+  }
 
   if answer.is_broken { 1 } else { 0 }
 }

@@ -1,5 +1,5 @@
 // These tests run the real main on a simulated machine.
-import server/scenarios { CommandResult, run_command, write_file }
+import server/scenarios { CommandResult, run_command, start_command, write_file }
 
 const healthy = """
   $TTL 1h
@@ -133,5 +133,13 @@ test "control characters in a zone don't reach the terminal" with scenarios {
     write_file("a.test", "\u{1B}[2J CNAME \u{1B}x\n@ \u{1B} y\n$\u{1B}\n@ TXT \"v=spf1 \u{1B}\"")
     output = run_command(each("check a.test", "trace a.test a.test --type txt")).stdout
     expect output.contains(`\027`) and not output.has(0x1B)
+  })
+}
+
+test "a reader that goes away ends the program quietly" with scenarios {
+  with_tool(() => {
+    process = start_command("check example.com.zone")
+    process.close_output()
+    expect process.wait_for_exit(1m) == 141
   })
 }
