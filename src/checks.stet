@@ -44,6 +44,13 @@ fn check_names(supplied: Zones, zone: Zone, edit found: List<Finding>) {
 }
 
 fn check_record(supplied: Zones, record: Record) -> List<Finding> {
+  // A target outside the supplied zones is reported as unverified, and never as broken.
+  claim if record.value is :target(target) and supplied.is_outside(target.name) {
+    result.all(finding => finding.problem.severity != :error)
+      and (target.name.depth() == 0
+        or result.any(finding => finding.problem.severity == :unverified))
+  }
+
   // A forgotten dot explains whatever else is wrong with the target, so only that is reported.
   forgotten = dots.check_value(supplied, record)
   if not forgotten.is_empty() { return forgotten }

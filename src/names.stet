@@ -32,6 +32,10 @@ pub fn Name.depth(self) -> Size { @labels.size }
 
 // Whether this is `other` or a name below it.
 pub fn Name.is_within(self, other: Name) -> Bool {
+  claim result
+    == (other.depth() <= @depth()
+      and every at in 0..other.depth() { @labels[at] == other.labels[at] })
+
   other.depth() <= @depth() and @labels[..other.depth()] == other.labels[..]
 }
 

@@ -48,8 +48,24 @@ pub data Trace { aliases: List<Alias>, name: Name, end: End }
 type Step = follow(Alias) | stop(End)
 
 pub fn resolve(supplied: Zones, start: Name, question: Question) -> Trace {
+  claim terminates
+
+  // A name outside the supplied zones is unverified, whether it's asked for or aliases lead to it.
+  claim supplied.is_outside(result.name) == (result.end is :unverified(:outside))
+  claim if supplied.is_outside(start) { result.name == start and result.aliases.is_empty() }
+
+  // What's called a loop is an unbroken chain of aliases that comes back to one of its own names.
+  claim is_chain(start, result.aliases, result.name)
+  claim if result.end is :circular {
+    any alias in result.aliases { alias.name == result.name }
+  }
+
   var aliases = List<Alias>(), name = start
   loop {
+    invariant aliases.size <= max_aliases and is_chain(start, aliases, name)
+    invariant if supplied.is_outside(start) { name == start and aliases.is_empty() }
+    decreases max_aliases - aliases.size
+
     match step(supplied, name, question) {
       :stop(end) => return Trace { aliases, name, end }
       :follow(alias) => {
@@ -66,7 +82,19 @@ pub fn resolve(supplied: Zones, start: Name, question: Question) -> Trace {
   }
 }
 
+spec fn is_chain(start: Name, aliases: [Alias], end: Name) -> Bool {
+  if aliases.size == 0 { return start == end }
+
+  aliases[0].name == start
+    and aliases[aliases.size - 1].next == end
+    and every at in 1..aliases.size { aliases[at].name == aliases[at - 1].next }
+}
+
 fn step(supplied: Zones, name: Name, question: Question) -> Step {
+  claim supplied.is_outside(name) == (result is :stop(:unverified(:outside)))
+  claim result is not :stop(:circular)
+  claim if result is :follow(alias) { alias.name == name }
+
   zone = supplied.holder(name) else return :stop(:unverified(:outside))
   outcome: Step = match zone.find(name) {
     :delegated(cut) => return :stop(:unverified(:delegated(cut)))

@@ -23,26 +23,55 @@ pub type Zone {
   pub readonly nodes: Map<Name, Node>,
   pub readonly strays: List<Record>,  // Records whose names are outside the zone.
 }
+  // The names between the apex and any name that exists all exist too.
+  claim has_ancestors(@nodes, @apex)
+
+spec fn has_ancestors(nodes: Map<Name, Node>, apex: Name) -> Bool {
+  every name, _ in nodes {
+    every depth in apex.depth()..name.depth() { nodes.has(name.ancestor(depth)) }
+  }
+}
 
 pub fn Zone.new(apex: Name, file: Size, take all: List<Record>, is_complete: Bool) -> Zone {
+  claim result.apex == apex
+  claim every record in old all {
+    if record.owner.name.is_within(apex) { result.nodes.has(record.owner.name) }
+  }
+
   var nodes = Map<Name, Node>(), strays = List<Record>()
   nodes[apex] = Node { place: Place { file, line: 1 } }
-  for record in take all {
-    owner = record.owner.name
-    place = record.place
-    if not owner.is_within(apex) {
+  for at, record in take all {
+    invariant has_ancestors(nodes, apex)
+    invariant every done in (old all)[..at] {
+      if done.owner.name.is_within(apex) { nodes.has(done.owner.name) }
+    }
+
+    if record.owner.name.is_within(apex) {
+      add_record(edit nodes, apex, record)
+    } else {
       strays.push(record)
-      continue
     }
-
-    for depth in apex.depth()..owner.depth() {
-      _ = nodes.get_or_insert(owner.ancestor(depth), Node { place })
-    }
-
-    nodes.get_or_insert(owner, Node { place }).sets.get_or_insert(record.kind, []).push(record)
   }
 
   Zone { apex, file, is_complete, nodes, strays }
+}
+
+fn add_record(edit nodes: Map<Name, Node>, apex: Name, take record: Record) {
+  claim if has_ancestors(old nodes, apex) { has_ancestors(nodes, apex) }
+  claim nodes.has((old record).owner.name)
+  claim every name, _ in old nodes { nodes.has(name) }
+
+  owner = record.owner.name
+  place = record.place
+  for depth in apex.depth()..owner.depth() {
+    invariant if has_ancestors(old nodes, apex) { has_ancestors(nodes, apex) }
+    invariant every done in apex.depth()..depth { nodes.has(owner.ancestor(done)) }
+    invariant every name, _ in old nodes { nodes.has(name) }
+
+    _ = nodes.get_or_insert(owner.ancestor(depth), Node { place })
+  }
+
+  nodes.get_or_insert(owner, Node { place }).sets.get_or_insert(record.kind, []).push(record)
 }
 
 // Each case but `missing` holds the name of the node that decides the answer.
@@ -55,6 +84,13 @@ pub type Match =
 
 pub fn Zone.find(self, name: Name) -> Match {
   require name.is_within(@apex)
+
+  // A wildcard never answers for a name that has records, or that has a name below it.
+  claim if result is :wildcard(_) | :missing {
+    every other, _ in @nodes { not other.is_within(name) }
+  }
+
+  claim if result is :exact(found) { found == name }
 
   for depth in @apex.depth()..name.depth() {
     above = name.ancestor(depth)
@@ -76,6 +112,11 @@ pub fn Zone.delegates(self, name: Name) -> Bool {
 }
 
 pub type Zones { pub readonly by_apex: Map<Name, Zone> }
+  claim every apex, zone in @by_apex { zone.apex == apex }
+
+pub spec fn Zones.is_outside(self, name: Name) -> Bool {
+  every apex, _ in @by_apex { not name.is_within(apex) }
+}
 
 pub data RepeatedZone { apex: Name }
 
@@ -92,7 +133,18 @@ pub fn Zones.add(edit self, take zone: Zone) {
 pub fn Zones.holder(self, name: Name) -> read Zone? {
   from self
 
+  claim (result is none) == @is_outside(name)
+  claim if result is some(zone) {
+    name.is_within(zone.apex) and every apex, _ in @by_apex {
+      if name.is_within(apex) { apex.depth() <= zone.apex.depth() }
+    }
+  }
+
   for depth in reverse 0..name.depth() + 1 {
+    invariant every apex, _ in @by_apex {
+      if name.is_within(apex) { apex.depth() < depth }
+    }
+
     if @by_apex.get(name.ancestor(depth)) is some(zone) { return zone }
   }
 
