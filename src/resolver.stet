@@ -54,6 +54,8 @@ pub fn resolve(supplied: Zones, start: Name, question: Question) -> Trace {
   claim supplied.is_outside(result.name) == (result.end is :unverified(:outside))
   claim if supplied.is_outside(start) { result.name == start and result.aliases.is_empty() }
 
+  claim is_justified(supplied, result.name, result.end)
+
   // What's called a loop is an unbroken chain of aliases that comes back to one of its own names.
   claim is_chain(start, result.aliases, result.name)
   claim if result.end is :circular {
@@ -82,6 +84,20 @@ pub fn resolve(supplied: Zones, start: Name, question: Question) -> Trace {
   }
 }
 
+spec fn is_justified(supplied: Zones, name: Name, end: End) -> Bool {
+  match end {
+    // Another name's records are used only if this one doesn't exist.
+    :answered(source) | :no_such_records(source) => supplied.holder(name) is some(zone)
+      and zone.keeps(name)
+      and (source == name or zone.lacks(name))
+    :no_such_name => supplied.holder(name) is some(zone)
+      and zone.keeps(name)
+      and zone.lacks(name)
+      and zone.is_complete
+    else => true
+  }
+}
+
 spec fn is_chain(start: Name, aliases: [Alias], end: Name) -> Bool {
   if aliases.size == 0 { return start == end }
 
@@ -93,6 +109,7 @@ spec fn is_chain(start: Name, aliases: [Alias], end: Name) -> Bool {
 fn step(supplied: Zones, name: Name, question: Question) -> Step {
   claim supplied.is_outside(name) == (result is :stop(:unverified(:outside)))
   claim result is not :stop(:circular)
+  claim if result is :stop(end) { is_justified(supplied, name, end) }
   claim if result is :follow(alias) { alias.name == name }
 
   zone = supplied.holder(name) else return :stop(:unverified(:outside))

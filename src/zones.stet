@@ -82,17 +82,31 @@ pub type Match =
   | redirected(Name)  // A DNAME record above the name makes it an alias.
   | missing
 
+// Whether neither the name nor any name below it has records.
+pub spec fn Zone.lacks(self, name: Name) -> Bool {
+  every other, _ in @nodes { not other.is_within(name) }
+}
+
+// Whether no NS records below the apex hand the name to other servers.
+pub spec fn Zone.keeps(self, name: Name) -> Bool {
+  every other, node in @nodes {
+    if other.depth() > @apex.depth() and name.is_within(other) { not node.sets.has(:ns) }
+  }
+}
+
 pub fn Zone.find(self, name: Name) -> Match {
   require name.is_within(@apex)
 
   // A wildcard never answers for a name that has records, or that has a name below it.
-  claim if result is :wildcard(_) | :missing {
-    every other, _ in @nodes { not other.is_within(name) }
-  }
-
+  claim if result is :wildcard(_) | :missing { @lacks(name) }
+  claim if result is :exact(_) | :wildcard(_) | :missing { @keeps(name) }
   claim if result is :exact(found) { found == name }
 
   for depth in @apex.depth()..name.depth() {
+    invariant every other, node in @nodes {
+      if @apex.depth() < other.depth() < depth and name.is_within(other) { not node.sets.has(:ns) }
+    }
+
     above = name.ancestor(depth)
     if @delegates(above) { return :delegated(above) }
     if @nodes[above].has(:dname) { return :redirected(above) }
