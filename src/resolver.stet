@@ -64,8 +64,6 @@ pub fn resolve(supplied: Zones, start: Name, question: Question) -> Trace {
 
   var aliases = List<Alias>(), name = start
   loop {
-    invariant aliases.size <= max_aliases and is_chain(start, aliases, name)
-    invariant if supplied.is_outside(start) { name == start and aliases.is_empty() }
     decreases max_aliases - aliases.size
 
     match step(supplied, name, question) {

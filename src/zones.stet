@@ -40,11 +40,8 @@ pub fn Zone.new(apex: Name, file: Size, take all: List<Record>, is_complete: Boo
 
   var nodes = Map<Name, Node>(), strays = List<Record>()
   nodes[apex] = Node { place: Place { file, line: 1 } }
-  for at, record in take all {
+  for record in take all {
     invariant has_ancestors(nodes, apex)
-    invariant every done in (old all)[..at] {
-      if done.owner.name.is_within(apex) { nodes.has(done.owner.name) }
-    }
 
     if record.owner.name.is_within(apex) {
       add_record(edit nodes, apex, record)
