@@ -8,6 +8,7 @@ pub type Severity = error | warning | unverified
 pub table Problem           | severity: Severity {
   unreadable_line           | :error
   address_as_name           | :error
+  url_as_name               | :error
   skipped_line              | :unverified
   missing_dot               | :error
   likely_missing_dot        | :warning

@@ -82,7 +82,7 @@ pub fn Record.target(self) -> read Name? {
   if @value is :target(mention) { mention.name } else { none }
 }
 
-pub type BadValue = malformed(Text) | address_as_name(Text) | long_string(Int)
+pub type BadValue = malformed(Text) | address_as_name(Text) | url_as_name(Text) | long_string(Int)
 
 // Shows tokens much as they were written, in printable ASCII.
 pub fn show(tokens: [Token]) -> Text {
@@ -147,6 +147,8 @@ fn parse_target(token: Token, origin: Name) -> Mention {
   if addr.parse(token.text.strip_suffix(".") else token.text) is some(address) {
     fail BadValue.address_as_name("{address}")
   }
+
+  if token.text.contains("://") { fail BadValue.url_as_name(show([token])) }
 
   parse_name(token, origin)
 }

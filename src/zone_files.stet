@@ -229,6 +229,13 @@ fn unreadable(place: Place, failure: BadValue) -> Finding {
       symptom: refused,
       advice: "Split it into several quoted strings in the same record.",
     }
+    :url_as_name(url) => Finding {
+      place,
+      problem: :url_as_name,
+      cause: "{url} is a web address, and this record needs a name",
+      symptom: "Visitors get \"server not found\" or the wrong site, and aren't redirected.",
+      advice: "Use just the server's name. Only a web server can redirect to a page.",
+    }
     :address_as_name(address) => Finding {
       place,
       problem: :address_as_name,

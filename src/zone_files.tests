@@ -118,3 +118,8 @@ test "every line gives a record or a finding" (lines: List<List<Word>>) {
     expect text.is_blank() or is_read != is_reported
   }
 }
+
+test "an address or a URL isn't a name" {
+  expect read_example("@ MX 10 192.0.2.1\nwww CNAME https://example.net/shop").problems()
+    == ["1 address_as_name", "2 url_as_name"]
+}
