@@ -19,3 +19,29 @@
    Nothing else is called a loop.
 5. Every finding gives me the line, and the symptom that the customer would notice.
 6. A line that the checker can't read is reported, and never passed over in silence.
+
+## Other rules
+
+- `$INCLUDE` and `$GENERATE` aren't followed. In a zone that has one, an unclosed `(` or an
+  unreadable directive other than `$TTL`, a name that's missing or that a wildcard would answer for
+  is unverified.
+- A record whose value can't be read, or is in `\#` form, still makes its name exist. An answer that
+  depends on it is unverified.
+- Values are read for A, AAAA, CNAME, DNAME, ALIAS, ANAME, NS, MX, SRV, PTR, SOA, TXT and SPF. Other
+  known types only need to have one. An unknown type, or a class other than IN, is an error.
+- Only the case of A to Z is ignored, as in DNS. Other bytes are shown as `\DDD`, and international
+  names have to be written in their `xn--` form.
+- A name is answered by the closest supplied zone, even if its parent doesn't delegate to it.
+- Two files for the same zone are refused.
+- ALIAS and ANAME are followed for addresses only, and may sit beside other records.
+- A chain of more than 10 aliases gets a warning. One that hasn't ended after 32 is an error
+  wherever it leads, and a loop that long is reported as such a chain.
+- A target that doesn't exist is blamed on a forgotten dot if, with the dot, it would be in a
+  supplied zone or end in a common or two-letter top-level domain. In the second case it's only a
+  warning if a wildcard or an unread line may answer for the longer name.
+- After a forgotten dot in `$ORIGIN` or the SOA record's own name, the file is read as it was meant.
+- The targets of records that are never served, and the names in an SOA record, aren't followed.
+- Names with a part that begins with `_` aren't expected to have an address.
+- A sender list is judged for a sender that matches none of its terms. A list outside the supplied
+  zones counts as one lookup, and a term with a macro is unverified.
+- Findings are listed by severity, then by file and line. One about a whole zone is on line 1.
