@@ -54,7 +54,8 @@ An **error** can't work, a **warning** probably isn't what the customer meant, a
 Proved, for all zones once they've been read:
 
 - No name is held with a capital letter A to Z in it.
-- Looking a name up never uses a wildcard if that name, or one below it, has a record in its zone.
+- A zone never matches a name to a wildcard if that name, or one below it, has a record there. A
+  lookup's final answer never comes from a wildcard in that case either.
 - A record whose target is outside the supplied zones gets an unverified finding from the checks
   of that target, and no error. (The target `.`, which means "no service", needs no finding.)
 - A lookup that aliases lead outside the supplied zones ends as unverified. It only ends with "no
@@ -63,7 +64,8 @@ Proved, for all zones once they've been read:
 
 Checked as each finding is made: it has a line number and a symptom.
 
-Only tested: reading the files, which records get checked, the wording, and every other check. That
+Only tested: reading the files, that wildcards do answer where they should, that each alias is
+followed to the right name, which records get checked, the wording, and every other check. That
 includes sender lists and their outside targets, and which finding comes from a lookup that began
 inside the supplied zones. Lookups, the findings for a mail server, and loops and lookup counts in
 sender lists are compared with plain models on generated zones. Generated zones also test that
