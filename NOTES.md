@@ -32,6 +32,8 @@
 - Only the case of A to Z is ignored, as in DNS. Other bytes are shown as `\DDD`, and international
   names have to be written in their `xn--` form.
 - A name is answered by the closest supplied zone, even if its parent doesn't delegate to it.
+- A second SOA record at the zone's top is harmless if it has the first one's names and numbers,
+  however they're spelled. One that can't be read is only reported as that.
 - Two files for the same zone are refused.
 - ALIAS and ANAME are followed for addresses only, and may sit beside other records.
 - A chain of more than 10 aliases gets a warning. One that hasn't ended after 32 is an error

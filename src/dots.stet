@@ -38,7 +38,7 @@ pub fn check_value(supplied: Zones, record: Record) -> List<Finding> {
       [finding(record, mention, doubt, symptom)]
     }
     // Ordinary lookups don't use these two names, so a mistake in one is only a warning.
-    :authority(server, contact) => [server, contact].filter_map(mention => {
+    :authority(soa) => [soa.server, soa.contact].filter_map(mention => {
       doubt = Doubt { ..try doubt_about(supplied, mention), problem: :likely_missing_dot }
       finding(
         record,

@@ -34,10 +34,12 @@ pub fn check_node(zone: Zone, name: Name, node: Node) -> List<Finding> {
   if mixed_alias(name, node, name == zone.apex) is some(finding) { found.push(finding) }
   for kind in [Kind.cname, Kind.dname] { found.append(rival_aliases(node.of_kind(kind))) }
 
-  // A zone transfer ends by repeating its SOA record, so an exact copy is harmless.
+  // A zone transfer ends by repeating its SOA record, so a copy is harmless.
   authorities = node.of_kind(:soa)
+  first = authorities.first_where(record => record.authority() is not none)?.authority()
   for record in authorities {
-    if name == zone.apex and record.written_value == authorities[0].written_value { continue }
+    differs = record.authority() is some(own) and first is some(other) and not own.is_same_as(other)
+    if name == zone.apex and not differs { continue }
 
     found.push(Finding {
       place: record.place,

@@ -34,6 +34,31 @@ test "a zone has one SOA record" {
   expect problems_in("@ {soa}\n{each("sub {soa}", "@ SOA ns admin 2 2 3 4 5")}") == ["2 extra_soa"]
 }
 
+test "a copy of the SOA record is harmless however it's spelled" {
+  zone = "@ SOA ns admin 1 2h 15m 2w 5m\n@ SOA "
+  same = each(
+    "NS ADMIN 1 2H 15m 2w 5m",
+    "ns.example.com. admin 1 2h 15m 2w 5m",
+    "ns admin 01 7200 900 14d 300",
+  )
+  expect problems_in(zone + same).is_empty()
+}
+
+test "an SOA record that means something else is another, even if it's spelled the same" {
+  zone = "@ SOA ns admin 1 2 3 4 5\n"
+  other =
+    each("ns2 admin 1 2 3 4 5", "ns root 1 2 3 4 5", "ns admin 1 9 3 4 5", "ns admin 1 2 3 4 9")
+  expect problems_in("{zone}@ SOA {other}") == ["2 extra_soa"]
+  expect problems_in("{zone}$ORIGIN eu\nexample.com. SOA ns admin 1 2 3 4 5\n$ORIGIN example.com.")
+    == ["3 extra_soa"]
+}
+
+test "an SOA record that can't be read isn't compared" {
+  zone = "@ SOA ns admin\n@ SOA NS admin\n@ SOA ns admin 1 2 3 4 5"
+  expect problems_in(zone).is_empty()
+  expect problems_in("{zone}\n@ SOA ns admin 2 2 3 4 5") == ["4 extra_soa"]
+}
+
 test "a zone needs SOA and NS records, unless they may be in lines that weren't read" {
   expect checks.run_all(zones_of(["@ A 192.0.2.1"])).map(finding => finding.cause)
     == ["example.com has no SOA record", "example.com has no NS record"]

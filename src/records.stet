@@ -65,10 +65,21 @@ pub fn parse_kind(word: [u8]) -> Kind {
   Kind.from_name(word.lower_ascii().utf8_lossy()) else :unknown
 }
 
+// An SOA record's value. Its four times are in seconds.
+pub data Authority { server: Mention, contact: Mention, serial: u32, times: List<u32> }
+
+// Whether a server would take the two as one record, however each was spelled.
+pub fn Authority.is_same_as(self, other: Authority) -> Bool {
+  @server.name == other.server.name
+    and @contact.name == other.contact.name
+    and @serial == other.serial
+    and @times == other.times
+}
+
 pub type Value =
   | address(addr.Addr)
   | target(Mention)
-  | authority(server: Mention, contact: Mention)
+  | authority(Frozen<Authority>)
   | text(List<u8>)  // A TXT record's strings, joined as their readers join them.
   | other           // The checker has no use for the value.
   | unread          // The line couldn't be read, so nothing can be concluded from it.
@@ -80,6 +91,10 @@ pub data Record { place: Place, owner: Mention, kind: Kind, value: Value, writte
 
 pub fn Record.target(self) -> read Name? {
   if @value is :target(mention) { mention.name } else { none }
+}
+
+pub fn Record.authority(self) -> read Authority? {
+  if @value is :authority(authority) { authority } else { none }
 }
 
 pub type BadValue = malformed(Text) | address_as_name(Text) | url_as_name(Text) | long_string(Int)
@@ -124,11 +139,13 @@ pub fn parse_value(kind: Kind, tokens: [Token], origin: Name) -> Value {
       :target(parse_target(tokens[3], origin))
     }
     :soa => {
-      if tokens.size != 7 or not is_u32(tokens[2]) or not tokens[3..].all(is_duration) {
-        fail expected(kind, "a server, a contact, a serial number and four times")
-      }
+      fields = "a server, a contact, a serial number and four times"
+      if tokens.size != 7 { fail expected(kind, fields) }
 
-      :authority(parse_name(tokens[0], origin), parse_name(tokens[1], origin))
+      serial = parse_u32(tokens[2]) else fail expected(kind, fields)
+      times = tokens[3..].map(token => parse_duration(token) else fail expected(kind, fields))
+      (server, contact) = (parse_name(tokens[0], origin), parse_name(tokens[1], origin))
+      :authority(Frozen.of(Authority { server, contact, serial, times }))
     }
     :txt | :spf => :text(tokens.flat_map(parse_string))
     else => :other
@@ -167,18 +184,20 @@ fn parse_string(token: Token) -> List<u8> {
 }
 
 fn is_u16(token: Token) -> Bool { token.text.to_u64() is some(n) and u16.of(n) is not none }
-fn is_u32(token: Token) -> Bool { token.text.to_u64() is some(n) and u32.of(n) is not none }
+fn parse_u32(token: Token) -> u32? { u32.of(try token.text.to_u64()) }
+
+pub fn is_duration(token: Token) -> Bool { parse_duration(token) is not none }
 
 // Accepts seconds, such as 3600, or numbers with units, such as 1h30m, that fit in 32 bits.
-pub fn is_duration(token: Token) -> Bool {
+fn parse_duration(token: Token) -> u32? {
   var seconds: i128 = 0, rest = token.text
   loop {
     digits = rest.find_where(byte => not byte.is_digit()) else rest.size
-    count = rest[..digits].to_u64() else return false
-    unit = unit_seconds((rest.get(digits) else 's').lower_ascii()) else return false
+    count = try rest[..digits].to_u64()
+    unit = try unit_seconds((rest.get(digits) else 's').lower_ascii())
     seconds += i128(count) * unit
-    if seconds > u32.max_value() { return false }
-    if digits + 1 >= rest.size { return true }
+    total = try u32.of(seconds)
+    if digits + 1 >= rest.size { return total }
 
     rest = rest[digits + 1..]
   }

@@ -37,7 +37,9 @@ test "strings are joined with nothing between them, and each has a limit" {
 }
 
 test "an SOA record has seven fields" {
-  expect value_of("SOA ns admin 4294967295 1H 15m 2w1d 300") is :authority(_, _)
+  expect value_of("SOA ns admin 4294967295 1H 15m 2w1d 300") is :authority(soa)
+    and soa.serial == 4_294_967_295
+    and soa.times == [3600, 900, 1_296_000, 300]
   expect value_of(each("SOA ns admin 1 2 3 4", "SOA ns admin 4294967296 2 3 4 5")) fails :malformed(
     _
   )
