@@ -9,6 +9,10 @@
   written where a name must go, and is an error.
 - **Does a name "exist in its own right" if only names below it have records?** Yes, as in RFC 4592.
   A record for `_dmarc.shop` stops `*` from answering for `shop`.
+- **Are two sender lists at one name the same, if a name in them differs only in case?** Rule 1
+  would say so, but DNS compares a TXT record's text byte by byte. It serves both, and receivers
+  then reject the list. Keeping quiet would hide broken mail, so it's an error, though an exact copy
+  isn't. The same goes for two DMARC policies.
 
 ## Rules that must always hold
 
@@ -30,7 +34,8 @@
 - Values are read for A, AAAA, CNAME, DNAME, ALIAS, ANAME, NS, MX, SRV, PTR, SOA, TXT and SPF. Other
   known types only need to have one. An unknown type, or a class other than IN, is an error.
 - Only the case of A to Z is ignored, as in DNS. Other bytes are shown as `\DDD`, and international
-  names have to be written in their `xn--` form.
+  names have to be written in their `xn--` form. Where a finding or a trace quotes the file, it
+  keeps the file's capitals.
 - A name is answered by the closest supplied zone, even if its parent doesn't delegate to it.
 - A second SOA record at the zone's top is harmless if it has the first one's names and numbers,
   however they're spelled. One that can't be read is only reported as that.

@@ -16,6 +16,16 @@ pub fn zones_of(texts: [Str]) -> Zones {
   supplied
 }
 
+// What reading the files finds, and then what the checks do.
+pub fn every_finding(texts: [Text]) -> List<Finding> {
+  var found = List<Finding>()
+  for position, text in texts {
+    found.extend(zone_files.read(text, position, "example.com", none).findings)
+  }
+
+  found + checks.run_all(zones_of(texts.map(text => text[..])))
+}
+
 // A name with no final dot is in example.com.
 pub fn name_of(written: Str) -> names.Name {
   names.parse_mention(written, names.parse("example.com")).name

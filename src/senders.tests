@@ -60,6 +60,11 @@ test "a name has one list at most" {
   expect problems_in(list("@", "a") + list("@", "a")).is_empty()
 }
 
+test "two lists that differ only in case are two records, so receivers give up" {
+  expect problems_in(list("@", "a:ns.example.com") + list("@", "a:NS.example.com"))
+    == ["2 rival_sender_lists"]
+}
+
 test "ten lookups are allowed, and a list that's included twice counts twice" {
   included = list("x", "a:example.com ".repeat(4))
   twice = "include:x.example.com ".repeat(2)

@@ -65,7 +65,8 @@ fn stated_origin(all: [Entry]) -> Name? {
 
 // Understands the usual names, such as db.example.com and example.com.zone.
 fn suggested_origin(file_name: Str) -> Name? {
-  (whole, after_slash) = file_name.cut_last('/')
+  path = file_name.lower_ascii()
+  (whole, after_slash) = path.cut_last('/')
   base = (after_slash else whole).trim_prefix("db.")
   (stem, extension) = base.cut_last('.')
   full_name(if extension is some("zone" | "db" | "txt" | "hosts" | "dns") { stem } else { base })

@@ -41,6 +41,7 @@ test "the zone's name comes from the option, the contents or the file name" {
   expect apex_of("$ORIGIN .\nb.test {soa}", "c.test") == "b.test"
   expect apex_of("@ {soa}", each("c.test", "a.b/db.c.test", "C.test.zone", "c.test.txt"))
     == "c.test"
+  expect apex_of("@ {soa}", each("C.TEST.ZONE", "DB.C.TEST")) == "c.test"
   expect apex_of("@ {soa}", each("customer.zone", "a.b/customer")) fails :no_name
 }
 

@@ -1,0 +1,111 @@
+// Tests the rules that hold of any file, on drawn files with every kind of line and of mistake.
+import random { Rng }
+import ./findings { Finding }
+import ./resolver { Question }
+import ./samples { every_finding, name_of, zones_of }
+
+// Relative names, complete ones, and those that have lost their dot.
+const spellings: List<Text> = """
+  @ a b ns www * *.a a.b _dmarc a.example.com. b.example.com. ns.example.com. a.example.com
+  example.com example.net. a.example.net. mail.example.org. mail.example.org a..b
+  """.words()
+  .map(word => "{word}")
+
+const domains: List<Text> = [
+  "example.com", "a.example.com", "b.example.com", "x.a.example.com", "example.net", "example.org",
+]
+
+// Each N is a name, and each D is a domain.
+const patterns: List<Text> = [
+  "N a 192.0.2.1",
+  "N 1h in a 10.0.0.1",
+  "  aaaa 2001:db8::1",
+  "N cname N",
+  "N dname N",
+  "N alias N",
+  "N aname N",
+  "N ns N",
+  "N mx 10 N",
+  "N srv 0 0 1 N",
+  "N ptr N",
+  "@ soa ns admin 1 2h 15m 2w 5m",
+  "N soa N N 1 2h 15m 2w 5m",
+  "N txt \"v=spf1 include:D -all\"",
+  "N txt \"v=spf1 a:D mx:D exists:D redirect=D\"",
+  "N txt \"v=spf1 +all include:D\"",
+  "N spf \"v=spf1 include:D\"",
+  "N cnmae N",
+  "$origin N",
+  "$include more",
+]
+
+fn pick(edit rng: Rng, choices: [Text]) -> Text { choices[rng.below(choices.size)] }
+
+fn draw_line(edit rng: Rng) -> Text {
+  var line = ""
+  for letter in pick(edit rng, patterns).char_list() {
+    match letter {
+      'N' => line.add(pick(edit rng, spellings))
+      'D' => line.add(pick(edit rng, domains))
+      else => line.push_char(letter)
+    }
+  }
+
+  line
+}
+
+// Returns each file's lines, in lower case. Some are repeated, since copies get compared.
+fn draw_files(edit rng: Rng) -> List<List<Text>> {
+  ["example.com.", "a.example.com.", "example.net."].first_items(1 + rng.below(3)).map(apex => {
+    var lines: List<Text> = ["$origin {apex}", "@ soa ns admin 1 2h 15m 2w 5m"]
+    for _ in 0..rng.below(12) {
+      line = if rng.chance(0.2) { pick(edit rng, lines) } else { draw_line(edit rng) }
+      lines.push(line)
+    }
+
+    lines
+  })
+}
+
+fn with_capitals(edit rng: Rng, text: Str) -> Text {
+  var mixed = ""
+  for at in 0..text.size {
+    if rng.chance(0.5) {
+      mixed.add(text[at..at + 1].upper_ascii())
+    } else {
+      mixed.add(text[at..at + 1])
+    }
+  }
+
+  mixed
+}
+
+// To DNS, texts that differ in case are different records (see NOTES.md). So each copy of a text
+// gets the same capitals, which depend on `salt`.
+fn recased(edit rng: Rng, salt: u64, line: Str) -> Text {
+  (start, some(text)) = line.cut('"') else return with_capitals(edit rng, line)
+  var same_each_time = random.new(salt)
+  "{with_capitals(edit rng, start)}\"{with_capitals(edit same_each_time, text)}"
+}
+
+// A cause may quote the file, as it was written.
+fn with_plain_quotes(found: [Finding]) -> List<Finding> {
+  found.map(finding => Finding { ..finding, cause: finding.cause.lower_ascii() })
+}
+
+test "letter case changes no finding and no lookup, on any kind of line" (seed: u64) {
+  var rng = random.new(seed)
+  files = draw_files(edit rng)
+  plain = files.map(lines => lines.join("\n"))
+  mixed = files.map(lines => lines.map(line => recased(edit rng, seed, line)).join("\n"))
+  expect with_plain_quotes(every_finding(mixed)) == with_plain_quotes(every_finding(plain))
+
+  (plain_zones, mixed_zones) =
+    (zones_of(plain.map(text => text[..])), zones_of(mixed.map(text => text[..])))
+  for domain in domains {
+    question = Question.all[rng.below(Question.all.size)]
+    expected = resolver.resolve(plain_zones, name_of("{domain}."), question)
+    trace = resolver.resolve(mixed_zones, name_of(with_capitals(edit rng, "{domain}.")), question)
+    expect trace.name == expected.name and trace.end == expected.end
+  }
+}
