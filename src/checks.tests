@@ -1,112 +1,53 @@
-// Compares the checker with slow, plain models, on small generated zones. The models work on the
-// text of names, and call none of the program's code.
-import ./resolver
-import ./samples { findings_of, name_of, problems_in, zones_of }
+// Compares the checker with slow, plain models, on small generated zones.
+import ./model { Host, Outcome, Row, Wanted, World }
+import ./resolver { Question }
+import ./samples { every_finding, name_of, problems_in, zones_of }
 
-// There are few names, so that records often meet.
-table Host  | text: Str {
-  a         | "a.example.com."
-  b         | "b.example.com."
-  star      | "*.example.com."
-  a_a       | "a.a.example.com."
-  b_a       | "b.a.example.com."
-  star_a    | "*.a.example.com."
-  a_b_a     | "a.b.a.example.com."
-  a_b       | "a.b.example.com."
-  star_b    | "*.b.example.com."
-  elsewhere | "a.example.net."
-}
-
-type Data = address | note | alias(Host) | delegation
-
-data Row { owner: Host, data: Data }
-
-const apex = "example.com."
-
-fn zone_text(rows: [Row]) -> Text {
-  rows
-    .map(row => match row.data {
-      :address => "{row.owner.text} A 192.0.2.1\n"
-      :note => "{row.owner.text} TXT note\n"
-      :alias(target) => "{row.owner.text} CNAME {target.text}\n"
-      :delegation => "{row.owner.text} NS ns.example.org.\n"
-    })
-    .join("")
-}
-
-fn is_at_or_below(name: Str, above: Str) -> Bool { name == above or name.ends_with(".{above}") }
-
-fn exists(rows: [Row], name: Str) -> Bool {
-  name == apex or rows.any(row => is_at_or_below(row.owner.text, name))
-}
-
-fn is_delegated(rows: [Row], name: Str) -> Bool {
-  rows.any(row => row.data == :delegation and is_at_or_below(name, row.owner.text))
-}
-
-fn source_of(rows: [Row], name: Str) -> Text {
-  if exists(rows, name) { return name }
-
-  var encloser = name
-  while not exists(rows, encloser) { encloser = encloser.cut('.').1 else panic("the apex exists") }
-  "*.{encloser}"
-}
-
-type Outcome = found(Text) | no_address(Text) | no_name | endless | unknown
-
-fn model(rows: [Row], start: Host) -> Outcome {
-  var name = start.text
-  for _ in 0..=Host.all.size {
-    if not is_at_or_below(name, apex) or is_delegated(rows, name) { return :unknown }
-
-    source = source_of(rows, name)
-    if not exists(rows, source) { return :no_name }
-    if is_delegated(rows, source) { return :unknown }
-
-    own = rows.filter(row => row.owner.text == source)
-    some(Row { data: :alias(target), .. }) = own.first_where(row => row.data is :alias(_)) else {
-      return if own.any(row => row.data == :address) { :found(source) } else { :no_address(source) }
-    }
-
-    name = target.text
-  }
-
-  :endless
-}
-
-test "names resolve as in the model" (rows: List<Row>) {
-  supplied = zones_of([zone_text(rows) + "@ TXT note"])
+test "names resolve as in the model" (world: World, wanted: Wanted) {
+  supplied = zones_of(world.texts().map(text => text[..]))
+  question = Question.from_name(wanted.name) else panic("they have the same names")
   for host in Host.all {
-    outcome: Outcome = match resolver.resolve(supplied, name_of(host.text), :address).end {
+    trace = resolver.resolve(supplied, name_of(host.text), question)
+    outcome: Outcome = match trace.end {
       :answered(source) => :found("{source}.")
-      :no_such_records(source) => :no_address("{source}.")
+      :no_such_records(source) => :no_records("{source}.")
       :no_such_name => :no_name
-      :circular => :endless
+      :circular => :circle
+      :too_many_aliases => :endless
       :unverified(_) => :unknown
-      :too_many_aliases | :name_too_long => panic("there are too few names for that")
+      :name_too_long => panic("the names are too short for that")
     }
 
-    expect outcome == model(rows, host)
+    path = trace.aliases.map(alias => "{alias.name}.") + ["{trace.name}."]
+    expect model.Lookup { path, outcome } == world.look_up(host.text, wanted)
   }
 }
 
-test "a mail server is judged as in the model" (rows: List<Row>, server: Host) {
-  problems = findings_of("@ MX 10 {server.text}\n{zone_text(rows)}\n")
-    .filter(finding => finding.place.line == 1 and finding.problem.severity != :warning)
+test "a mail server is judged as in the model" (drawn: World, server: Host) {
+  world = World { ..drawn, rows: [Row { owner: :top, data: :mail(server) }] + drawn.rows }
+  problems = every_finding(world.texts())
+    .filter(finding => (finding.place.file, finding.place.line) == world.place_of(0))
+    .filter(finding => finding.problem.severity != :warning)
     .map(finding => finding.problem.name)
-  expected: List<Str> = match model(rows, server) {
+  expected: List<Str> = match world.look_up(server.text, :address).outcome {
     :found(_) => []
-    :no_address(_) => ["missing_address"]
+    :no_records(_) => ["missing_address"]
     :no_name => ["missing_target"]
-    :endless => ["alias_loop"]
+    :circle => ["alias_loop"]
+    :endless => ["endless_aliases"]
     :unknown => ["unverified_target"]
   }
 
   expect problems == expected
 }
 
-test "letter case changes no finding" (rows: List<Row>, capitals: List<Bool>) {
-  plain = zone_text(rows) + "@ MX 10 b.example.com\n"
+test "letter case changes no finding" (world: World, capitals: List<Bool>) {
+  plain = world.texts().map(text => text + "\n@ MX 10 b.example.com\n")
+  mixed = plain.map(text => with_capitals(text, capitals))
+  expect every_finding(mixed) == every_finding(plain)
+}
+
+fn with_capitals(plain: Str, capitals: [Bool]) -> Text {
   var mixed = ""
   for at, byte in plain.bytes {
     is_capital = capitals.is_empty() or capitals[at % capitals.size]
@@ -115,7 +56,7 @@ test "letter case changes no finding" (rows: List<Row>, capitals: List<Bool>) {
     )
   }
 
-  expect findings_of(mixed) == findings_of(plain)
+  mixed
 }
 
 type Sender = p | q | r | s

@@ -1,0 +1,187 @@
+// A slow, plain model of DNS, on small generated zones. It works on the text of names, and calls
+// none of the program's code.
+
+// There are few names, so that records often meet.
+pub table Host | text: Str {
+  a            | "a.example.com."
+  b            | "b.example.com."
+  star         | "*.example.com."
+  a_a          | "a.a.example.com."
+  b_a          | "b.a.example.com."
+  star_a       | "*.a.example.com."
+  a_b_a        | "a.b.a.example.com."
+  a_b          | "a.b.example.com."
+  star_b       | "*.b.example.com."
+  top          | "example.com."
+  sibling      | "example.net."
+  elsewhere    | "a.example.net."
+}
+
+pub type Data =
+  | address
+  | note
+  | cname(Host)
+  | dname(Host)
+  | alias(Host)
+  | delegation
+  | mail(Host)
+  | garbled
+
+// A row goes in the closest zone's file, unless it was left in the parent's.
+pub data Row { owner: Host, data: Data, is_left_in_parent: Bool = false }
+
+// Whether a zone's file was supplied, and whether it has an $INCLUDE line.
+pub type Supply = absent | whole | partial
+
+pub data World { rows: List<Row>, is_parent_partial: Bool, child: Supply, sibling: Supply }
+
+const parent = "example.com."
+
+// Each file's zone, and whether it's partial.
+fn World.files(self) -> List<(Text, Bool)> {
+  var files: List<(Text, Bool)> = [(parent, @is_parent_partial)]
+  if @child != :absent { files.push(("a.example.com.", @child == :partial)) }
+  if @sibling != :absent { files.push(("example.net.", @sibling == :partial)) }
+  files
+}
+
+fn is_at_or_below(name: Str, above: Str) -> Bool { name == above or name.ends_with(".{above}") }
+
+fn World.closest_zone(self, name: Str) -> Text? {
+  @files().map(file => file.0).filter(apex => is_at_or_below(name, apex)).max_by(apex => apex.size)
+}
+
+fn World.zone_of(self, row: Row) -> Text {
+  if row.is_left_in_parent { parent } else { @closest_zone(row.owner.text) else parent }
+}
+
+fn Row.line(self) -> Text {
+  value: Text = match @data {
+    :address => "A 192.0.2.1"
+    :note => "TXT note"
+    :cname(target) => "CNAME {target.text}"
+    :dname(target) => "DNAME {target.text}"
+    :alias(target) => "ALIAS {target.text}"
+    :delegation => "NS ns.example.org."
+    :mail(target) => "MX 10 {target.text}"
+    :garbled => "? ?"
+  }
+
+  "{@owner.text} {value}"
+}
+
+// Each file begins with its $ORIGIN line, and has a blank line for each row of the other files.
+pub fn World.texts(self) -> List<Text> {
+  @files().map(((apex, is_partial)) => {
+    lines = @rows.map(row => if @zone_of(row) == apex { row.line() } else { "" })
+    "$ORIGIN {apex}\n{lines.join("\n")}\n{if is_partial { "$INCLUDE more" } else { "" }}"
+  })
+}
+
+// The position of a row's file, and its line there.
+pub fn World.place_of(self, index: Size) -> (Int, Int) {
+  file = @files().find_where(file => file.0 == @zone_of(@rows[index])) else panic("it has a file")
+  (file, index + 2)
+}
+
+data Zone { apex: Text, rows: List<Row>, is_partial: Bool }
+
+fn World.zone_for(self, name: Str) -> Zone? {
+  apex = try @closest_zone(name)
+  rows = @rows.filter(row => @zone_of(row) == apex and is_at_or_below(row.owner.text, apex))
+  Zone { apex, rows, is_partial: @files().has((apex, true)) }
+}
+
+fn Zone.data_at(self, name: Str) -> List<Data> {
+  @rows.filter(row => row.owner.text == name).map(row => row.data)
+}
+
+fn Zone.exists(self, name: Str) -> Bool {
+  name == @apex or @rows.any(row => is_at_or_below(row.owner.text, name))
+}
+
+// The highest row that takes the name away: a delegation at or above it, or a DNAME above it.
+fn Zone.diversion(self, name: Str) -> Row? {
+  @rows
+    .filter(
+      row => is_at_or_below(name, row.owner.text) and match row.data {
+        :delegation => row.owner.text != @apex
+        :dname(_) => row.owner.text != name
+        else => false
+      }
+    )
+    .min_by(row => (row.owner.text.size, row.data != :delegation))
+}
+
+fn Zone.source_of(self, name: Str) -> Text {
+  if @exists(name) { return name }
+
+  var encloser = name
+  while not @exists(encloser) { encloser = encloser.cut('.').1 else panic("the apex exists") }
+  "*.{encloser}"
+}
+
+pub type Wanted = address | txt | mx
+
+pub type Outcome = found(Text) | no_records(Text) | no_name | circle | endless | unknown
+
+type Step = go_to(Text) | done(Outcome)
+
+fn World.step(self, name: Str, wanted: Wanted) -> Step {
+  zone = @zone_for(name) else return :done(:unknown)
+  if zone.diversion(name) is some(row) {
+    :dname(target) = row.data else return :done(:unknown)
+    return :go_to(name.trim_suffix(row.owner.text) + target.text)
+  }
+
+  source = zone.source_of(name)
+  if zone.is_partial and not zone.exists(name) { return :done(:unknown) }
+  if not zone.exists(source) { return :done(:no_name) }
+  if zone.diversion(source) is not none { return :done(:unknown) }
+
+  own = zone.data_at(source)
+  if own.first_where(data => data is :cname(_)) is some(:cname(target)) {
+    return :go_to(target.text)
+  }
+
+  if own.any(data => answers(data, wanted)) { return :done(:found(source)) }
+  if own.has(:garbled) { return :done(:unknown) }
+  if wanted == :address and own.first_where(data => data is :alias(_)) is some(:alias(target)) {
+    return :go_to(target.text)
+  }
+
+  :done(if zone.is_partial { :unknown } else { :no_records(source) })
+}
+
+fn answers(data: Data, wanted: Wanted) -> Bool {
+  match wanted {
+    :address => data == :address
+    :txt => data == :note
+    :mx => data is :mail(_)
+  }
+}
+
+// `path` has each name that was asked for, in order.
+pub data Lookup { path: List<Text>, outcome: Outcome }
+
+pub fn World.look_up(self, start: Str, wanted: Wanted) -> Lookup {
+  var path: List<Text> = [start]
+  for _ in 0..=32 {
+    match @step(path[path.size - 1], wanted) {
+      :done(outcome) => return Lookup { path, outcome }
+      :go_to(next) if path.has(next) and path.size <= 32 => return Lookup {
+        path: path + [next],
+        outcome: :circle,
+      }
+      :go_to(next) => path.push(next)
+    }
+  }
+
+  Lookup { path: path[..33], outcome: :endless }
+}
+
+// Whether the world sees the records that this row's file has for its name.
+pub fn World.serves(self, row: Row) -> Bool {
+  zone = @zone_for(row.owner.text) else return false
+  zone.apex == @zone_of(row) and zone.diversion(row.owner.text) is none
+}
