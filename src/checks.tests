@@ -41,7 +41,9 @@ test "a mail server is judged as in the model" (drawn: World, server: Host) {
   expect problems == expected
 }
 
-test "letter case changes no finding" (world: World, capitals: List<Bool>) {
+// Findings quote sender lists, so the case of those is tested in messy_zones.tests.
+test "letter case changes no finding" (drawn: World, capitals: List<Bool>) {
+  world = World { ..drawn, rows: drawn.rows.filter(row => row.data is not :senders(_)) }
   plain = world.texts().map(text => text + "\n@ MX 10 b.example.com\n")
   mixed = plain.map(text => with_capitals(text, capitals))
   expect every_finding(mixed) == every_finding(plain)
@@ -59,6 +61,23 @@ fn with_capitals(plain: Str, capitals: [Bool]) -> Text {
   mixed
 }
 
+test "sender lists are judged as in the model, wherever they are" (seed: u64) {
+  world = model.crowded_world(seed)
+
+  // A wildcard's gap is about a name, and is on the line of its first record of any type.
+  found = every_finding(world.texts())
+    .filter(finding => finding.problem is not (:wildcard_gap | :bare_name_without_address))
+  for index, row in world.rows {
+    if row.data is not :senders(_) { continue }
+
+    problems = found
+      .filter(finding => (finding.place.file, finding.place.line) == world.place_of(index))
+      .map(finding => "{finding.problem.name}")
+    expect problems.sorted() == world.sender_problems(index).sorted()
+  }
+}
+
+// Long chains of lists are rare in a whole world, so the next test draws only includes.
 type Sender = p | q | r | s
 
 // The lists that `start` leads to by one include or more.

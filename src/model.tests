@@ -1,5 +1,6 @@
 // A slow, plain model of DNS, on small generated zones. It works on the text of names, and calls
 // none of the program's code.
+import random
 
 // There are few names, so that records often meet.
 pub table Host | text: Str {
@@ -25,7 +26,11 @@ pub type Data =
   | alias(Host)
   | delegation
   | mail(Host)
+  | senders(Terms)
   | garbled
+
+pub type Term = include(Host) | a(Host) | mx(Host)
+pub type Terms = List<Term> where it.size <= 4
 
 // A row goes in the closest zone's file, unless it was left in the parent's.
 pub data Row { owner: Host, data: Data, is_left_in_parent: Bool = false }
@@ -34,6 +39,45 @@ pub data Row { owner: Host, data: Data, is_left_in_parent: Bool = false }
 pub type Supply = absent | whole | partial
 
 pub data World { rows: List<Row>, is_parent_partial: Bool, child: Supply, sibling: Supply }
+
+// Draws a world from just a few of the names, since some faults need three or four records to meet.
+pub fn crowded_world(seed: u64) -> World {
+  var rng = random.new(seed), rows = List<Row>()
+  hosts = rng.sample(Host.all, 2 + rng.below(4))
+  for _ in 0..rng.below(10) {
+    terms = List.filled_by(rng.below(4), _ => {
+      host = one_of(edit rng, hosts)
+      one_of(edit rng, [Term.include(host), :include(host), :include(host), :a(host), :mx(host)])
+    })
+
+    target = one_of(edit rng, hosts)
+    others: List<Data> = [
+      :address,
+      :note,
+      :cname(target),
+      :cname(target),
+      :dname(target),
+      :alias(target),
+      :delegation,
+      :mail(target),
+      :garbled,
+    ]
+    data: Data = if rng.chance(0.35) { :senders(terms) } else { one_of(edit rng, others) }
+    rows.push(Row { owner: one_of(edit rng, hosts), data, is_left_in_parent: rng.chance(0.15) })
+  }
+
+  supplies = [Supply.absent, :absent, :whole, :whole, :partial]
+  World {
+    rows,
+    is_parent_partial: rng.chance(0.15),
+    child: one_of(edit rng, supplies),
+    sibling: one_of(edit rng, supplies),
+  }
+}
+
+fn one_of<T: Copy>(edit rng: random.Rng, choices: [T]) -> T {
+  rng.choice(choices) else panic("there are choices")
+}
 
 const parent = "example.com."
 
@@ -64,10 +108,19 @@ fn Row.line(self) -> Text {
     :alias(target) => "ALIAS {target.text}"
     :delegation => "NS ns.example.org."
     :mail(target) => "MX 10 {target.text}"
+    :senders(terms) => "TXT \"v=spf1 {terms.map(term => term.written()).join(" ")}\""
     :garbled => "? ?"
   }
 
   "{@owner.text} {value}"
+}
+
+fn Term.written(self) -> Text {
+  match self {
+    :include(host) => "include:{host.text}"
+    :a(host) => "a:{host.text}"
+    :mx(host) => "mx:{host.text}"
+  }
 }
 
 // Each file begins with its $ORIGIN line, and has a blank line for each row of the other files.
@@ -156,7 +209,7 @@ fn World.step(self, name: Str, wanted: Wanted) -> Step {
 fn answers(data: Data, wanted: Wanted) -> Bool {
   match wanted {
     :address => data == :address
-    :txt => data == :note
+    :txt => data is :note | :senders(_)
     :mx => data is :mail(_)
   }
 }
@@ -184,4 +237,95 @@ pub fn World.look_up(self, start: Str, wanted: Wanted) -> Lookup {
 pub fn World.serves(self, row: Row) -> Bool {
   zone = @zone_for(row.owner.text) else return false
   zone.apex == @zone_of(row) and zone.diversion(row.owner.text) is none
+}
+
+// What a receiver meets when it follows one term of a sender list.
+type Reply = list(Size) | no_list | matches | matches_nothing | unknown
+
+// The rows that have a sender list for this name, in this zone's file.
+fn World.lists_at(self, apex: Str, name: Str) -> List<Size> {
+  List.filled_by(@rows.size, index => Size(index)).filter(index => {
+    row = @rows[index]
+    row.data is :senders(_) and row.owner.text == name and @zone_of(row) == apex
+  })
+}
+
+fn World.reply(self, term: Term) -> Reply {
+  lookup = match term {
+    :include(host) => @look_up(host.text, :txt)
+    :a(host) => @look_up(host.text, :address)
+    :mx(host) => @look_up(host.text, :mx)
+  }
+
+  if lookup.outcome == :unknown { return :unknown }
+  if term is not :include(_) {
+    return if lookup.outcome is :found(_) { :matches } else { :matches_nothing }
+  }
+
+  :found(source) = lookup.outcome else return :no_list
+  zone = @zone_for(lookup.path[lookup.path.size - 1]) else panic("a zone answered")
+  if @lists_at(zone.apex, source).first() is some(index) { return :list(index) }
+  if zone.is_partial or zone.data_at(source).has(:garbled) { :unknown } else { :no_list }
+}
+
+fn World.replies(self, index: Size) -> List<Reply> {
+  :senders(terms) = @rows[index].data else return []
+  terms.map(term => @reply(term))
+}
+
+// The rows whose lists this one leads to, starting with itself.
+fn World.reached(self, start: Size) -> List<Size> {
+  var reached: List<Size> = [start], done = 0
+  while done < reached.size {
+    for reply in @replies(reached[done]) {
+      if reply is :list(next) { _ = reached.push_unique(next) }
+    }
+
+    done += 1
+  }
+
+  reached
+}
+
+// Whether a receiver gives up at this very list.
+fn World.is_faulty(self, index: Size) -> Bool {
+  row = @rows[index]
+  @lists_at(@zone_of(row), row.owner.text).any(other => @rows[other].data != row.data)
+    or @replies(index)
+      .any(reply => reply == :no_list or (reply is :list(next) and @reached(next).has(index)))
+}
+
+fn World.leads_to_fault(self, index: Size) -> Bool {
+  @reached(index).any(other => @is_faulty(other))
+}
+
+fn World.lookup_count(self, index: Size) -> Int {
+  @replies(index).sum(reply => if reply is :list(next) { 1 + @lookup_count(next) } else { 1 })
+}
+
+// The problems on the line of a row that has a sender list.
+pub fn World.sender_problems(self, index: Size) -> List<Text> {
+  row = @rows[index]
+  if not is_at_or_below(row.owner.text, @zone_of(row)) { return ["outside_zone"] }
+  if not @serves(row) { return ["hidden_record"] }
+
+  first = @lists_at(@zone_of(row), row.owner.text)[0]
+  if first != index {
+    return if @rows[first].data == row.data { [] } else { ["rival_sender_lists"] }
+  }
+
+  var problems = List<Text>()
+  for reply in @replies(index) {
+    match reply {
+      :matches => {}
+      :matches_nothing => problems.push("unused_sender_term")
+      :unknown => problems.push("unverified_target")
+      :no_list => problems.push("missing_sender_list")
+      :list(next) if @reached(next).has(index) => problems.push("sender_list_loop")
+      :list(next) => if @leads_to_fault(next) { problems.push("includes_broken_list") }
+    }
+  }
+
+  if not @leads_to_fault(index) and @lookup_count(index) > 10 { problems.push("too_many_lookups") }
+  problems
 }

@@ -40,8 +40,9 @@ test "an include after all isn't a loop" {
 test "an included name has to have a list" {
   zone = list("@", "include:x.example.com")
   expect problems_in(zone + each("", "x A 192.0.2.1", "x TXT other")) == ["1 missing_sender_list"]
-  expect problems_in(zone + "x TXT other\n{each("$INCLUDE more", "x TXT \"v=spf1")}")
-    == ["1 unverified_target"]
+  expect problems_in(
+    zone + "x TXT other\n{each("$INCLUDE more", "x TXT \"v=spf1", "x TTX v=spf1")}"
+  ) == ["1 unverified_target"]
 }
 
 test "what's outside the supplied zones is unverified" {
@@ -53,6 +54,20 @@ test "what's outside the supplied zones is unverified" {
     `include:%{d}.example.com`,
   )
   expect problems_in(list("@", term)) == ["1 unverified_target"]
+}
+
+test "so is a list in a delegated zone, or behind an alias that leads out" {
+  term = "{each("include:", "redirect=", "a:", "mx:", "exists:")}_spf.shop.example.com"
+  zone = list("@", term) + list("x", "include:example.com")
+  expect problems_in(zone + "shop NS ns") == ["1 unverified_target"]
+  expect problems_in(zone + "_spf.shop CNAME example.net.\nshop A 192.0.2.1")
+    == ["1 unverified_target", "3 unverified_target"]
+}
+
+test "a list that's never served isn't judged" {
+  terms = each("+all", "ip:1", "include:gone.example.com", "include:example.com")
+  expect problems_in("shop NS ns\n" + list(each("shop", "x.shop"), terms)) == ["2 hidden_record"]
+  expect problems_in("old DNAME @\n" + list("x.old", terms)) == ["2 hidden_record"]
 }
 
 test "a name has one list at most" {
