@@ -1,7 +1,14 @@
 // Compares the checker with slow, plain models, on small generated zones.
+import ./findings { Finding }
 import ./model { Host, Outcome, Row, Wanted, World }
 import ./resolver { Question }
 import ./samples { every_finding, name_of, problems_in, zones_of }
+
+fn problems_at(found: [Finding], world: World, index: Size) -> List<Text> {
+  found
+    .filter(finding => (finding.place.file, finding.place.line) == world.place_of(index))
+    .map(finding => "{finding.problem.name}")
+}
 
 test "names resolve as in the model" (world: World, wanted: Wanted) {
   supplied = zones_of(world.texts().map(text => text[..]))
@@ -41,6 +48,20 @@ test "a mail server is judged as in the model" (drawn: World, server: Host) {
   expect problems == expected
 }
 
+test "every target is judged as in the model, on its own line" (seed: u64) {
+  world = model.crowded_world(seed)
+  found = every_finding(world.texts()).filter(finding => {
+    finding.problem is :missing_target | :missing_address | :alias_loop | :endless_aliases
+      | :unverified_target
+  })
+
+  for index, row in world.rows {
+    if row.data is :senders(_) | :delegation { continue }
+
+    expect problems_at(found, world, index) == world.target_problems(row)
+  }
+}
+
 // Findings quote sender lists, so the case of those is tested in messy_zones.tests.
 test "letter case changes no finding" (drawn: World, capitals: List<Bool>) {
   world = World { ..drawn, rows: drawn.rows.filter(row => row.data is not :senders(_)) }
@@ -70,10 +91,7 @@ test "sender lists are judged as in the model, wherever they are" (seed: u64) {
   for index, row in world.rows {
     if row.data is not :senders(_) { continue }
 
-    problems = found
-      .filter(finding => (finding.place.file, finding.place.line) == world.place_of(index))
-      .map(finding => "{finding.problem.name}")
-    expect problems.sorted() == world.sender_problems(index).sorted()
+    expect problems_at(found, world, index).sorted() == world.sender_problems(index).sorted()
   }
 }
 

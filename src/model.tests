@@ -263,7 +263,7 @@ fn World.reply(self, term: Term) -> Reply {
   }
 
   :found(source) = lookup.outcome else return :no_list
-  zone = @zone_for(lookup.path[lookup.path.size - 1]) else panic("a zone answered")
+  zone = @last_zone(lookup)
   if @lists_at(zone.apex, source).first() is some(index) { return :list(index) }
   if zone.is_partial or zone.data_at(source).has(:garbled) { :unknown } else { :no_list }
 }
@@ -328,4 +328,35 @@ pub fn World.sender_problems(self, index: Size) -> List<Text> {
 
   if not @leads_to_fault(index) and @lookup_count(index) > 10 { problems.push("too_many_lookups") }
   problems
+}
+
+// The errors and the unverified findings about a row's target, if it's one that gets followed.
+pub fn World.target_problems(self, row: Row) -> List<Text> {
+  (:cname(target) | :dname(target) | :alias(target) | :mail(target)) = row.data else return []
+  if not @serves(row) { return [] }
+
+  var outcome = @look_up(target.text, :address).outcome
+  if row.data is :dname(_) and outcome is not (:circle | :endless) {
+    below = @look_up("*.{target.text}", :address).outcome
+    if below is :circle | :endless { outcome = below }
+  }
+
+  match outcome {
+    :found(_) => []
+    :no_records(_) if row.data is :dname(_) => []
+    :no_records(source) if row.data is :cname(_) and @has_records(target.text, source) => []
+    :no_records(_) => ["missing_address"]
+    :no_name => ["missing_target"]
+    :circle => ["alias_loop"]
+    :endless => ["endless_aliases"]
+    :unknown => ["unverified_target"]
+  }
+}
+
+fn World.has_records(self, start: Str, source: Str) -> Bool {
+  not @last_zone(@look_up(start, :address)).data_at(source).is_empty()
+}
+
+fn World.last_zone(self, lookup: Lookup) -> Zone {
+  @zone_for(lookup.path[lookup.path.size - 1]) else panic("a zone answered")
 }

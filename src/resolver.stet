@@ -34,6 +34,8 @@ pub type End =
 
 pub fn End.is_broken(self) -> Bool { self is not (:answered(_) | :unverified(_)) }
 
+pub fn End.is_endless(self) -> Bool { self is :circular | :too_many_aliases | :name_too_long }
+
 pub type Gap =
   | outside
   | delegated(Name)  // To a zone that wasn't supplied.

@@ -26,11 +26,12 @@ pub fn check(supplied: Zones, record: Record) -> List<Finding> {
 
 fn trace_target(supplied: Zones, kind: Kind, target: Name) -> Trace {
   trace = resolver.resolve(supplied, target, :address)
-  if kind != :dname or trace.end is not (:answered(_) | :no_such_records(_)) { return trace }
+  is_out_of_reach = trace.aliases.is_empty() and trace.end is :unverified(:outside | :delegated(_))
+  if kind != :dname or is_out_of_reach or trace.end.is_endless() { return trace }
 
   // A DNAME record renames the names below its own, so only one of those can show a loop.
   below = resolver.resolve(supplied, target.child("*"), :address)
-  if below.end is :circular | :too_many_aliases | :name_too_long { below } else { trace }
+  if below.end.is_endless() { below } else { trace }
 }
 
 fn names_a_server(kind: Kind) -> Bool { kind is :mx | :ns | :srv }

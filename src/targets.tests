@@ -26,6 +26,16 @@ test "each alias in a loop, or that leads into one, is reported" {
   expect problems_in("old DNAME new\na.new A 192.0.2.1").is_empty()
 }
 
+test "DNAME records that loop are reported, whatever their own names lead to" {
+  zone = "old DNAME new\nnew DNAME old\n"
+  own = each(
+    "$INCLUDE more",
+    "old ALIAS example.net.\nnew ALIAS example.net.",
+    "old ALIAS gone\nnew ALIAS gone",
+  )
+  expect problems_in(zone + own).first_items(2) == ["1 alias_loop", "2 alias_loop"]
+}
+
 test "a loop's finding shows the way round" {
   finding = findings_of("a CNAME b\nb CNAME a")[0]
   expect finding.cause
