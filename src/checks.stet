@@ -51,9 +51,11 @@ fn check_record(supplied: Zones, record: Record) -> List<Finding> {
         or result.any(finding => finding.problem.severity == :unverified))
   }
 
-  // A forgotten dot explains whatever else is wrong with the target, so only that is reported.
+  followed = targets.check(supplied, record)
   forgotten = dots.check_value(supplied, record)
-  if not forgotten.is_empty() { return forgotten }
+  if forgotten.is_empty() { return followed + wildcards.check_record(supplied, record) }
 
-  targets.check(supplied, record) + wildcards.check_record(supplied, record)
+  // A forgotten dot explains whatever else is wrong with the target. But it may only be a warning,
+  // so a loop is reported as well.
+  forgotten + followed.filter(finding => finding.problem is :alias_loop | :endless_aliases)
 }

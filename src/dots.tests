@@ -30,6 +30,11 @@ test "a wildcard doesn't hide a forgotten dot" {
   expect problems_in("www CNAME ghs.google.com\n$INCLUDE more") == ["1 likely_missing_dot"]
 }
 
+test "a forgotten dot doesn't hide the loop that it makes" {
+  expect problems_in("* CNAME ghs.google.com") == ["1 likely_missing_dot", "1 alias_loop"]
+  expect problems_in("* CNAME ns.example.com") == ["1 missing_dot", "1 alias_loop"]
+}
+
 test "an owner that repeats the zone's name is reported on the line that has it" {
   expect problems_in("{each("www.Example.com", "example.com")} A 192.0.2.1\n AAAA ::1")
     == ["1 missing_dot"]
