@@ -39,6 +39,7 @@
 - A name is answered by the closest supplied zone, even if its parent doesn't delegate to it.
 - A second SOA record at the zone's top is harmless if it has the first one's names and numbers,
   however they're spelled. One that can't be read is only reported as that.
+- `$ORIGIN .` doesn't name the zone of a file that has no SOA record.
 - Two files for the same zone are refused.
 - ALIAS and ANAME are followed for addresses only, and may sit beside other records.
 - A chain of more than 10 aliases gets a warning. One that hasn't ended after 32 is an error

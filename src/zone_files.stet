@@ -50,17 +50,26 @@ pub fn read(contents: [u8], position: Size, file_name: Str, given: Name?) -> Zon
 fn stated_origin(all: [Entry]) -> Name? {
   for entry in all {
     if directive(entry) is none { break }
-    if directive(entry) == "$ORIGIN" { return full_name((try entry.tokens.get(1)).text) }
+    if directive(entry) != "$ORIGIN" { continue }
+
+    // Servers begin their files with "$ORIGIN .", and name the zone in the SOA record. If that was
+    // left out, the file would pass for the root zone, and no target would be outside it.
+    origin = try full_name((try entry.tokens.get(1)).text)
+    if origin.depth() > 0 or all.any(is_soa) { return origin }
   }
 
-  soa = try all.first_where(entry => {
-    not entry.is_indented
-      and entry.tokens.size > 1
-      and skip_ttl_and_class(entry.tokens[1..]).first() is some(word)
-      and records.parse_kind(word.text) == :soa
-  })
-
+  soa = try all.first_where(entry => not entry.is_indented and is_soa(entry))
   full_name(soa.tokens[0].text)
+}
+
+fn is_soa(entry: Entry) -> Bool {
+  fields_of(entry).first() is some(word) and records.parse_kind(word.text) == :soa
+}
+
+// A record's type and value.
+fn fields_of(entry: Entry) -> [Token] {
+  has_owner = not entry.is_indented and not entry.tokens.is_empty()
+  skip_ttl_and_class(entry.tokens[if has_owner { 1 } else { 0 }..])
 }
 
 // Understands the usual names, such as db.example.com and example.com.zone.
@@ -142,7 +151,7 @@ fn Reader.read_directive(edit self, word: Str, entry: Entry, place: Place) {
 
 fn Reader.read_record(edit self, entry: Entry, place: Place) {
   var owner = @read_owner(entry)
-  fields = skip_ttl_and_class(entry.tokens[if entry.is_indented { 0 } else { 1 }..])
+  fields = fields_of(entry)
   kind = if fields.first() is some(word) { records.parse_kind(word.text) } else { Kind.unknown }
   if kind == :soa {
     owner = @repair_dot(owner, "SOA record", place)

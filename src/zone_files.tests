@@ -45,6 +45,14 @@ test "the zone's name comes from the option, the contents or the file name" {
   expect apex_of("@ {soa}", each("customer.zone", "a.b/customer")) fails :no_name
 }
 
+test "a file isn't the root zone just because it begins with $ORIGIN ." {
+  text = "$ORIGIN .\nb.test CNAME ghs.google.com."
+  expect apex_of(text, "b.test.zone") == "b.test"
+  expect apex_of(text, "customer") fails :no_name
+  expect apex_of("$ORIGIN .\n$ORIGIN b.test.\n@ NS ns", "customer") == "b.test"
+  expect apex_of("$ORIGIN .\n@ SOA a b 1 2 3 4 5", "customer") == "."
+}
+
 test "what isn't a zone file is refused" {
   expect read_example(each("", "; only a comment")) fails :empty
   expect read_example("w\u{0}w\u{0}") fails :not_text
