@@ -1,6 +1,7 @@
 // Tests the rules that hold of any file, on drawn files with every kind of line and of mistake.
 import random { Rng }
 import ./findings { Finding }
+import ./report { Source }
 import ./resolver { Question }
 import ./samples { every_finding, name_of, zones_of }
 
@@ -108,4 +109,43 @@ test "letter case changes no finding and no lookup, on any kind of line" (seed: 
     trace = resolver.resolve(mixed_zones, name_of(with_capitals(edit rng, "{domain}.")), question)
     expect trace.name == expected.name and trace.end == expected.end
   }
+}
+
+// Returns the same lines among comments and blank lines, and where each of them now begins.
+fn spread_out(edit rng: Rng, lines: [Text]) -> (Text, List<Int>) {
+  var text = "", starts = List<Int>()
+  for line in lines {
+    text.add(pick(edit rng, ["", "", "\n", " \t\r\n", "; a \"note (\n\n"]))
+    starts.push(text.count("\n") + 1)
+    text.add(line + pick(edit rng, ["\n", "\r\n", " ; note\n", " (\n; note )\n)\n"]))
+  }
+
+  (text, starts)
+}
+
+test "a finding moves with its line" (seed: u64) {
+  var rng = random.new(seed)
+  files = draw_files(edit rng)
+  spread = files.map(lines => spread_out(edit rng, lines))
+  before = every_finding(files.map(lines => lines.join("\n")))
+  after = every_finding(spread.map(file => file.0))
+  expect after.map(finding => (finding.place.file, finding.problem, finding.symptom))
+    == before.map(finding => (finding.place.file, finding.problem, finding.symptom))
+
+  for at, finding in before {
+    is_about_zone = finding.problem is :incomplete_zone | :not_delegated and finding.place.line == 1
+    starts = spread[finding.place.file].1
+    expect after[at].place.line == if is_about_zone { 1 } else { starts[finding.place.line - 1] }
+  }
+}
+
+test "each finding is printed once, with its file, its line and its symptom" (seed: u64) {
+  var rng = random.new(seed)
+  found = every_finding(draw_files(edit rng).map(lines => lines.join("\n")))
+  sources =
+    List.filled_by(3, at => Source { file_name: "f{at}", apex: name_of("@"), record_count: 0 })
+  paragraphs = report.of_findings(found, sources).split_text("\n\n").list()
+  printed = paragraphs[..paragraphs.size - 1].map(text => "{text.cut(' ').0}{text.lines()[1]}")
+  expect printed.sorted()
+    == found.map(each => "f{each.place.file}:{each.place.line}:  Symptom: {each.symptom}").sorted()
 }

@@ -19,6 +19,10 @@ test "nor does a name that only has names below it" {
   ]
 }
 
+test "a name that has records is reported on its own line, even if a name below it came first" {
+  expect problems_in("{star}\n_dmarc.shop TXT x\nshop TXT x\nshop MX 10 ns") == ["3 wildcard_gap"]
+}
+
 test "names that hold settings aren't expected to have an address" {
   expect problems_in("{star}\n_acme-challenge TXT x\n_sip._tcp SRV 0 0 1 ns").is_empty()
 }
@@ -44,4 +48,9 @@ test "the bare name needs an address if www has one" {
   found = checks.run_all(zones_of([zone + each(star, "www A 192.0.2.1")]))
   expect found.map(each => (each.place.line, each.problem)) == [(4, :bare_name_without_address)]
   expect checks.run_all(zones_of([zone])).is_empty()
+}
+
+test "that finding is on the line that gives www its address" {
+  zone = "@ SOA ns admin 1 2 3 4 5\n@ NS ns\nns A 192.0.2.53\n_acme.www TXT x\nwww A 192.0.2.1"
+  expect checks.run_all(zones_of([zone])).map(each => each.place.line) == [5]
 }

@@ -4,7 +4,7 @@ import ./records { Kind, Place, Record }
 
 // The records of one name, by type. A name that only has names below it has an empty node.
 pub data Node {
-  place: Place,  // The first line that makes the name exist.
+  place: Place,  // Its first record's, or if it has none, that of the first record below it.
   sets: Map<Kind, List<Record>> = Map(),
 }
 
@@ -68,7 +68,9 @@ fn add_record(edit nodes: Map<Name, Node>, apex: Name, take record: Record) {
     _ = nodes.get_or_insert(owner.ancestor(depth), Node { place })
   }
 
-  nodes.get_or_insert(owner, Node { place }).sets.get_or_insert(record.kind, []).push(record)
+  edit node = nodes.get_or_insert(owner, Node { place })
+  if node.sets.is_empty() { node.place = place }
+  node.sets.get_or_insert(record.kind, []).push(record)
 }
 
 // Each case but `missing` holds the name of the node that decides the answer.
