@@ -36,7 +36,11 @@ type Refusal { message: Text }
 
 data Input { supplied: Zones, sources: List<Source>, found: List<Finding> }
 
-data Answer { text: Text, is_broken: Bool }
+data Answer {
+  text: Text,
+  is_broken: Bool,
+  notices: List<Text> = [],  // These go to standard error.
+}
 
 fn parse_argument(written: Str) -> Name {
   names.parse(written) catch e {
@@ -82,6 +86,10 @@ fn trace_name(input: Input, name: Name, question: Question) -> Answer {
   Answer {
     text: explain.in_full(input.supplied, resolved, question, input.sources),
     is_broken: resolved.end.is_broken(),
+    // A forgotten dot is the only thing that's found in a line that could be read.
+    notices: input.found.filter(finding => finding.problem != :missing_dot).map(finding => {
+      "{report.location(finding.place, input.sources)} wasn't read: {finding.cause}"
+    }),
   }
 }
 
@@ -102,6 +110,7 @@ fn main() -> u8 {
     return io.report(2, "whydns: {system.unquoted_line(e.message)}")
   }
 
+  for notice in answer.notices { io.print_error("whydns: {notice}") }
   io.with_stdout(add => add(answer.text)) catch e {
     return io.report(3, "whydns: output was lost: {e}")
   }

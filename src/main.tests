@@ -102,6 +102,20 @@ test "trace exits with 1 only if the name is broken" with scenarios {
   })
 }
 
+test "trace doesn't pass over unread lines in silence" with scenarios {
+  with_tool(() => {
+    write_file("a.test", "$ORIGIN a.test\n@ A 192.0.2.1\nwww..a.test. A 192.0.2.1\n$INCLUDE more")
+    expect run_command("trace a.test a.test") == CommandResult {
+      stdout: "a.test\n  a.test:2: a.test A 192.0.2.1\nFound: a.test has its own address.\n",
+      stderr: """
+        whydns: a.test:3 wasn't read: www..a.test. isn't a valid name: it has two dots in a row, or begins with one
+        whydns: a.test:4 wasn't read: the checker doesn't read $INCLUDE lines
+
+        """,
+    }
+  })
+}
+
 const bakery: [u8] = embed "../examples/bakery.example.zone"
 const hosting: [u8] = embed "../examples/hosting.example.zone"
 const shop: [u8] = embed "../examples/shop.bakery.example.zone"
