@@ -25,6 +25,23 @@ pub type Zone {
 }
   // The names between the apex and any name that exists all exist too.
   claim has_ancestors(@nodes, @apex)
+  claim @nodes.has(@apex) and every name, _ in @nodes { name.is_within(@apex) }
+  // Each record is filed under its own name and type.
+  claim every name, node in @nodes { node.is_for(name) }
+
+pub spec fn Node.is_for(self, name: Name) -> Bool {
+  every kind, set in @sets {
+    set.size > 0 and every record in set { record.kind == kind and record.owner.name == name }
+  }
+}
+
+spec fn is_filed(nodes: Map<Name, Node>, record: Record) -> Bool {
+  nodes.get(record.owner.name) is some(node)
+    and node.sets.get(record.kind) is some(set)
+    and set.has(record)
+}
+
+pub spec fn Zone.holds(self, record: Record) -> Bool { is_filed(@nodes, record) }
 
 spec fn has_ancestors(nodes: Map<Name, Node>, apex: Name) -> Bool {
   every name, _ in nodes {
@@ -38,10 +55,22 @@ pub fn Zone.new(apex: Name, file: Size, take all: List<Record>, is_complete: Boo
     if record.owner.name.is_within(apex) { result.nodes.has(record.owner.name) }
   }
 
+  // No record is lost, and none is made up.
+  claim every record: Record {
+    result.holds(record) == ((old all).has(record) and record.owner.name.is_within(apex))
+  }
+
+  claim result.strays == (old all).filter(record => not record.owner.name.is_within(apex))
+
   var nodes = Map<Name, Node>(), strays = List<Record>()
   nodes[apex] = Node { place: Place { file, line: 1 } }
-  for record in take all {
+  for at, record in take all {
     invariant has_ancestors(nodes, apex)
+    invariant nodes.has(apex) and every name, _ in nodes { name.is_within(apex) }
+    invariant every name, node in nodes { node.is_for(name) }
+    invariant every other: Record {
+      is_filed(nodes, other) == ((old all)[..at].has(other) and other.owner.name.is_within(apex))
+    }
 
     if record.owner.name.is_within(apex) {
       add_record(edit nodes, apex, record)
@@ -54,6 +83,14 @@ pub fn Zone.new(apex: Name, file: Size, take all: List<Record>, is_complete: Boo
 }
 
 fn add_record(edit nodes: Map<Name, Node>, apex: Name, take record: Record) {
+  proved require record.owner.name.is_within(apex)
+  proved require every name, node in nodes { name.is_within(apex) and node.is_for(name) }
+
+  claim every name, node in nodes { name.is_within(apex) and node.is_for(name) }
+  claim every other: Record {
+    is_filed(nodes, other) == (other == old record or is_filed(old nodes, other))
+  }
+
   claim if has_ancestors(old nodes, apex) { has_ancestors(nodes, apex) }
   claim nodes.has((old record).owner.name)
   claim every name, _ in old nodes { nodes.has(name) }
@@ -64,6 +101,8 @@ fn add_record(edit nodes: Map<Name, Node>, apex: Name, take record: Record) {
     invariant if has_ancestors(old nodes, apex) { has_ancestors(nodes, apex) }
     invariant every done in apex.depth()..depth { nodes.has(owner.ancestor(done)) }
     invariant every name, _ in old nodes { nodes.has(name) }
+    invariant every name, node in nodes { name.is_within(apex) and node.is_for(name) }
+    invariant every other: Record { is_filed(nodes, other) == is_filed(old nodes, other) }
 
     _ = nodes.get_or_insert(owner.ancestor(depth), Node { place })
   }
@@ -93,6 +132,43 @@ pub spec fn Zone.keeps(self, name: Name) -> Bool {
   }
 }
 
+// Whether no name above this one has a DNAME record or is delegated.
+pub spec fn Zone.reaches(self, name: Name) -> Bool {
+  every other, node in @nodes {
+    if other.depth() < name.depth() and name.is_within(other) {
+      not node.sets.has(:dname) and not @delegates(other)
+    }
+  }
+}
+
+// Whether the name's ancestor of this depth is the closest one that exists.
+pub spec fn Zone.encloses_at(self, name: Name, depth: Int) -> Bool {
+  0 <= depth < name.depth()
+    and @nodes.has(name.ancestor(depth))
+    and not @nodes.has(name.ancestor(depth + 1))
+}
+
+// What RFC 1034, RFC 4592 and RFC 6672 say that a server finds.
+pub spec fn Zone.is_match(self, name: Name, found: Match) -> Bool {
+  match found {
+    :delegated(cut) => name.is_within(cut) and @reaches(cut) and @delegates(cut)
+    :redirected(above) => name.is_within(above)
+      and above.depth() < name.depth()
+      and @reaches(above)
+      and not @delegates(above)
+      and @nodes.get(above) is some(node)
+      and node.sets.has(:dname)
+    :exact(own) => own == name and @nodes.has(name) and @reaches(name) and not @delegates(name)
+    :wildcard(star) => @reaches(name)
+      and @nodes.has(star)
+      and @encloses_at(name, star.depth() - 1)
+      and star == name.ancestor(star.depth() - 1).child("*")
+    :missing => @reaches(name) and not @nodes.has(name) and every depth in 0..name.depth() {
+      if @encloses_at(name, depth) { not @nodes.has(name.ancestor(depth).child("*")) }
+    }
+  }
+}
+
 pub fn Zone.find(self, name: Name) -> Match {
   require name.is_within(@apex)
 
@@ -101,7 +177,16 @@ pub fn Zone.find(self, name: Name) -> Match {
   claim if result is :exact(_) | :wildcard(_) | :missing { @keeps(name) }
   claim if result is :exact(found) { found == name }
 
+  claim @is_match(name, result)
+
   for depth in @apex.depth()..name.depth() {
+    invariant @nodes.has(name.ancestor(depth))
+    invariant every other, node in @nodes {
+      if other.depth() < depth and name.is_within(other) {
+        not node.sets.has(:dname) and not @delegates(other)
+      }
+    }
+
     invariant every other, node in @nodes {
       if @apex.depth() < other.depth() < depth and name.is_within(other) { not node.sets.has(:ns) }
     }
