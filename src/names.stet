@@ -59,6 +59,10 @@ pub fn Name.is_for_a_service(self) -> Bool { @labels.any(label => label.starts_w
 pub fn Name.moved(self, depth: Size, origin: Name) -> Name? {
   require depth <= @depth()
 
+  spec labels = origin.labels + @labels[depth..]
+  claim (result is none) == (1 + labels.sum(label => label.size + 1) > 255)
+  claim if result is some(moved) { moved.labels == labels }
+
   name = Name { labels: origin.labels + @labels[depth..] }
   if name.fits() { name } else { none }
 }
