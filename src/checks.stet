@@ -4,7 +4,9 @@ import ./dots
 import ./findings { Finding }
 import ./layout
 import ./mail
-import ./records { Record }
+import ./names { Mention }
+import ./records { Kind, Record }
+import ./resolver
 import ./senders
 import ./targets
 import ./wildcards
@@ -43,6 +45,16 @@ fn check_names(supplied: Zones, zone: Zone, edit found: List<Finding>) {
   }
 }
 
+// Whether the target's lookup can't be finished. That leaves out two faults of the supplied files:
+// a dot that was forgotten, so that the name doesn't exist, and DNAME records that loop.
+spec fn is_unverifiable(supplied: Zones, kind: Kind, target: Mention) -> Bool {
+  if resolver.is_out_of_reach(supplied, target.name) { return true }
+
+  resolver.resolve(supplied, target.name, :address).end is :unverified(_)
+    and not dots.is_unknown_relative(supplied, target)
+    and not (kind == :dname and targets.end_below(supplied, target.name).is_endless())
+}
+
 fn check_record(supplied: Zones, record: Record) -> List<Finding> {
   // A target outside the supplied zones is reported as unverified, and never as broken.
   claim if record.value is :target(target) and supplied.is_outside(target.name) {
@@ -51,8 +63,34 @@ fn check_record(supplied: Zones, record: Record) -> List<Finding> {
         or result.any(finding => finding.problem.severity == :unverified))
   }
 
+  // So is one that's in a delegated zone that wasn't supplied, or whose aliases lead to such a
+  // name.
+  claim if targets.is_followed(record)
+      and record.value is :target(target)
+      and is_unverifiable(supplied, record.kind, target) {
+    result.all(finding => finding.problem.severity != :error)
+      and result.any(finding => finding.problem == :unverified_target)
+  }
+
+  // A loop is reported, and nothing else is called one.
+  claim result.any(finding => finding.problem == :alias_loop)
+    == (targets.end_of(supplied, record) is some(:circular))
+  claim if targets.end_of(supplied, record) is some(:too_many_aliases) {
+    result.any(finding => finding.problem == :endless_aliases)
+  }
+
+  claim every finding in result { finding.place == record.place }
+
   followed = targets.check(supplied, record)
   forgotten = dots.check_value(supplied, record)
+
+  // This step keeps the proof quick.
+  prove if targets.is_followed(record)
+      and record.value is :target(target)
+      and is_unverifiable(supplied, record.kind, target) {
+    forgotten.is_empty() and targets.end_of(supplied, record) is some(:unverified(_))
+  }
+
   if forgotten.is_empty() { return followed + wildcards.check_record(supplied, record) }
 
   // A forgotten dot explains whatever else is wrong with the target. But it may only be a warning,

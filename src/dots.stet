@@ -2,6 +2,7 @@
 import ./findings { Finding, Problem }
 import ./names { Mention, Name }
 import ./records { Record }
+import ./resolver
 import ./targets
 import ./zones { Zones }
 
@@ -25,7 +26,26 @@ pub fn check_owner(apex: Name, record: Record) -> Finding? {
   }
 }
 
+// Whether the name has no final dot, and its supplied zone has nothing at or below it.
+pub spec fn is_unknown_relative(supplied: Zones, mention: Mention) -> Bool {
+  mention.appended > 0 and supplied.holder(mention.name) is some(zone) and zone.lacks(mention.name)
+}
+
 pub fn check_value(supplied: Zones, record: Record) -> List<Finding> {
+  claim every finding in result {
+    finding.place == record.place and finding.problem is :missing_dot | :likely_missing_dot
+  }
+
+  claim if not result.is_empty() {
+    match record.value {
+      :target(target) => is_unknown_relative(supplied, target)
+        and not resolver.is_out_of_reach(supplied, target.name)
+      :authority(soa) =>
+        is_unknown_relative(supplied, soa.server) or is_unknown_relative(supplied, soa.contact)
+      else => false
+    }
+  }
+
   match record.value {
     :target(mention) => {
       doubt = doubt_about(supplied, mention) else return []
@@ -55,6 +75,12 @@ data Doubt { meant: Name, problem: Problem, is_caught_by_wildcard: Bool }
 
 // A name is in doubt if it looks complete by itself, and nothing was set up for the longer one.
 fn doubt_about(supplied: Zones, mention: Mention) -> Doubt? {
+  claim if result is some(doubt) {
+    doubt.problem is :missing_dot | :likely_missing_dot
+      and is_unknown_relative(supplied, mention)
+      and not resolver.is_out_of_reach(supplied, mention.name)
+  }
+
   meant = try mention.with_final_dot()
   is_supplied = supplied.holder(meant) is some(holder) and holder.apex.depth() > 0
   if not is_supplied and not looks_complete(meant) { return none }

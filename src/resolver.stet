@@ -57,6 +57,7 @@ pub fn resolve(supplied: Zones, start: Name, question: Question) -> Trace {
   // A name outside the supplied zones is unverified, whether it's asked for or aliases lead to it.
   claim supplied.is_outside(result.name) == (result.end is :unverified(:outside))
   claim if supplied.is_outside(start) { result.name == start and result.aliases.is_empty() }
+  claim if is_out_of_reach(supplied, start) { result.name == start and result.aliases.is_empty() }
 
   claim is_justified(supplied, result.name, result.end)
   claim fits_records(supplied, question, result.name, result.end)

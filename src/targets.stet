@@ -3,13 +3,59 @@ import ./explain
 import ./findings { Finding, Problem }
 import ./names { Name }
 import ./records { Kind, Record }
-import ./resolver { Trace }
+import ./resolver { End, Trace }
 import ./zones { Zones }
 
 // BIND and Unbound stop after 11 aliases, and some resolvers after 10.
 const max_safe_aliases = 10
 
+// Every target is followed, but for the "." that means "no service".
+pub spec fn is_followed(record: Record) -> Bool {
+  record.value is :target(target) and not (record.kind is :mx | :srv and target.name.depth() == 0)
+}
+
+pub spec fn end_below(supplied: Zones, name: Name) -> End {
+  resolver.resolve(supplied, name.child("*"), :address).end
+}
+
+// How the lookup of a record's target ends. For a DNAME record, a name below it may not end.
+pub spec fn end_of(supplied: Zones, record: Record) -> End? {
+  :target(target) = record.value else return none
+  if not is_followed(record) { return none }
+
+  own = resolver.resolve(supplied, target.name, :address)
+  leaves_at_once = own.aliases.is_empty() and own.end is :unverified(:outside | :delegated(_))
+  if record.kind != :dname or leaves_at_once or own.end.is_endless() { return own.end }
+
+  below = end_below(supplied, target.name)
+  if below.is_endless() { below } else { own.end }
+}
+
+// Whether a finding of this kind is true of a lookup that ended so.
+pub spec fn describes(problem: Problem, end: End) -> Bool {
+  match problem {
+    :unverified_target => end is :unverified(_)
+    :alias_loop => end is :circular
+    :endless_aliases => end is :too_many_aliases | :name_too_long
+    :missing_target => end is :no_such_name
+    :missing_address | :alias_without_address => end is :no_such_records(_)
+    :server_is_alias | :long_alias_chain => end is :answered(_) | :unverified(_)
+    else => false
+  }
+}
+
 pub fn check(supplied: Zones, record: Record) -> List<Finding> {
+  claim every finding in result {
+    finding.place == record.place
+      and end_of(supplied, record) is some(end)
+      and describes(finding.problem, end)
+  }
+
+  claim if end_of(supplied, record) is some(end)
+      and end is not (:answered(_) | :no_such_records(_)) {
+    result.size > 0 and result[0].problem is not (:server_is_alias | :long_alias_chain)
+  }
+
   target = record.target() else return []
   if record.kind is :mx | :srv and target.depth() == 0 { return [] }  // "." means "no service".
 

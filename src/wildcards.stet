@@ -77,6 +77,10 @@ fn lacks(supplied: Zones, name: Name, question: Question) -> Bool {
 }
 
 pub fn check_record(supplied: Zones, record: Record) -> List<Finding> {
+  claim every finding in result {
+    finding.place == record.place and finding.problem is :false_wildcard | :wildcard_target
+  }
+
   [misplaced_star(record), caught_target(supplied, record)].filter_map(finding => finding)
 }
 
