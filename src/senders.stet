@@ -33,7 +33,7 @@ pub fn check(supplied: Zones) -> List<Finding> {
     }
   }
 
-  for edit published in lists { published.follow_lookups(supplied, positions, edit found) }
+  for edit published in lists { found.append(published.follow_lookups(supplied, positions)) }
   check_includes(lists, edit found)
 
   found
@@ -92,43 +92,102 @@ fn doubts_about(record: Record, list: SenderList) -> List<Finding> {
   found
 }
 
+// What comes of one term of a list.
+type Outcome = fine | leads_to(position: Size) | reported(Finding)
+
+// Whether the term has a macro, or its lookup can't be finished from the supplied zones.
+spec fn is_unverifiable(supplied: Zones, record: Record, lookup: Lookup) -> Bool {
+  question: Question = match lookup.mechanism {
+    :include | :redirect => :txt
+    :a => :address
+    :exists => :a
+    :mx => :mx
+    :ptr => return false
+  }
+
+  match lookup.domain {
+    :own => resolver.resolve(supplied, record.owner.name, question).end is :unverified(_)
+    :named(name) => resolver.resolve(supplied, name, question).end is :unverified(_)
+    :computed => true
+  }
+}
+
 fn Published.follow_lookups(
   edit self,
   supplied: Zones,
   positions: Map<Name, Size>,
-  edit found: List<Finding>,
-) {
-  for lookup in @list.lookups {
-    if lookup.mechanism == :ptr { continue }  // This one starts from the sender's address.
+) -> List<Finding> {
+  // A term that leads outside the supplied zones is reported as unverified.
+  claim if @list.lookups.any(lookup => is_unverifiable(supplied, @record, lookup)) {
+    result.any(finding => finding.problem == :unverified_target)
+  }
 
-    target = match lookup.domain {
-      :own => @record.owner.name
-      :named(name) => name
-      :computed => {
-        found.push(unverified(@record, lookup, "the name that it looks up depends on the message"))
-        continue
+  // It takes some other term to get an error, to break the list, or to lead to a broken one.
+  spec others =
+    (old @list).lookups.count(lookup => not is_unverifiable(supplied, old @record, lookup))
+  claim result.count(finding => finding.problem != :unverified_target) + @includes.size
+    <= others + old @includes.size
+  claim @is_faulty == (old @is_faulty or result.any(finding => finding.problem.severity == :error))
+
+  claim @record == old @record and @list == old @list
+  claim every finding in result { is_about_term(finding, @record) }
+
+  var found = List<Finding>()
+  for at, lookup in @list.lookups {
+    invariant found.count(finding => finding.problem != :unverified_target) + @includes.size
+      <= @list.lookups[..at].count(each => not is_unverifiable(supplied, @record, each))
+        + old @includes.size
+
+    match follow(supplied, positions, @record, lookup) {
+      :fine => {}
+      :leads_to(position) => @includes.push(Include { written: lookup.written, position })
+      :reported(finding) => {
+        if finding.problem.severity == :error { @is_faulty = true }
+        found.push(finding)
       }
     }
+  }
 
-    question = question_for(lookup.mechanism)
-    trace = resolver.resolve(supplied, target, question)
-    ending = explain.ending(trace, question)
-    if trace.end is :unverified(_) {
-      found.push(unverified(@record, lookup, ending))
-    } else if question != :txt {
-      if trace.end.is_broken() { found.push(matches_nothing(@record, lookup, ending)) }
-    } else if trace.end is :answered(source) and positions.get(source) is some(position) {
-      @includes.push(Include { written: lookup.written, position })
-    } else if trace.end is :answered(_) and may_have_unread_text(supplied, trace) {
-      found.push(unverified(@record, lookup, "its list may be on a line that wasn't read"))
-    } else {
-      @is_faulty = true
-      reason = if trace.end is :answered(_) { "{trace.name} has no sender list" } else { ending }
-      advice = "Publish a sender list at {target}, or correct or remove the term."
-      found.push(
-        fatal(@record, :missing_sender_list, uses(@record, lookup.written, reason), advice)
-      )
-    }
+  found
+}
+
+spec fn is_about_term(finding: Finding, record: Record) -> Bool {
+  finding.place == record.place
+    and finding.problem is :unverified_target | :unused_sender_term | :missing_sender_list
+}
+
+fn follow(supplied: Zones, positions: Map<Name, Size>, record: Record, lookup: Lookup) -> Outcome {
+  claim if is_unverifiable(supplied, record, lookup) {
+    result is :reported(finding) and finding.problem == :unverified_target
+  }
+
+  claim if result is :reported(finding) { is_about_term(finding, record) }
+
+  if lookup.mechanism == :ptr { return :fine }  // This one starts from the sender's address.
+
+  target = match lookup.domain {
+    :own => record.owner.name
+    :named(name) => name
+    :computed => return :reported(
+      unverified(record, lookup, "the name that it looks up depends on the message")
+    )
+  }
+
+  question = question_for(lookup.mechanism)
+  trace = resolver.resolve(supplied, target, question)
+  ending = explain.ending(trace, question)
+  if trace.end is :unverified(_) {
+    :reported(unverified(record, lookup, ending))
+  } else if question != :txt {
+    if trace.end.is_broken() { :reported(matches_nothing(record, lookup, ending)) } else { :fine }
+  } else if trace.end is :answered(source) and positions.get(source) is some(position) {
+    :leads_to(position)
+  } else if trace.end is :answered(_) and may_have_unread_text(supplied, trace) {
+    :reported(unverified(record, lookup, "its list may be on a line that wasn't read"))
+  } else {
+    reason = if trace.end is :answered(_) { "{trace.name} has no sender list" } else { ending }
+    advice = "Publish a sender list at {target}, or correct or remove the term."
+    :reported(fatal(record, :missing_sender_list, uses(record, lookup.written, reason), advice))
   }
 }
 
