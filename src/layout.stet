@@ -1,4 +1,5 @@
 // Finds records that can't be where they are, and those that every zone needs.
+import ./blame
 import ./findings { Finding }
 import ./names { Name }
 import ./records { Kind, Place, Record }
@@ -30,6 +31,12 @@ pub fn check_zone(zone: Zone) -> List<Finding> {
 }
 
 pub fn check_node(zone: Zone, name: Name, node: Node) -> List<Finding> {
+  proved require node.is_for(name)
+
+  claim every finding in result {
+    blame.is_about_layout(finding.problem) and blame.points_into(finding, node)
+  }
+
   var found = List<Finding>()
   if mixed_alias(name, node, name == zone.apex) is some(finding) { found.push(finding) }
   for kind in [Kind.cname, Kind.dname] { found.append(rival_aliases(node.of_kind(kind))) }
@@ -59,6 +66,12 @@ fn clashes_with_alias(kind: Kind) -> Bool {
 }
 
 fn mixed_alias(name: Name, node: Node, is_apex: Bool) -> Finding? {
+  claim if result is some(finding) {
+    finding.problem == :mixed_alias
+      and node.of_kind(:cname).first() is some(alias)
+      and finding.place == alias.place
+  }
+
   alias = try node.of_kind(:cname).first()
   if is_apex {
     return Finding {
@@ -86,6 +99,13 @@ fn mixed_alias(name: Name, node: Node, is_apex: Bool) -> Finding? {
 }
 
 fn rival_aliases(set: [Record]) -> List<Finding> {
+  // It's the alias that differs from the first which is reported.
+  claim every finding in result {
+    finding.problem == :rival_aliases and any record in set {
+      finding.place == record.place and record.value != set[0].value
+    }
+  }
+
   set.filter_map(record => {
     first = set[0]
     if try record.target() == try first.target() { return none }

@@ -1,4 +1,5 @@
 // Checks the mail settings that a name's own records show to be wrong.
+import ./blame
 import ./findings { Finding }
 import ./names { Name }
 import ./records { Record }
@@ -8,6 +9,12 @@ import ./targets
 import ./zones { Node, Zone, Zones }
 
 pub fn check_node(supplied: Zones, zone: Zone, name: Name, node: Node) -> List<Finding> {
+  proved require node.is_for(name)
+
+  claim every finding in result {
+    blame.is_about_mail(finding.problem) and blame.points_into(finding, node)
+  }
+
   texts = node.of_kind(:txt)
   var found = node.of_kind(:mx).filter_map(record => private_server(supplied, record))
   found.append(texts.filter_map(garbled_sender_list))
@@ -22,6 +29,12 @@ pub fn check_node(supplied: Zones, zone: Zone, name: Name, node: Node) -> List<F
 
 // "MX 0 ." says that a name takes no mail (RFC 7505).
 fn contradicted_null_mx(set: [Record]) -> Finding? {
+  claim if result is some(finding) {
+    finding.problem == :mail_refused and any record in set {
+      finding.place == record.place and record.value is :target(server) and server.name.depth() == 0
+    }
+  }
+
   null = try set.first_where(record => record.target()?.depth() == 0)
   real = try set.first_where(record => record.target() is some(server) and server.depth() > 0)
   Finding {
@@ -34,6 +47,12 @@ fn contradicted_null_mx(set: [Record]) -> Finding? {
 }
 
 fn private_server(supplied: Zones, record: Record) -> Finding? {
+  claim if result is some(finding) {
+    finding.place == record.place
+      and finding.problem == :private_mail_server
+      and record.value is :target(_)
+  }
+
   server = try record.target()
   trace = resolver.resolve(supplied, server, :address)
   if trace.end is not :answered(_) { return none }
@@ -67,6 +86,10 @@ fn seems_to_begin(text: [u8], tag: Str) -> Bool {
 }
 
 fn garbled_sender_list(record: Record) -> Finding? {
+  claim if result is some(finding) {
+    finding.place == record.place and finding.problem == :ignored_sender_list
+  }
+
   text = try text_of(record)
   if not seems_to_begin(text, "v=spf") or spf.is_sender_list(text) { return none }
 
@@ -85,6 +108,12 @@ fn excerpt(text: [u8]) -> Text {
 }
 
 fn obsolete_sender_list(node: Node) -> Finding? {
+  claim if result is some(finding) {
+    finding.problem == :ignored_sender_list
+      and node.of_kind(:spf).first() is some(record)
+      and finding.place == record.place
+  }
+
   record = try node.of_kind(:spf).first()
   has_text_form =
     node.of_kind(:txt).any(other => spf.is_sender_list(text_of(other) else return true))
@@ -114,6 +143,10 @@ fn tag_value(text: [u8], tag: Str) -> [u8]? {
 const quoting_advice = "Put the whole text in quotes, since a ; outside them begins a comment."
 
 fn key_without_value(record: Record) -> Finding? {
+  claim if result is some(finding) {
+    finding.place == record.place and finding.problem == :bad_signing_key
+  }
+
   text = try text_of(record)
   if not seems_to_begin(text, "v=dkim1") or tag_value(text, "p") is not none { return none }
 
@@ -132,6 +165,10 @@ fn is_policy(record: Record) -> Bool {
 
 // Checks DMARC policies (RFC 7489, sections 6.3 and 6.6.3).
 fn check_policies(texts: [Record]) -> List<Finding> {
+  claim every finding in result {
+    finding.problem == :bad_mail_policy and any record in texts { finding.place == record.place }
+  }
+
   policies = texts.filter(is_policy)
   policies.filter_map(record => {
     text = try text_of(record)
@@ -153,6 +190,10 @@ fn check_policies(texts: [Record]) -> List<Finding> {
 }
 
 fn misplaced_policy(record: Record) -> Finding? {
+  claim if result is some(finding) {
+    finding.place == record.place and finding.problem == :misplaced_mail_policy
+  }
+
   if not is_policy(record) { return none }
 
   finding =
