@@ -1,5 +1,6 @@
 // Says which line each kind of finding has to be on. Only claims use this module.
 import ./findings { Finding, Problem }
+import ./names { Name }
 import ./records { Record }
 import ./spf
 import ./targets
@@ -42,6 +43,12 @@ pub spec fn is_sender_list(record: Record) -> Bool {
   record.kind == :txt and record.value is :text(text) and spf.is_sender_list(text)
 }
 
+pub spec fn is_about_senders(problem: Problem) -> Bool {
+  problem is :bad_sender_list | :rival_sender_lists | :missing_sender_list | :sender_list_loop
+    | :includes_broken_list | :too_many_lookups | :anyone_may_send | :unused_sender_term
+    | :unverified_target
+}
+
 pub spec fn points_into(finding: Finding, node: Node) -> Bool {
   any _, set in node.sets {
     any record in set { points_to(finding, record) }
@@ -57,4 +64,76 @@ pub spec fn is_about_layout(problem: Problem) -> Bool {
 pub spec fn is_about_mail(problem: Problem) -> Bool {
   problem is :ignored_sender_list | :mail_refused | :private_mail_server | :bad_signing_key
     | :bad_mail_policy | :misplaced_mail_policy
+}
+
+// Whether it's fair to say this of a record in this zone.
+pub spec fn is_warranted(supplied: Zones, zone: Zone, record: Record, problem: Problem) -> Bool {
+  is_served = supplied.serves(zone, record)
+  if problem == :hidden_record { return not is_served }
+  if is_about_layout(problem)
+      or problem is :missing_dot | :stale_glue | :not_delegated | :servers_differ {
+    return true
+  }
+
+  is_served and fits_lookup(supplied, record, problem)
+}
+
+// Whether what this says of the record's target, if anything, is how its lookup ends.
+pub spec fn fits_lookup(supplied: Zones, record: Record, problem: Problem) -> Bool {
+  if not is_about_lookup(problem) or record.value is not :target(_) { return true }
+
+  targets.end_of(supplied, record) is some(end) and targets.describes(problem, end)
+}
+
+spec fn is_about_lookup(problem: Problem) -> Bool {
+  problem is :unverified_target | :alias_loop | :endless_aliases | :missing_target
+    | :missing_address | :alias_without_address | :server_is_alias | :long_alias_chain
+}
+
+pub spec fn blames_record(supplied: Zones, zone: Zone, finding: Finding) -> Bool {
+  any _, node in zone.nodes {
+    any _, set in node.sets {
+      any record in set {
+        points_to(finding, record) and is_warranted(supplied, zone, record, finding.problem)
+      }
+    }
+  }
+}
+
+pub spec fn is_placed_in(supplied: Zones, zone: Zone, finding: Finding) -> Bool {
+  is_on_first_line = finding.place.file == zone.file and finding.place.line == 1
+  match finding.problem {
+    :outside_zone => any record in zone.strays { finding.place == record.place }
+    :incomplete_zone => is_on_first_line
+    :not_delegated => is_on_first_line or blames_record(supplied, zone, finding)
+    :wildcard_gap | :bare_name_without_address => any _, node in zone.nodes {
+      finding.place == node.place
+    }
+    else => blames_record(supplied, zone, finding)
+  }
+}
+
+// Whether the finding is on the line of a record, a name or a zone that has its problem.
+pub spec fn is_placed(supplied: Zones, finding: Finding) -> Bool {
+  any _, zone in supplied.by_apex { is_placed_in(supplied, zone, finding) }
+}
+
+// This gives the prover the record that `is_placed` says exists.
+pub proof fn blame_record(supplied: Zones, zone: Zone, record: Record, finding: Finding) {
+  require supplied.has(zone) and zone.holds(record)
+  require points_to(finding, record) and is_warranted(supplied, zone, record, finding.problem)
+
+  claim is_placed(supplied, finding)
+}
+
+// The same, for what's found among the records of one name.
+pub proof fn blame_node(supplied: Zones, zone: Zone, name: Name, node: Node, found: [Finding]) {
+  require supplied.has(zone) and zone.nodes.get(name) is some(own) and identical(own, node)
+  require every finding in found {
+    points_into(finding, node)
+      and (is_about_layout(finding.problem)
+        or (is_about_mail(finding.problem) and supplied.answers_from(zone, name)))
+  }
+
+  claim every finding in found { is_placed(supplied, finding) }
 }

@@ -1,4 +1,5 @@
 // Runs every check on the supplied zones.
+import ./blame
 import ./delegations
 import ./dots
 import ./findings { Finding }
@@ -13,8 +14,13 @@ import ./wildcards
 import ./zones { Zone, Zones }
 
 pub fn run_all(supplied: Zones) -> List<Finding> {
+  // Each finding is on the line of a record that has its problem, or on that of its name or zone.
+  claim every finding in result { blame.is_placed(supplied, finding) }
+
   var found = List<Finding>()
   for _, zone in supplied.by_apex {
+    invariant every finding in found { blame.is_placed(supplied, finding) }
+
     found.append(layout.check_zone(zone))
     found.append(delegations.check(supplied, zone))
     if wildcards.check_apex(supplied, zone) is some(finding) { found.push(finding) }
@@ -27,17 +33,32 @@ pub fn run_all(supplied: Zones) -> List<Finding> {
 }
 
 fn check_names(supplied: Zones, zone: Zone, edit found: List<Finding>) {
+  proved require supplied.has(zone)
+  proved require every finding in found { blame.is_placed(supplied, finding) }
+
+  claim every finding in found { blame.is_placed(supplied, finding) }
+
   for name, node in zone.nodes {
-    found.append(layout.check_node(zone, name, node))
+    invariant every finding in found { blame.is_placed(supplied, finding) }
+
+    misplaced = layout.check_node(zone, name, node)
+    proof blame.blame_node(supplied, zone, name, node, misplaced)
+    found.append(misplaced)
 
     standing = supplied.standing(zone, name)
     if standing == :served {
       if wildcards.check_name(supplied, zone, name, node) is some(finding) { found.push(finding) }
-      found.append(mail.check_node(supplied, zone, name, node))
+      about_mail = mail.check_node(supplied, zone, name, node)
+      proof blame.blame_node(supplied, zone, name, node, about_mail)
+      found.append(about_mail)
     }
 
     for kind, set in node.sets {
+      invariant every finding in found { blame.is_placed(supplied, finding) }
+
       for record in set {
+        invariant every finding in found { blame.is_placed(supplied, finding) }
+
         if dots.check_owner(zone.apex, record) is some(finding) { found.push(finding) }
         if standing.serves(kind) { found.append(check_record(supplied, record)) }
       }
@@ -79,7 +100,11 @@ fn check_record(supplied: Zones, record: Record) -> List<Finding> {
     result.any(finding => finding.problem == :endless_aliases)
   }
 
-  claim every finding in result { finding.place == record.place }
+  claim every finding in result {
+    blame.points_to(finding, record)
+      and blame.fits_lookup(supplied, record, finding.problem)
+      and finding.problem != :hidden_record
+  }
 
   followed = targets.check(supplied, record)
   forgotten = dots.check_value(supplied, record)

@@ -1,5 +1,6 @@
 // Checks the places where one zone hands names to another.
 import addr
+import ./blame
 import ./findings { Finding }
 import ./names { Name }
 import ./records { Place, Record }
@@ -7,10 +8,16 @@ import ./targets
 import ./zones { Node, Standing, Zone, Zones }
 
 pub fn check(supplied: Zones, zone: Zone) -> List<Finding> {
+  proved require supplied.has(zone)
+
+  claim every finding in result { blame.is_placed(supplied, finding) }
+
   var servers = Set<Name>(), found = List<Finding>()
   for _, node in zone.nodes { servers.add_all(server_names(node)) }
 
   for name, node in zone.nodes {
+    invariant every finding in found { blame.is_placed(supplied, finding) }
+
     standing = supplied.standing(zone, name)
     if standing == :at_delegation { found.append(missing_glue(zone, name, node.of_kind(:ns))) }
 
@@ -19,9 +26,17 @@ pub fn check(supplied: Zones, zone: Zone) -> List<Finding> {
     if has_glue and stale_glue(supplied, name, node) is some(finding) { found.push(finding) }
 
     for kind, set in node.sets {
+      invariant every finding in found { blame.is_placed(supplied, finding) }
+
       if standing.serves(kind) or (has_glue and kind is :a | :aaaa) { continue }
 
-      found.append(set.map(record => hidden(record, standing)))
+      for record in set {
+        invariant every finding in found { blame.is_placed(supplied, finding) }
+
+        finding = hidden(record, standing)
+        proof blame.blame_record(supplied, zone, record, finding)
+        found.push(finding)
+      }
     }
   }
 
@@ -40,6 +55,8 @@ fn server_names(node: Node) -> Set<Name> {
 }
 
 fn hidden(record: Record, standing: Standing) -> Finding {
+  claim result.place == record.place and result.problem == :hidden_record
+
   owner = record.owner.name
   (reason, advice) = match standing {
     :below_delegation(cut) => ("{cut} is delegated to other servers", "Move it to the zone {cut}.")
@@ -60,6 +77,14 @@ fn hidden(record: Record, standing: Standing) -> Finding {
 }
 
 fn missing_glue(zone: Zone, cut: Name, set: [Record]) -> List<Finding> {
+  claim every finding in result {
+    finding.problem is :unreachable_zone | :missing_glue and any record in set {
+      finding.place == record.place
+        and record.value is :target(server)
+        and server.name.is_within(cut)
+    }
+  }
+
   if not zone.is_complete { return [] }
 
   unglued = set.filter(record => {
@@ -92,6 +117,10 @@ fn addresses(node: Node) -> Set<addr.Addr> {
 }
 
 fn stale_glue(supplied: Zones, server: Name, glue: Node) -> Finding? {
+  claim if result is some(finding) {
+    finding.problem == :stale_glue and blame.points_into(finding, glue)
+  }
+
   child = try supplied.holder(server)
   if not child.is_complete or child.find(server) is not :exact(_) { return none }
 
@@ -115,6 +144,10 @@ fn stale_glue(supplied: Zones, server: Name, glue: Node) -> Finding? {
 }
 
 fn disagreement_with_parent(supplied: Zones, child: Zone) -> Finding? {
+  proved require supplied.has(child)
+
+  claim if result is some(finding) { blame.is_placed(supplied, finding) }
+
   apex = child.apex
   if apex.depth() == 0 { return none }
 

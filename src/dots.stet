@@ -14,6 +14,10 @@ const common_top_level_domains: List<Text> = """
   .map(word => "{word}")
 
 pub fn check_owner(apex: Name, record: Record) -> Finding? {
+  claim if result is some(finding) {
+    finding.place == record.place and finding.problem == :missing_dot and record.owner.appended > 0
+  }
+
   meant = try record.owner.with_final_dot()
   if apex.depth() == 0 or not meant.is_within(apex) { return none }
 

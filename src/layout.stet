@@ -6,6 +6,14 @@ import ./records { Kind, Place, Record }
 import ./zones { Node, Zone }
 
 pub fn check_zone(zone: Zone) -> List<Finding> {
+  claim every finding in result {
+    if finding.problem == :outside_zone {
+      any record in zone.strays { finding.place == record.place }
+    } else {
+      finding.problem == :incomplete_zone and finding.place == Place { file: zone.file, line: 1 }
+    }
+  }
+
   var found = zone.strays.map(record => Finding {
     place: record.place,
     problem: :outside_zone,

@@ -1,9 +1,10 @@
 // Checks the sender lists (SPF records) of the supplied zones, and how they include each other.
 import graph
+import ./blame
 import ./explain
 import ./findings { Finding, Problem }
 import ./names { Name }
-import ./records { Record }
+import ./records { Place, Record }
 import ./resolver { Question, Trace }
 import ./spf { Lookup, SenderList }
 import ./zones { Node, Zones }
@@ -21,10 +22,37 @@ data Published {
 // An include or a redirect that leads to the list at this position.
 data Include { written: Text, position: Size }
 
+// Whether this is the line of a sender list that the world sees.
+spec fn has_served_list(supplied: Zones, place: Place) -> Bool {
+  any _, zone in supplied.by_apex {
+    any name, node in zone.nodes { supplied.answers_from(zone, name) and has_list(node, place) }
+  }
+}
+
+spec fn has_list(node: Node, place: Place) -> Bool {
+  any record in node.of_kind(:txt) { record.place == place and blame.is_sender_list(record) }
+}
+
+spec fn are_about_served_lists(supplied: Zones, found: [Finding]) -> Bool {
+  every finding in found {
+    blame.is_about_senders(finding.problem) and has_served_list(supplied, finding.place)
+  }
+}
+
 pub fn check(supplied: Zones) -> List<Finding> {
+  // Only lists that are served get judged, and each finding is on the line of one.
+  claim are_about_served_lists(supplied, result)
+  claim every finding in result { blame.is_placed(supplied, finding) }
+
   var found = List<Finding>(), lists = List<Published>(), positions = Map<Name, Size>()
   for _, zone in supplied.by_apex {
+    invariant are_about_served_lists(supplied, found)
+    invariant every published in lists { has_served_list(supplied, published.record.place) }
+
     for name, node in zone.nodes {
+      invariant are_about_served_lists(supplied, found)
+      invariant every published in lists { has_served_list(supplied, published.record.place) }
+
       if node.has(:txt) and supplied.standing(zone, name) == :served {
         published = read_list(node, edit found) else continue
         positions[name] = lists.size
@@ -44,6 +72,14 @@ fn list_text(record: Record) -> [u8]? {
 }
 
 fn read_list(node: Node, edit found: List<Finding>) -> Published? {
+  proved require every record in node.of_kind(:txt) { record.kind == :txt }
+
+  claim if result is some(published) { has_list(node, published.record.place) }
+  claim every finding in found {
+    (old found).has(finding)
+      or (blame.is_about_senders(finding.problem) and has_list(node, finding.place))
+  }
+
   first = try node.of_kind(:txt).first_where(record => list_text(record) is not none)
   var published = Published { record: first }
   for record in node.of_kind(:txt) {
@@ -208,6 +244,12 @@ fn may_have_unread_text(supplied: Zones, trace: Trace) -> Bool {
 }
 
 fn check_includes(lists: [Published], edit found: List<Finding>) {
+  claim every finding in found {
+    (old found).has(finding)
+      or (finding.problem is :sender_list_loop | :includes_broken_list | :too_many_lookups
+        and any published in lists { finding.place == published.record.place })
+  }
+
   includes = graph.Graph.of(lists, (edges, published) => {
     for include in published.includes { edges.add(include.position) }
   })

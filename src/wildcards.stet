@@ -8,6 +8,10 @@ import ./zones { Node, Zone, Zones }
 
 // Finds a name that would get an answer from the wildcard beside it, if only it didn't exist.
 pub fn check_name(supplied: Zones, zone: Zone, name: Name, node: Node) -> Finding? {
+  claim if result is some(finding) {
+    finding.problem == :wildcard_gap and finding.place == node.place
+  }
+
   if name == zone.apex or name.is_for_a_service() or name.begins_with("*") { return none }
 
   star = name.ancestor(name.depth() - 1).child("*")
@@ -47,6 +51,13 @@ pub fn check_name(supplied: Zones, zone: Zone, name: Name, node: Node) -> Findin
 
 // Finds a domain that only works with www in front, often because a wildcard was meant to cover it.
 pub fn check_apex(supplied: Zones, zone: Zone) -> Finding? {
+  claim if result is some(finding) {
+    finding.problem == :bare_name_without_address
+      and zone.find(zone.apex.child("www")) is :exact(source) | :wildcard(source)
+      and zone.nodes.get(source) is some(node)
+      and finding.place == node.place
+  }
+
   www = zone.apex.child("www")
   if not lacks(supplied, zone.apex, :address) or not leads_to_address(supplied, www) { return none }
 
@@ -78,7 +89,9 @@ fn lacks(supplied: Zones, name: Name, question: Question) -> Bool {
 
 pub fn check_record(supplied: Zones, record: Record) -> List<Finding> {
   claim every finding in result {
-    finding.place == record.place and finding.problem is :false_wildcard | :wildcard_target
+    finding.place == record.place
+      and (finding.problem == :false_wildcard
+        or (finding.problem == :wildcard_target and record.value is :target(_)))
   }
 
   [misplaced_star(record), caught_target(supplied, record)].filter_map(finding => finding)

@@ -216,6 +216,10 @@ pub spec fn Zones.is_outside(self, name: Name) -> Bool {
   every apex, _ in @by_apex { not name.is_within(apex) }
 }
 
+pub spec fn Zones.has(self, zone: Zone) -> Bool {
+  @by_apex.get(zone.apex) is some(own) and identical(own, zone)
+}
+
 pub data RepeatedZone { apex: Name }
 
 pub fn Zones.new() -> Zones { Zones { by_apex: Map() } }
@@ -232,6 +236,7 @@ pub fn Zones.holder(self, name: Name) -> read Zone? {
   from self
 
   claim (result is none) == @is_outside(name)
+  claim if result is some(zone) { @has(zone) }
   claim if result is some(zone) {
     name.is_within(zone.apex) and every apex, _ in @by_apex {
       if name.is_within(apex) { apex.depth() <= zone.apex.depth() }
@@ -257,7 +262,26 @@ pub type Standing =
   | below_dname(Name)
   | in_closer_zone(Name)
 
+// Whether nothing takes the name away from this zone: no delegation, DNAME record or closer zone.
+pub spec fn Zones.answers_from(self, zone: Zone, name: Name) -> Bool {
+  zone.reaches(name) and not zone.delegates(name) and every apex, _ in @by_apex {
+    if name.is_within(apex) { apex.depth() <= zone.apex.depth() }
+  }
+}
+
+// Whether the world sees this record of the zone.
+pub spec fn Zones.serves(self, zone: Zone, record: Record) -> Bool {
+  name = record.owner.name
+  @answers_from(zone, name)
+    or (zone.reaches(name) and zone.delegates(name) and record.kind is :ns | :ds | :nsec | :rrsig)
+}
+
 pub fn Zones.standing(self, zone: Zone, name: Name) -> Standing {
+  proved require @has(zone)
+
+  claim (result == :served) == @answers_from(zone, name)
+  claim (result == :at_delegation) == (zone.reaches(name) and zone.delegates(name))
+
   match zone.find(name) {
     :delegated(cut) => if cut == name { :at_delegation } else { :below_delegation(cut) }
     :redirected(above) => :below_dname(above)
