@@ -2,7 +2,7 @@
 import ./blame
 import ./delegations
 import ./dots
-import ./findings { Finding }
+import ./findings { Finding, Problem }
 import ./layout
 import ./mail
 import ./names { Mention }
@@ -11,15 +11,21 @@ import ./resolver
 import ./senders
 import ./targets
 import ./wildcards
-import ./zones { Zone, Zones }
+import ./zones { Node, Standing, Zone, Zones }
 
 pub fn run_all(supplied: Zones) -> List<Finding> {
   // Each finding is on the line of a record that has its problem, or on that of its name or zone.
   claim every finding in result { blame.is_placed(supplied, finding) }
 
+  // No record that's served is skipped: if it leads into a loop or outside, its line says so.
+  claim every _, zone in supplied.by_apex { covers_zone(supplied, zone, result) }
+
   var found = List<Finding>()
   for _, zone in supplied.by_apex {
     invariant every finding in found { blame.is_placed(supplied, finding) }
+    invariant every apex, done in supplied.by_apex {
+      _rest.has(apex) or covers_zone(supplied, done, found)
+    }
 
     found.append(layout.check_zone(zone))
     found.append(delegations.check(supplied, zone))
@@ -32,14 +38,49 @@ pub fn run_all(supplied: Zones) -> List<Finding> {
   found
 }
 
+// What has to be reported of a record that's served.
+spec fn owed(supplied: Zones, record: Record) -> Problem? {
+  opaque
+
+  end = try targets.end_of(supplied, record)
+  if end is :circular { return :alias_loop }
+  if end is :too_many_aliases { return :endless_aliases }
+  if record.value is :target(target) and is_unverifiable(supplied, record.kind, target) {
+    :unverified_target
+  } else {
+    none
+  }
+}
+
+spec fn covers_set(supplied: Zones, zone: Zone, set: [Record], found: [Finding]) -> Bool {
+  every record in set {
+    if supplied.serves(zone, record) and owed(supplied, record) is some(problem) {
+      any finding in found { finding.place == record.place and finding.problem == problem }
+    }
+  }
+}
+
+spec fn covers_node(supplied: Zones, zone: Zone, node: Node, found: [Finding]) -> Bool {
+  every _, set in node.sets { covers_set(supplied, zone, set, found) }
+}
+
+spec fn covers_zone(supplied: Zones, zone: Zone, found: [Finding]) -> Bool {
+  every _, node in zone.nodes { covers_node(supplied, zone, node, found) }
+}
+
 fn check_names(supplied: Zones, zone: Zone, edit found: List<Finding>) {
   proved require supplied.has(zone)
   proved require every finding in found { blame.is_placed(supplied, finding) }
 
   claim every finding in found { blame.is_placed(supplied, finding) }
+  claim (old found).is_prefix_of(found) and covers_zone(supplied, zone, found)
 
   for name, node in zone.nodes {
     invariant every finding in found { blame.is_placed(supplied, finding) }
+    invariant (old found).is_prefix_of(found)
+    invariant every key, done in zone.nodes {
+      _rest.has(key) or covers_node(supplied, zone, done, found)
+    }
 
     misplaced = layout.check_node(zone, name, node)
     proof blame.blame_node(supplied, zone, name, node, misplaced)
@@ -53,17 +94,38 @@ fn check_names(supplied: Zones, zone: Zone, edit found: List<Finding>) {
       found.append(about_mail)
     }
 
-    for kind, set in node.sets {
-      invariant every finding in found { blame.is_placed(supplied, finding) }
+    found.append(check_records(supplied, zone, node, standing))
+  }
+}
 
-      for record in set {
-        invariant every finding in found { blame.is_placed(supplied, finding) }
-
-        if dots.check_owner(zone.apex, record) is some(finding) { found.push(finding) }
-        if standing.serves(kind) { found.append(check_record(supplied, record)) }
-      }
+fn check_records(supplied: Zones, zone: Zone, node: Node, standing: Standing) -> List<Finding> {
+  proved require supplied.has(zone) and every kind, set in node.sets {
+    every record in set {
+      zone.holds(record) and standing.serves(kind) == supplied.serves(zone, record)
     }
   }
+
+  claim every finding in result { blame.is_placed(supplied, finding) }
+  claim covers_node(supplied, zone, node, result)
+
+  var found = List<Finding>()
+  for kind, set in node.sets {
+    invariant every finding in found { blame.is_placed(supplied, finding) }
+    invariant every key, done in node.sets {
+      _rest.has(key) or covers_set(supplied, zone, done, found)
+    }
+
+    spec before = found
+    for at, record in set {
+      invariant every finding in found { blame.is_placed(supplied, finding) }
+      invariant before.is_prefix_of(found) and covers_set(supplied, zone, set[..at], found)
+
+      if dots.check_owner(zone.apex, record) is some(finding) { found.push(finding) }
+      if standing.serves(kind) { found.append(check_record(supplied, record)) }
+    }
+  }
+
+  found
 }
 
 // Whether the target's lookup can't be finished. That leaves out two faults of the supplied files:
@@ -104,6 +166,10 @@ fn check_record(supplied: Zones, record: Record) -> List<Finding> {
     blame.points_to(finding, record)
       and blame.fits_lookup(supplied, record, finding.problem)
       and finding.problem != :hidden_record
+  }
+
+  claim if owed(supplied, record) is some(problem) {
+    result.any(finding => finding.problem == problem)
   }
 
   followed = targets.check(supplied, record)
