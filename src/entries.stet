@@ -24,6 +24,8 @@ const quote = ascii_set("\"")
 const byte_order_mark: [u8; 3] = [0xEF, 0xBB, 0xBF]
 
 pub fn split(file: [u8]) -> List<Entry> {
+  claim every entry in result { not entry.tokens.is_empty() or entry.fault is not none }
+
   var entries = List<Entry>(), open_brackets = 0, line_number = 0
   for line in (file.strip_prefix(byte_order_mark) else file).split('\n') {
     line_number += 1

@@ -26,6 +26,16 @@ type Reader {
 
 // The zone's name is `given`, or else what the file says, or else what its file name suggests.
 pub fn read(contents: [u8], position: Size, file_name: Str, given: Name?) -> ZoneFile {
+  // No entry is passed over in silence.
+  claim if succeeds {
+    every entry in entries.split(contents) {
+      result.accounts_for(entry, Place { file: position, line: entry.line })
+    }
+  }
+
+  // Each record and each finding is on the line where an entry begins.
+  claim if succeeds { result.is_placed_at(position, entries.split(contents)) }
+
   if contents.has(0) { fail NotAZone.not_text }
 
   all = entries.split(contents)
@@ -38,12 +48,52 @@ pub fn read(contents: [u8], position: Size, file_name: Str, given: Name?) -> Zon
     origin,
   }
 
-  for entry in all {
+  for at, entry in all {
+    invariant every done in all[..at] {
+      reader.file.accounts_for(done, Place { file: position, line: done.line })
+    }
+
+    invariant reader.file.is_placed_at(position, all)
+
     place = Place { file: position, line: entry.line }
     reader.read_entry(entry, place) catch e { reader.file.findings.push(unreadable(place, e)) }
   }
 
   reader.file
+}
+
+// Whether the entry gave a record that was read in full, or is a directive that's followed, or is
+// reported as unread. One with an unbalanced quote or bracket has to be reported.
+spec fn ZoneFile.accounts_for(self, entry: Entry, place: Place) -> Bool {
+  is_read = is_followed_directive(entry)
+    or any record in @records { record.place == place and record.value is not :unread }
+  (is_read and entry.fault is none)
+    or any finding in @findings { finding.place == place and is_about_reading(finding.problem) }
+}
+
+spec fn is_followed_directive(entry: Entry) -> Bool {
+  entry.tokens.size == 2 and directive(entry) is some("$ORIGIN" | "$TTL")
+}
+
+spec fn is_about_reading(problem: Problem) -> Bool {
+  problem is :unreadable_line | :address_as_name | :url_as_name | :skipped_line
+}
+
+spec fn ZoneFile.is_placed_at(self, position: Int, all: [Entry]) -> Bool {
+  (every record in @records { begins_entry(record.place, position, all) })
+    and every finding in @findings { begins_entry(finding.place, position, all) }
+}
+
+spec fn begins_entry(place: Place, position: Int, all: [Entry]) -> Bool {
+  place.file == position and any entry in all { entry.line == place.line }
+}
+
+// Whether this has all that `before` had, and anything new is at this place.
+spec fn ZoneFile.adds_to(self, before: ZoneFile, place: Place) -> Bool {
+  before.records.is_prefix_of(@records)
+    and before.findings.is_prefix_of(@findings)
+    and (every at in before.records.size..@records.size { @records[at].place == place })
+    and every at in before.findings.size..@findings.size { @findings[at].place == place }
 }
 
 // The name in an $ORIGIN line that comes before every record, or else the first SOA record's.
@@ -107,6 +157,11 @@ fn skip_ttl_and_class(tokens: [Token]) -> [Token] {
 }
 
 fn Reader.read_entry(edit self, entry: Entry, place: Place) {
+  proved require not entry.tokens.is_empty() or entry.fault is not none
+
+  claim @file.adds_to(old @file, place)
+  claim if succeeds { @file.accounts_for(entry, place) }
+
   if entry.fault == :open_bracket { @file.is_complete = false }
 
   if directive(entry) is some(word) {
@@ -223,6 +278,8 @@ fn Reader.repair_dot(edit self, mention: Mention, what: Str, place: Place) -> Me
 }
 
 fn unreadable(place: Place, failure: BadValue) -> Finding {
+  claim result.place == place and is_about_reading(result.problem)
+
   refused = "The server rejects this record or the whole zone, so changes don't take effect."
   match failure {
     :malformed(reason) => Finding {
