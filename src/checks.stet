@@ -14,6 +14,8 @@ import ./wildcards
 import ./zones { Node, Standing, Zone, Zones }
 
 pub fn run_all(supplied: Zones) -> List<Finding> {
+  claim terminates
+
   // Each finding is on the line of a record that has its problem, or on that of its name or zone.
   claim every finding in result { blame.is_placed(supplied, finding) }
 

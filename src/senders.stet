@@ -12,12 +12,14 @@ import ./zones { Node, Zones }
 const max_lookups = 10  // This limit comes from RFC 7208, section 4.6.4.
 
 // The sender list of one name.
-data Published {
+type Published {
   record: Record,
   list: SenderList = SenderList {},
   is_faulty: Bool = false,  // A receiver gives up on this list itself.
   includes: List<Include> = [],
 }
+  // Following an include always uses up a lookup, so counting them ends even in a loop.
+  claim @includes.is_empty() or not @list.lookups.is_empty()
 
 // An include or a redirect that leads to the list at this position.
 data Include { written: Text, position: Size }
@@ -282,6 +284,9 @@ fn check_includes(lists: [Published], edit found: List<Finding>) {
 // Returns none if the list and those that it includes need more than `budget`. A list that's
 // outside the supplied zones counts as needing none of its own.
 fn lookups_left(lists: [Published], at: Size, budget: Size) -> Size? {
+  decreases budget
+  claim if result is some(left) { left <= budget }
+
   var left = try Size.of(budget - lists[at].list.lookups.size)
   for include in lists[at].includes { left = try lookups_left(lists, include.position, left) }
   left

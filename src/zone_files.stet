@@ -26,6 +26,8 @@ type Reader {
 
 // The zone's name is `given`, or else what the file says, or else what its file name suggests.
 pub fn read(contents: [u8], position: Size, file_name: Str, given: Name?) -> ZoneFile {
+  claim terminates
+
   // No entry is passed over in silence.
   claim if succeeds {
     every entry in entries.split(contents) {
