@@ -84,7 +84,6 @@ pub fn resolve(supplied: Zones, start: Name, question: Question) -> Trace {
   var aliases = List<Alias>(), name = start
   loop {
     decreases max_aliases - aliases.size
-    invariant every alias in aliases { is_step(supplied, question, alias) }
 
     match step(supplied, name, question) {
       :stop(end) => return Trace { aliases, name, end }

@@ -55,8 +55,6 @@ pub fn read(contents: [u8], position: Size, file_name: Str, given: Name?) -> Zon
       reader.file.accounts_for(done, Place { file: position, line: done.line })
     }
 
-    invariant reader.file.is_placed_at(position, all)
-
     place = Place { file: position, line: entry.line }
     reader.read_entry(entry, place) catch e { reader.file.findings.push(unreadable(place, e)) }
   }

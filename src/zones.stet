@@ -65,9 +65,6 @@ pub fn Zone.new(apex: Name, file: Size, take all: List<Record>, is_complete: Boo
   var nodes = Map<Name, Node>(), strays = List<Record>()
   nodes[apex] = Node { place: Place { file, line: 1 } }
   for at, record in take all {
-    invariant has_ancestors(nodes, apex)
-    invariant nodes.has(apex) and every name, _ in nodes { name.is_within(apex) }
-    invariant every name, node in nodes { node.is_for(name) }
     invariant every other: Record {
       is_filed(nodes, other) == ((old all)[..at].has(other) and other.owner.name.is_within(apex))
     }
@@ -100,7 +97,6 @@ fn add_record(edit nodes: Map<Name, Node>, apex: Name, take record: Record) {
   for depth in apex.depth()..owner.depth() {
     invariant if has_ancestors(old nodes, apex) { has_ancestors(nodes, apex) }
     invariant every done in apex.depth()..depth { nodes.has(owner.ancestor(done)) }
-    invariant every name, _ in old nodes { nodes.has(name) }
     invariant every name, node in nodes { name.is_within(apex) and node.is_for(name) }
     invariant every other: Record { is_filed(nodes, other) == is_filed(old nodes, other) }
 
