@@ -19,6 +19,28 @@ test "a wildcard doesn't supply the types that a name lacks" {
   expect end_of([zone], "other") == :answered(name_of("*"))
 }
 
+// The claims use the same table as the code to say which types answer a question.
+test "a question is answered by its own type of record, and no other" {
+  line = each(
+    "A 192.0.2.1",
+    "AAAA ::1",
+    "MX 0 x",
+    "TXT x",
+    "NS x",
+    "SRV 0 0 1 x",
+    "PTR x",
+    "CAA 0 issue x",
+    "SPF x",
+  )
+  kind = line.cut(' ').0.lower_ascii()
+  answered = Question.all.filter(question => end_of(["@ {line}"], "@", question) is :answered(_))
+  expect answered.map(question => "{question.name}") == match kind[..] {
+    "a" | "aaaa" => ["address", kind]
+    "spf" => []
+    else => [kind]
+  }
+}
+
 test "loops end" {
   zone = each("a CNAME a", "a CNAME b\nb CNAME c\nc CNAME B", "* CNAME www", "a ALIAS b\nb ANAME a")
   expect end_of([zone], "a") == :circular
@@ -45,6 +67,10 @@ test "an ALIAS record only supplies addresses" {
   zone = "@ ALIAS web\nweb A 192.0.2.1\nweb TXT x"
   expect end_of([zone], "@") == :answered(name_of("web"))
   expect end_of([zone], "@", :txt) == :no_such_records(name_of("@"))
+}
+
+test "an alias whose target can't be read leads nowhere that's known" {
+  expect end_of([each("old DNAME", "a.old ALIAS", "*.old CNAME")], "a.old") == :unverified(:unread)
 }
 
 test "nothing is concluded from lines that weren't read" {
