@@ -52,5 +52,6 @@
 - The targets of records that are never served, and the names in an SOA record, aren't followed.
 - Names with a part that begins with `_` aren't expected to have an address.
 - A sender list is judged for a sender that matches none of its terms. A list outside the supplied
-  zones counts as one lookup, and a term with a macro is unverified.
+  zones counts as one lookup, a term with a macro is unverified, and `ptr` isn't followed.
 - Findings are listed by severity, then by file and line. One about a whole zone is on line 1.
+  One about a name is on its first record's line, or if it has none, on that of the first below it.

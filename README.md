@@ -53,25 +53,50 @@ An **error** can't work, a **warning** probably isn't what the customer meant, a
 
 ## What's proved, and what's tested
 
-Proved, for all zones once they've been read:
+These follow the rules in NOTES.md. The proofs stop short of the text at both ends: splitting a file
+into entries, reading names and values, and the wording and printing of findings are only tested.
 
-- No name is held with a capital letter A to Z in it.
-- A zone never matches a name to a wildcard if that name, or one below it, has a record there. A
-  lookup's final answer never comes from a wildcard in that case either.
-- A record whose target is outside the supplied zones gets an unverified finding from the checks
-  of that target, and no error. (The target `.`, which means "no service", needs no finding.)
-- A lookup that aliases lead outside the supplied zones ends as unverified. It only ends with "no
-  such name" or "no such record" if a supplied zone holds the name and hasn't delegated it.
-- A lookup always ends, and ends as a loop only if its steps came back to a name that they'd passed.
+1. **Letter case.** Proved: no name is held with a capital letter A to Z in it. That case changes no
+   finding is tested, on drawn files with every kind of line. NOTES.md has an open question about
+   two sender lists that differ only in case.
+2. **Wildcards.** Proved: a zone loses no record that was read, and makes none up. A wildcard never
+   answers for a name that has a record in that zone, or has one below it. A name is only called
+   missing if the wildcard at its closest existing ancestor doesn't exist either.
+3. **Outside targets.** Proved:
+   - A lookup ends as unverified if, within 32 aliases, it leaves the supplied zones or enters a
+     delegated zone that wasn't supplied. The only other cause is a line that wasn't read, or a
+     wildcard that's delegated.
+   - A record that's served and has such a target gets an unverified finding on its line, and no
+     error from the checks of that target. That leaves out the `.` that means "no service". Where
+     the target itself is in a supplied zone, it also leaves out a name that has no final dot and no
+     records, and a DNAME record below whose target the aliases never end. Missing glue is a
+     separate check (see NOTES.md).
+   - Such a term in a sender list, or one with a macro, is judged unverified, unless it's `ptr`. It
+     gives no error, and doesn't lead to another list. That every served list is judged and its
+     findings kept, and which lists a broken one breaks in turn, are only tested.
+4. **Loops.** Proved: reading a file, a lookup and the checks always end. Each step of a lookup
+   uses the name's own alias record, or that of its wildcard or the DNAME above it, and goes where
+   that record says. Aliases that come back to a name within 32 steps are called a loop, longer
+   rings are called endless, and no other aliases are called a loop. Each served record whose
+   target leads into one is reported. A DNAME record is tried with its target and one name below
+   it. Finding loops among sender lists is only tested.
+5. **Lines.** Proved: each record is given a line where an entry begins. A check's finding about a
+   record is on the line of one whose type can have that problem, as src/blame.stet lists. If it
+   says how a target's lookup ends, that record is served and its target's lookup does end so. One
+   about a sender list is on a list that's served. Beyond that, which of several such records is
+   blamed is only tested. So are the line for a wildcard's gap or a bare name, and the counting of
+   lines. That a finding has a symptom is checked as it's made.
+6. **Unread lines.** Proved: each entry gives a record that was read in full, or is an `$ORIGIN`
+   or `$TTL` line, or gets a finding on its line. One with an unbalanced quote or bracket always
+   gets a finding. That `check` and `trace` print these is only tested.
 
-Checked as each finding is made: it has a line number and a symptom.
+The claims cover calls that return, so they don't rule out a crash. They share a few small helpers
+with the code, which are only tested: a name's ancestors and children, whether a name is delegated,
+which types answer a question, and how a sender list begins.
 
-Only tested: reading the files, that wildcards do answer where they should, that each alias is
-followed to the right name, which records get checked, the wording, and every other check. That
-includes sender lists and their outside targets, and which finding comes from a lookup that began
-inside the supplied zones. Lookups, the findings for a mail server, and loops and lookup counts in
-sender lists are compared with plain models on generated zones. Generated zones also test that
-letter case changes no finding, and that each line gives a record or a finding. The results haven't
-been compared with a real name server's.
+Whether the other checks find what they should is only tested. Lookups, the errors about targets
+and the findings about sender lists are compared with a plain model, on generated zones with a
+child and a sibling zone, wildcards, DNAME, ALIAS and unread lines. The results haven't been
+compared with a real name server's.
 
 A zone of a million records takes about 4 seconds and 750 MB.

@@ -113,7 +113,7 @@ pub spec fn is_placed_in(supplied: Zones, zone: Zone, finding: Finding) -> Bool 
   }
 }
 
-// Whether the finding is on the line of a record, a name or a zone that has its problem.
+// Whether the finding is on the line of a record, a name or a zone that can have its problem.
 pub spec fn is_placed(supplied: Zones, finding: Finding) -> Bool {
   any _, zone in supplied.by_apex { is_placed_in(supplied, zone, finding) }
 }

@@ -16,7 +16,7 @@ import ./zones { Node, Standing, Zone, Zones }
 pub fn run_all(supplied: Zones) -> List<Finding> {
   claim terminates
 
-  // Each finding is on the line of a record that has its problem, or on that of its name or zone.
+  // Each finding is on the line of a record that can have its problem, or of a name or a zone.
   claim every finding in result { blame.is_placed(supplied, finding) }
 
   // No record that's served is skipped: if it leads into a loop or outside, its line says so.
