@@ -26,3 +26,7 @@ test "an unbalanced quote or bracket is a fault" {
   expect outline("a TXT (x\nb A") == ["1:a|TXT|x|b|A open_bracket"]
   expect outline(")\nb A") == ["1: stray_bracket", "2:b|A"]
 }
+
+test "a lone CR ends a line, and its comment" {
+  expect outline("; note\rwww A\r\ra TXT x\r\tMX") == ["2:www|A", "4:a|TXT|x", "5>MX"]
+}
