@@ -139,6 +139,19 @@ test "a finding moves with its line" (seed: u64) {
   }
 }
 
+// A file that was converted twice has CR CR LF, and one that was pasted together has a mixture.
+const line_ends: List<Text> = ["\n", "\r\n", "\r", "\r\r\n"]
+
+test "how the lines end changes no finding" (seed: u64) {
+  var rng = random.new(seed)
+  files = draw_files(edit rng)
+  mixed = files.map(lines => {
+    lines.map(line => line + pick(edit rng, ["", " ; note"]) + pick(edit rng, line_ends)).join("")
+  })
+
+  expect every_finding(mixed) == every_finding(files.map(lines => lines.join("\n")))
+}
+
 test "each finding is printed once, with its file, its line and its symptom" (seed: u64) {
   var rng = random.new(seed)
   found = every_finding(draw_files(edit rng).map(lines => lines.join("\n")))
