@@ -26,6 +26,7 @@
 
 ## Other rules
 
+- A line ends with LF, CR LF or a lone CR, even inside quotes. CR CR LF is one line end.
 - `$INCLUDE` and `$GENERATE` aren't followed. In a zone that has one, an unclosed `(` or an
   unreadable directive other than `$TTL`, a name that's missing or that a wildcard would answer for
   is unverified.

@@ -19,7 +19,7 @@ pub data Entry {
   fault: Fault? = none,
 }
 
-const word_ends = ascii_set(" \t\r;()\"")
+const word_ends = ascii_set(" \t;()\"")
 const quote = ascii_set("\"")
 const byte_order_mark: [u8; 3] = [0xEF, 0xBB, 0xBF]
 
@@ -27,7 +27,7 @@ pub fn split(file: [u8]) -> List<Entry> {
   claim every entry in result { not entry.tokens.is_empty() or entry.fault is not none }
 
   var entries = List<Entry>(), open_brackets = 0, line_number = 0
-  for line in (file.strip_prefix(byte_order_mark) else file).split('\n') {
+  for line in lines_of(file.strip_prefix(byte_order_mark) else file) {
     line_number += 1
     if open_brackets == 0 {
       entries.push(Entry { line: line_number, is_indented: line.first() is some(' ' | '\t') })
@@ -42,6 +42,16 @@ pub fn split(file: [u8]) -> List<Entry> {
   entries
 }
 
+// A line ends with LF and any CRs just before it, or else with a CR.
+fn lines_of(file: [u8]) -> List<[u8]> {
+  var lines = List<[u8]>()
+  for piece in file.split('\n') {
+    for line in piece.trim_end_chars("\r").split('\r') { lines.push(line) }
+  }
+
+  lines
+}
+
 fn Entry.add_line(edit self, line: [u8], edit open_brackets: Int) {
   from line
 
@@ -49,7 +59,7 @@ fn Entry.add_line(edit self, line: [u8], edit open_brackets: Int) {
   while at < line.size {
     match line[at] {
       ';' => return
-      ' ' | '\t' | '\r' => at += 1
+      ' ' | '\t' => at += 1
       '(' => {
         open_brackets += 1
         at += 1
