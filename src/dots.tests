@@ -30,6 +30,15 @@ test "a wildcard doesn't hide a forgotten dot" {
   expect problems_in("www CNAME ghs.google.com\n$INCLUDE more") == ["1 likely_missing_dot"]
 }
 
+test "a wildcard with no address doesn't make a forgotten dot harmless" {
+  wildcard = each("* MX 10 ns", "* TXT x")
+  record = each("@ MX 10", "www CNAME")
+  found =
+    findings_of("{record} ghs.google.com\n{wildcard}").filter(finding => finding.place.line == 1)
+  expect found.map(finding => finding.problem) == [:missing_dot]
+  expect not found[0].symptom.contains("wildcard")
+}
+
 test "a forgotten dot doesn't hide the loop that it makes" {
   expect problems_in("* CNAME ghs.google.com") == ["1 likely_missing_dot", "1 alias_loop"]
   expect problems_in("* CNAME ns.example.com") == ["1 missing_dot", "1 alias_loop"]
