@@ -157,6 +157,11 @@ fn check_record(supplied: Zones, record: Record) -> List<Finding> {
       and result.any(finding => finding.problem == :unverified_target)
   }
 
+  // A target that can't work is an error, whatever else is said of it.
+  claim if targets.cannot_work(supplied, record) {
+    result.any(finding => finding.problem.severity == :error)
+  }
+
   // A loop is reported, and nothing else is called one.
   claim result.any(finding => finding.problem == :alias_loop)
     == (targets.end_of(supplied, record) is some(:circular))
@@ -181,10 +186,17 @@ fn check_record(supplied: Zones, record: Record) -> List<Finding> {
   prove if targets.is_followed(record)
       and record.value is :target(target)
       and is_unverifiable(supplied, record.kind, target) {
-    forgotten.is_empty() and targets.end_of(supplied, record) is some(:unverified(_))
+    forgotten.is_empty()
+      and targets.end_of(supplied, record) is some(:unverified(_))
+      and followed.all(finding => finding.problem.severity != :error)
+      and followed[0].problem == :unverified_target
   }
 
-  if forgotten.is_empty() { return followed + wildcards.check_record(supplied, record) }
+  if forgotten.is_empty() {
+    doubts = wildcards.check_record(supplied, record)
+    prove doubts.all(finding => finding.problem.severity != :error)
+    return followed + doubts
+  }
 
   // A forgotten dot explains whatever else is wrong with the target. But it may only be a warning,
   // so a loop is reported as well.

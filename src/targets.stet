@@ -31,6 +31,15 @@ pub spec fn end_of(supplied: Zones, record: Record) -> End? {
   if below.is_endless() { below } else { own.end }
 }
 
+// Only a record that may be there for its target's other records can do without an address.
+pub spec fn cannot_work(supplied: Zones, record: Record) -> Bool {
+  opaque
+
+  end_of(supplied, record) is some(end)
+    and end.is_broken()
+    and not (end is :no_such_records(_) and record.kind is :cname | :dname | :ptr)
+}
+
 // Whether a finding of this kind is true of a lookup that ended so.
 pub spec fn describes(problem: Problem, end: End) -> Bool {
   match problem {
@@ -54,6 +63,10 @@ pub fn check(supplied: Zones, record: Record) -> List<Finding> {
   claim if end_of(supplied, record) is some(end)
       and end is not (:answered(_) | :no_such_records(_)) {
     result.size > 0 and result[0].problem is not (:server_is_alias | :long_alias_chain)
+  }
+
+  claim if cannot_work(supplied, record) {
+    result.size > 0 and result[0].problem.severity == :error
   }
 
   target = record.target() else return []
