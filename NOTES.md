@@ -47,8 +47,8 @@
   wherever it leads, and a loop that long is reported as such a chain.
 - A target that doesn't exist is blamed on a forgotten dot if, with the dot, it would be in a
   supplied zone or end in a common or two-letter top-level domain. In the second case it's only a
-  warning if a wildcard or an unread line may answer for the longer name. Nothing else is said of
-  that target, unless it leads into a loop or an endless chain.
+  warning if a wildcard or an unread line may give the longer name what the record needs. It isn't
+  also called missing, but a loop or an endless chain that it leads into is reported.
 - After a forgotten dot in `$ORIGIN` or the SOA record's own name, the file is read as it was meant.
 - The targets of records that are never served, and the names in an SOA record, aren't followed.
 - Names with a part that begins with `_` aren't expected to have an address.

@@ -198,7 +198,8 @@ fn check_record(supplied: Zones, record: Record) -> List<Finding> {
     return followed + doubts
   }
 
-  // A forgotten dot explains whatever else is wrong with the target. But it may only be a warning,
-  // so a loop is reported as well.
-  forgotten + followed.filter(finding => finding.problem is :alias_loop | :endless_aliases)
+  // A forgotten dot explains whatever else is wrong with the target, but a loop is always named.
+  found = forgotten + followed.filter(finding => finding.problem is :alias_loop | :endless_aliases)
+  prove if targets.cannot_work(supplied, record) { found[0].problem == :missing_dot }
+  found
 }

@@ -50,39 +50,43 @@ pub fn check_value(supplied: Zones, record: Record) -> List<Finding> {
     }
   }
 
+  claim if targets.cannot_work(supplied, record) {
+    every finding in result { finding.problem == :missing_dot }
+  }
+
   match record.value {
     :target(mention) => {
       doubt = doubt_about(supplied, mention) else return []
+      if targets.is_dead_end(supplied, record) {
+        return [finding(record, mention, doubt, :missing_dot, targets.symptom(record))]
+      }
+
+      // A wildcard or an unread line may answer for the longer name.
+      problem: Problem = if doubt.is_supplied { :missing_dot } else { :likely_missing_dot }
       symptom = if doubt.is_caught_by_wildcard {
         targets.wildcard_symptom(record)
       } else {
         targets.symptom(record)
       }
 
-      [finding(record, mention, doubt, symptom)]
+      [finding(record, mention, doubt, problem, symptom)]
     }
     // Ordinary lookups don't use these two names, so a mistake in one is only a warning.
     :authority(soa) => [soa.server, soa.contact].filter_map(mention => {
-      doubt = Doubt { ..try doubt_about(supplied, mention), problem: :likely_missing_dot }
-      finding(
-        record,
-        mention,
-        doubt,
-        "Updates or mail meant for the zone's administrator get lost.",
-      )
+      symptom = "Updates or mail meant for the zone's administrator get lost."
+      finding(record, mention, try doubt_about(supplied, mention), :likely_missing_dot, symptom)
     })
     else => []
   }
 }
 
-data Doubt { meant: Name, problem: Problem, is_caught_by_wildcard: Bool }
+// `is_supplied` says that the name that was meant is in a supplied zone.
+data Doubt { meant: Name, is_supplied: Bool, is_caught_by_wildcard: Bool }
 
 // A name is in doubt if it looks complete by itself, and nothing was set up for the longer one.
 fn doubt_about(supplied: Zones, mention: Mention) -> Doubt? {
-  claim if result is some(doubt) {
-    doubt.problem is :missing_dot | :likely_missing_dot
-      and is_unknown_relative(supplied, mention)
-      and not resolver.is_out_of_reach(supplied, mention.name)
+  claim if result is not none {
+    is_unknown_relative(supplied, mention) and not resolver.is_out_of_reach(supplied, mention.name)
   }
 
   meant = try mention.with_final_dot()
@@ -96,9 +100,7 @@ fn doubt_about(supplied: Zones, mention: Mention) -> Doubt? {
     else => return none
   }
 
-  is_certain = is_supplied or (zone.is_complete and not is_caught_by_wildcard)
-  problem: Problem = if is_certain { :missing_dot } else { :likely_missing_dot }
-  Doubt { meant, problem, is_caught_by_wildcard }
+  Doubt { meant, is_supplied, is_caught_by_wildcard }
 }
 
 fn looks_complete(name: Name) -> Bool {
@@ -107,10 +109,16 @@ fn looks_complete(name: Name) -> Bool {
     or common_top_level_domains.any(known => known.bytes == top[..])
 }
 
-fn finding(record: Record, mention: Mention, doubt: Doubt, symptom: Str) -> Finding {
+fn finding(
+  record: Record,
+  mention: Mention,
+  doubt: Doubt,
+  problem: Problem,
+  symptom: Str,
+) -> Finding {
   Finding {
     place: record.place,
-    problem: doubt.problem,
+    problem,
     cause: "{doubt.meant} has no final dot, so it means {mention.name}",
     symptom,
     advice: "Write \"{doubt.meant}.\" with its final dot, or add the longer name if it was meant.",

@@ -40,7 +40,7 @@ test "a wildcard with no address doesn't make a forgotten dot harmless" {
 }
 
 test "a forgotten dot doesn't hide the loop that it makes" {
-  expect problems_in("* CNAME ghs.google.com") == ["1 likely_missing_dot", "1 alias_loop"]
+  expect problems_in("* CNAME ghs.google.com") == ["1 missing_dot", "1 alias_loop"]
   expect problems_in("* CNAME ns.example.com") == ["1 missing_dot", "1 alias_loop"]
 }
 

@@ -83,6 +83,15 @@ pub fn check(supplied: Zones, record: Record) -> List<Finding> {
   found
 }
 
+// Whether the target is known to let down whoever uses the record.
+pub fn is_dead_end(supplied: Zones, record: Record) -> Bool {
+  claim if cannot_work(supplied, record) { result }
+
+  check(supplied, record).any(finding => {
+    finding.problem.severity == :error or finding.problem == :alias_without_address
+  })
+}
+
 fn trace_target(supplied: Zones, kind: Kind, target: Name) -> Trace {
   trace = resolver.resolve(supplied, target, :address)
   is_out_of_reach = trace.aliases.is_empty() and trace.end is :unverified(:outside | :delegated(_))
