@@ -39,6 +39,17 @@ test "a target that only a wildcard answers for gets a warning" {
   expect problems_in("* CNAME www") == ["1 alias_loop"]
 }
 
+test "so does one whose wildcard has no address, if the record needs none" {
+  record = each("s._domainkey CNAME kye", "_old DNAME gone")
+  expect problems_in("* TXT x\n{record}") == ["2 wildcard_target"]
+}
+
+test "and so does a term of a sender list" {
+  wildcard = "{star}\n* TXT \"v=spf1 -all\""
+  term = each("include:_sfp.example.com", "redirect=_sfp.example.com", "a:mial.example.com")
+  expect problems_in("{wildcard}\n@ TXT \"v=spf1 {term}\"") == ["3 wildcard_target"]
+}
+
 test "a star is a wildcard only as the whole first label" {
   expect problems_in("{each("*shop", "shop*", "www.*.eu", "*.*.eu")} TXT x") == ["1 false_wildcard"]
 }
