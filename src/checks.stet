@@ -162,6 +162,13 @@ fn check_record(supplied: Zones, record: Record) -> List<Finding> {
     result.any(finding => finding.problem.severity == :error)
   }
 
+  // A wildcard never makes a target that doesn't exist pass in silence.
+  claim if record.value is :target(target)
+      and supplied.holder(target.name) is some(zone)
+      and zone.find(target.name) is :wildcard(_) {
+    not result.is_empty()
+  }
+
   // A loop is reported, and nothing else is called one.
   claim result.any(finding => finding.problem == :alias_loop)
     == (targets.end_of(supplied, record) is some(:circular))

@@ -62,6 +62,19 @@ test "every target is judged as in the model, on its own line" (seed: u64) {
   }
 }
 
+test "a name that doesn't exist is never used in silence" (seed: u64, wildcard: model.Data) {
+  drawn = model.crowded_world(seed)
+  world = World { ..drawn, rows: drawn.rows + [Row { owner: :star, data: wildcard }] }
+  found = every_finding(world.texts())
+    .filter(finding => finding.problem is not (:wildcard_gap | :bare_name_without_address))
+  for index, row in world.rows {
+    is_copy = world.rows[..index].any(other => other.owner == row.owner and other.data == row.data)
+    if is_copy or not row.mentions().any(host => world.lacks(host.text)) { continue }
+
+    expect not problems_at(found, world, index).is_empty()
+  }
+}
+
 // Findings quote sender lists, so the case of those is tested in messy_zones.tests.
 test "letter case changes no finding" (drawn: World, capitals: List<Bool>) {
   world = World { ..drawn, rows: drawn.rows.filter(row => row.data is not :senders(_)) }

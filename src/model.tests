@@ -239,6 +239,26 @@ pub fn World.serves(self, row: Row) -> Bool {
   zone.apex == @zone_of(row) and zone.diversion(row.owner.text) is none
 }
 
+// Whether a supplied zone would have the name, and has nothing at it or below it.
+pub fn World.lacks(self, name: Str) -> Bool {
+  @zone_for(name) is some(zone) and zone.diversion(name) is none and not zone.exists(name)
+}
+
+// The names that a row points to.
+pub fn Row.mentions(self) -> List<Host> {
+  match @data {
+    :cname(host) | :dname(host) | :alias(host) | :mail(host) => [host]
+    :senders(terms) => terms.map(term => term.host())
+    else => []
+  }
+}
+
+fn Term.host(self) -> Host {
+  match self {
+    :include(host) | :a(host) | :mx(host) => host
+  }
+}
+
 // What a receiver meets when it follows one term of a sender list.
 type Reply = list(Size) | no_list | matches | matches_nothing | unknown
 
