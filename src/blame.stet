@@ -11,8 +11,8 @@ pub spec fn points_to(finding: Finding, record: Record) -> Bool {
   finding.place == record.place and match finding.problem {
     :missing_dot | :likely_missing_dot => has_relative_name(record)
     :alias_loop | :endless_aliases | :missing_target | :missing_address | :alias_without_address
-      | :server_is_alias | :long_alias_chain | :wildcard_target => record.value is :target(_)
-    :unverified_target => record.value is :target(_) or is_sender_list(record)
+      | :server_is_alias | :long_alias_chain => record.value is :target(_)
+    :unverified_target | :wildcard_target => record.value is :target(_) or is_sender_list(record)
     :mixed_alias => record.kind == :cname
     :rival_aliases => record.kind is :cname | :dname
     :extra_soa => record.kind == :soa
@@ -46,7 +46,7 @@ pub spec fn is_sender_list(record: Record) -> Bool {
 pub spec fn is_about_senders(problem: Problem) -> Bool {
   problem is :bad_sender_list | :rival_sender_lists | :missing_sender_list | :sender_list_loop
     | :includes_broken_list | :too_many_lookups | :anyone_may_send | :unused_sender_term
-    | :unverified_target
+    | :unverified_target | :wildcard_target
 }
 
 pub spec fn points_into(finding: Finding, node: Node) -> Bool {

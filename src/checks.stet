@@ -200,7 +200,7 @@ fn check_record(supplied: Zones, record: Record) -> List<Finding> {
   }
 
   if forgotten.is_empty() {
-    doubts = wildcards.check_record(supplied, record)
+    doubts = wildcards.check_record(supplied, record, followed)
     prove doubts.all(finding => finding.problem.severity != :error)
     return followed + doubts
   }

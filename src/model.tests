@@ -346,6 +346,12 @@ pub fn World.sender_problems(self, index: Size) -> List<Text> {
     }
   }
 
+  for at, reply in @replies(index) {
+    if reply is :matches | :list(_) and @lacks(row.mentions()[at].text) {
+      problems.push("wildcard_target")
+    }
+  }
+
   if not @leads_to_fault(index) and @lookup_count(index) > 10 { problems.push("too_many_lookups") }
   problems
 }

@@ -7,6 +7,7 @@ import ./names { Name }
 import ./records { Place, Record }
 import ./resolver { Question, Trace }
 import ./spf { Lookup, SenderList }
+import ./wildcards
 import ./zones { Node, Zones }
 
 const max_lookups = 10  // This limit comes from RFC 7208, section 4.6.4.
@@ -64,6 +65,7 @@ pub fn check(supplied: Zones) -> List<Finding> {
   }
 
   for edit published in lists { found.append(published.follow_lookups(supplied, positions)) }
+  for published in lists { found.append(published.caught_terms(supplied, positions)) }
   check_includes(lists, edit found)
 
   found
@@ -227,6 +229,29 @@ fn follow(supplied: Zones, positions: Map<Name, Size>, record: Record, lookup: L
     advice = "Publish a sender list at {target}, or correct or remove the term."
     :reported(fatal(record, :missing_sender_list, uses(record, lookup.written, reason), advice))
   }
+}
+
+// Finds terms that only seem to work, because a wildcard answers for a name that doesn't exist.
+fn Published.caught_terms(self, supplied: Zones, positions: Map<Name, Size>) -> List<Finding> {
+  claim every finding in result {
+    finding.place == @record.place and finding.problem == :wildcard_target
+  }
+
+  @list.lookups.filter_map(lookup => {
+    :named(name) = lookup.domain else return none
+    star = try wildcards.source_for(supplied, name)
+    if lookup.mechanism == :ptr or follow(supplied, positions, @record, lookup) is :reported(_) {
+      return none
+    }
+
+    Finding {
+      place: @record.place,
+      problem: :wildcard_target,
+      cause: uses(@record, lookup.written, "{name} doesn't exist, so {star} answers for it"),
+      symptom: "Mail from the servers that this was meant to allow may land in spam or bounce.",
+      advice: "Check the spelling. If it's right, give {name} records of its own.",
+    }
+  })
 }
 
 table question_for(mechanism: spf.Mechanism) -> Question {

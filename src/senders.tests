@@ -12,7 +12,8 @@ test "sound lists have no findings, even if two include the same one" {
 
 test "lists that include each other are a loop, across zones and aliases" {
   expect problems_in(list("@", "include:EXAMPLE.com")) == ["1 sender_list_loop"]
-  expect problems_in(list("*.eu", "include:x.eu.example.com")) == ["1 sender_list_loop"]
+  expect problems_in(list("*.eu", "include:x.eu.example.com"))
+    == ["1 wildcard_target", "1 sender_list_loop"]
   expect problems_in(list("@", "include:_x.example.com") + "_x CNAME @") == ["1 sender_list_loop"]
 
   other = "$ORIGIN example.net.\n" + list("@", "redirect=example.com")

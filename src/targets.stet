@@ -203,6 +203,8 @@ pub fn wildcard_symptom(record: Record) -> Text {
   owner = record.owner.name
   if record.kind == :mx {
     "Mail to {owner} goes to the wildcard's server, which may refuse it."
+  } else if record.kind == :dname or (record.kind == :cname and owner.is_for_a_service()) {
+    "Unless the wildcard has the right records: {symptom(record)}"
   } else {
     "Whoever uses {owner} reaches the wildcard's server, which may be the wrong one."
   }

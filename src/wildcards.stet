@@ -87,14 +87,19 @@ fn lacks(supplied: Zones, name: Name, question: Question) -> Bool {
   trace.aliases.is_empty() and trace.end is :no_such_records(_)
 }
 
-pub fn check_record(supplied: Zones, record: Record) -> List<Finding> {
+// `followed` is what has been found by following the record's target.
+pub fn check_record(supplied: Zones, record: Record, followed: [Finding]) -> List<Finding> {
   claim every finding in result {
     finding.place == record.place
       and (finding.problem == :false_wildcard
         or (finding.problem == :wildcard_target and record.value is :target(_)))
   }
 
-  [misplaced_star(record), caught_target(supplied, record)].filter_map(finding => finding)
+  claim if record.value is :target(target) and source_for(supplied, target.name) is not none {
+    not result.is_empty() or not followed.is_empty()
+  }
+
+  [misplaced_star(record), caught_target(supplied, record, followed)].filter_map(finding => finding)
 }
 
 fn misplaced_star(record: Record) -> Finding? {
@@ -111,12 +116,16 @@ fn misplaced_star(record: Record) -> Finding? {
   }
 }
 
+// The wildcard that stands in for the name, if one does.
+pub fn source_for(supplied: Zones, name: Name) -> Name? {
+  if (try supplied.holder(name)).find(name) is :wildcard(star) { star } else { none }
+}
+
 // A wildcard makes a mistyped or deleted target look as if it worked.
-fn caught_target(supplied: Zones, record: Record) -> Finding? {
+fn caught_target(supplied: Zones, record: Record, followed: [Finding]) -> Finding? {
   target = try record.target()
-  zone = try supplied.holder(target)
-  :wildcard(star) = zone.find(target) else return none
-  if not leads_to_address(supplied, target) { return none }
+  star = try source_for(supplied, target)
+  if not followed.is_empty() and not leads_to_address(supplied, target) { return none }
 
   Finding {
     place: record.place,
