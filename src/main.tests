@@ -116,6 +116,15 @@ test "trace doesn't pass over unread lines in silence" with scenarios {
   })
 }
 
+test "trace says when its answer rests on a dot that it added" with scenarios {
+  with_tool(() => {
+    write_file("a.test", "$ORIGIN a.test.\n$ORIGIN shop.a.test\nwww A 192.0.2.1")
+    expect run_command("trace www.shop.a.test a.test").stderr
+      == "whydns: a.test:2 was read as if it had a final dot, so a server may answer otherwise: "
+        + "the name in this $ORIGIN line has no final dot, so it means shop.a.test.a.test\n"
+  })
+}
+
 const bakery: [u8] = embed "../examples/bakery.example.zone"
 const hosting: [u8] = embed "../examples/hosting.example.zone"
 const shop: [u8] = embed "../examples/shop.bakery.example.zone"
