@@ -82,6 +82,9 @@ fn check(input: Input) -> Answer {
 }
 
 fn trace_name(input: Input, name: Name, question: Question) -> Answer {
+  // Each line that wasn't taken as it's written gets a notice.
+  claim result.notices.size == input.found.size
+
   resolved = resolver.resolve(input.supplied, name, question)
   Answer {
     text: explain.in_full(input.supplied, resolved, question, input.sources),
