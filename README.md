@@ -26,7 +26,8 @@ a target outside them can only be reported as unverified.
       examples/shop.bakery.example.zone:6: shop.bakery.example A 192.0.2.30
     Found: shop.bakery.example has its own address.
 
-If any lines couldn't be read, `trace` lists them on standard error.
+On standard error, `trace` lists any line that it couldn't read, and any `$ORIGIN` line or SOA record
+that it read as if a forgotten dot were there.
 
 Each file holds one zone, in the usual BIND format. The zone's name comes from its `$ORIGIN` line or
 SOA record, or else from a file name such as `example.com.zone` or `db.example.com`. To name it

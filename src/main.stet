@@ -89,11 +89,19 @@ fn trace_name(input: Input, name: Name, question: Question) -> Answer {
   Answer {
     text: explain.in_full(input.supplied, resolved, question, input.sources),
     is_broken: resolved.end.is_broken(),
-    // A forgotten dot is the only thing that's found in a line that could be read.
-    notices: input.found.filter(finding => finding.problem != :missing_dot).map(finding => {
-      "{report.location(finding.place, input.sources)} wasn't read: {finding.cause}"
-    }),
+    notices: input.found.map(finding => notice_of(finding, input.sources)),
   }
+}
+
+// A forgotten dot is the only thing that's found in a line that could be read.
+fn notice_of(finding: Finding, sources: [Source]) -> Text {
+  treatment = if finding.problem == :missing_dot {
+    "was read as if it had a final dot, so a server may answer otherwise"
+  } else {
+    "wasn't read"
+  }
+
+  "{report.location(finding.place, sources)} {treatment}: {finding.cause}"
 }
 
 fn run(options: Options) -> Answer {

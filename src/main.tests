@@ -108,6 +108,7 @@ test "trace doesn't pass over unread lines in silence" with scenarios {
     expect run_command("trace a.test a.test") == CommandResult {
       stdout: "a.test\n  a.test:2: a.test A 192.0.2.1\nFound: a.test has its own address.\n",
       stderr: """
+        whydns: a.test:1 was read as if it had a final dot, so a server may answer otherwise: the name in this $ORIGIN line has no final dot, so it means a.test.a.test
         whydns: a.test:3 wasn't read: www..a.test. isn't a valid name: it has two dots in a row, or begins with one
         whydns: a.test:4 wasn't read: the checker doesn't read $INCLUDE lines
 
