@@ -81,6 +81,10 @@ test "two lists that differ only in case are two records, so receivers give up" 
     == ["2 rival_sender_lists"]
 }
 
+test "so are two that split the same text into different strings" {
+  expect problems_in(list("@", "a -all") + `@ TXT "v=spf1 a " "-all"`) == ["2 rival_sender_lists"]
+}
+
 test "ten lookups are allowed, and a list that's included twice counts twice" {
   included = list("x", "a:example.com ".repeat(4))
   twice = "include:x.example.com ".repeat(2)
