@@ -1,3 +1,4 @@
+import random { Rng }
 import ./samples { findings_of, problems_in }
 
 test "a name can't both refuse mail and have a mail server" {
@@ -35,4 +36,32 @@ test "a name has one valid DMARC policy, at _dmarc" {
 
   bad = each("v=DMARC1; p=none", `"v=dmarc1; p=none"`, `"v=DMARC1 p=none"`, `"v=DMARC1; p=block"`)
   expect problems_in("_DMARC TXT {bad}") == ["1 bad_mail_policy"]
+}
+
+// Returns the places where the text is split, and its strings with some bytes written as escapes.
+fn draw_strings(edit rng: Rng, text: Str) -> (List<Int>, Text) {
+  var splits = List<Int>(), written = "\""
+  for at, byte in text.bytes {
+    if rng.chance(0.03) {
+      splits.push(at)
+      written.add("\" \"")
+    }
+
+    written.add(if rng.chance(0.2) { "\\{Int(byte).zero_pad(3)}" } else { "{Char(byte)}" })
+  }
+
+  (splits, written + "\"")
+}
+
+test "two lists or policies are one record just if they have the same strings" (seed: u64) {
+  var rng = random.new(seed)
+  for (owner, text, problem) in [
+    ("@", "v=spf1 a -all", "rival_sender_lists"),
+    ("_dmarc", "v=DMARC1; p=none", "bad_mail_policy"),
+  ] {
+    (first_splits, first) = draw_strings(edit rng, text)
+    (second_splits, second) = draw_strings(edit rng, text)
+    expected: List<Text> = if first_splits == second_splits { [] } else { ["2 {problem}"] }
+    expect problems_in("{owner} TXT {first}\n TXT {second}") == expected
+  }
 }
