@@ -40,6 +40,7 @@
 - A name is answered by the closest supplied zone, even if its parent doesn't delegate to it.
 - A second SOA record at the zone's top is harmless if it has the first one's names and numbers,
   however they're spelled. One that can't be read is only reported as that.
+- Two TXT records whose text is split into different strings are two records, as in DNS.
 - `$ORIGIN .` doesn't name the zone of a file that has no SOA record.
 - Two files for the same zone are refused.
 - ALIAS and ANAME are followed for addresses only, and may sit beside other records.

@@ -40,7 +40,7 @@ spec fn has_relative_name(record: Record) -> Bool {
 }
 
 pub spec fn is_sender_list(record: Record) -> Bool {
-  record.kind == :txt and record.value is :text(text) and spf.is_sender_list(text)
+  record.kind == :txt and record.value is :text(text, _) and spf.is_sender_list(text)
 }
 
 pub spec fn is_about_senders(problem: Problem) -> Bool {

@@ -77,7 +77,7 @@ fn may_be_reachable(record: Record) -> Bool {
 }
 
 fn text_of(record: Record) -> [u8]? {
-  if record.value is :text(text) { text } else { none }
+  if record.value is :text(text, _) { text } else { none }
 }
 
 // Whether the text begins with this lower-case version tag, give or take case, spaces and quotes.

@@ -80,9 +80,10 @@ pub type Value =
   | address(addr.Addr)
   | target(Mention)
   | authority(Frozen<Authority>)
-  | text(List<u8>)  // A TXT record's strings, joined as their readers join them.
-  | other           // The checker has no use for the value.
-  | unread          // The line couldn't be read, so nothing can be concluded from it.
+  // Readers join a TXT record's strings, but DNS tells two records apart by where they're split.
+  | text(joined: List<u8>, string_sizes: List<Int>)
+  | other   // The checker has no use for the value.
+  | unread  // The line couldn't be read, so nothing can be concluded from it.
 
 // `file` is the file's position on the command line.
 pub data Place { file: Size, line: Line }
@@ -147,7 +148,10 @@ pub fn parse_value(kind: Kind, tokens: [Token], origin: Name) -> Value {
       (server, contact) = (parse_name(tokens[0], origin), parse_name(tokens[1], origin))
       :authority(Frozen.of(Authority { server, contact, serial, times }))
     }
-    :txt | :spf => :text(tokens.flat_map(parse_string))
+    :txt | :spf => {
+      strings = tokens.map(parse_string)
+      :text(strings.flat_map(string => string), strings.map(string => Int(string.size)))
+    }
     else => :other
   }
 }

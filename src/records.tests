@@ -30,8 +30,8 @@ test "a target is the last field" {
 }
 
 test "strings are joined with nothing between them, and each has a limit" {
-  expect value_of(`TXT "a b" c "\"\100"`) == :text(copy `a bc"d`.bytes)
-  expect value_of("TXT {"x".repeat(255)} y") is :text(_)
+  expect value_of(`TXT "a b" c "\"\100"`) == :text(copy `a bc"d`.bytes, [3, 1, 2])
+  expect value_of("TXT {"x".repeat(255)} y") is :text(_, _)
   expect value_of("TXT {"x".repeat(256)}") fails :long_string(256)
   expect value_of(`TXT "\999"`) fails :malformed(_)
 }

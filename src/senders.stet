@@ -72,7 +72,7 @@ pub fn check(supplied: Zones) -> List<Finding> {
 }
 
 fn list_text(record: Record) -> [u8]? {
-  if record.value is :text(text) and spf.is_sender_list(text) { text } else { none }
+  if record.value is :text(text, _) and spf.is_sender_list(text) { text } else { none }
 }
 
 fn read_list(node: Node, edit found: List<Finding>) -> Published? {
