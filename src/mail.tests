@@ -38,6 +38,11 @@ test "a name has one valid DMARC policy, at _dmarc" {
   expect problems_in("_DMARC TXT {bad}") == ["1 bad_mail_policy"]
 }
 
+test "a policy that receivers discard doesn't compete with a good one" {
+  expect problems_in("_dmarc TXT \"v=dmarc1; p=none\"\n TXT \"v=DMARC1; p=reject\"")
+    == ["1 bad_mail_policy"]
+}
+
 // Returns the places where the text is split, and its strings with some bytes written as escapes.
 fn draw_strings(edit rng: Rng, text: Str) -> (List<Int>, Text) {
   var splits = List<Int>(), written = "\""
