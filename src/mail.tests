@@ -43,6 +43,28 @@ test "a policy that receivers discard doesn't compete with a good one" {
     == ["1 bad_mail_policy"]
 }
 
+table Policy   | text: Str            | is_counted: Bool | is_valid: Bool {
+  strict       | "v=DMARC1; p=reject" | true             | true
+  lax          | "v=DMARC1; p=none"   | true             | true
+  undecided    | "v=DMARC1; pct=50"   | true             | false
+  lower_case   | "v=dmarc1; p=none"   | false            | false
+  run_together | "v=DMARC1 p=none"    | false            | false
+}
+
+test "a policy that receivers count is blamed just if they can't apply one" (
+  policies: List<Policy>,
+) {
+  found = problems_in(policies.map(policy => "_dmarc TXT \"{policy.text}\"").join("\n"))
+  counted = policies.filter(policy => policy.is_counted)
+  is_applied = not counted.is_empty() and counted.all(each => each == counted[0] and each.is_valid)
+  blamed = found.map(line => policies[(line.cut(' ').0.to_int() else panic("it's a line")) - 1])
+  if is_applied {
+    expect blamed == policies.filter(policy => not policy.is_valid)
+  } else if not counted.is_empty() {
+    expect blamed.any(policy => policy.is_counted)
+  }
+}
+
 // Returns the places where the text is split, and its strings with some bytes written as escapes.
 fn draw_strings(edit rng: Rng, text: Str) -> (List<Int>, Text) {
   var splits = List<Int>(), written = "\""
