@@ -163,6 +163,11 @@ fn is_policy(record: Record) -> Bool {
   text_of(record) is some(text) and seems_to_begin(text, "v=dmarc")
 }
 
+// Receivers discard the other policies before they count how many there are.
+fn has_exact_version(record: Record) -> Bool {
+  text_of(record) is some(text) and tag_value(text.cut(';').0, "v") == "DMARC1".bytes
+}
+
 // Checks DMARC policies (RFC 7489, sections 6.3 and 6.6.3).
 fn check_policies(texts: [Record]) -> List<Finding> {
   claim every finding in result {
@@ -170,17 +175,18 @@ fn check_policies(texts: [Record]) -> List<Finding> {
   }
 
   policies = texts.filter(is_policy)
+  counted = policies.filter(has_exact_version)
   policies.filter_map(record => {
     text = try text_of(record)
     action = (tag_value(text, "p") else "").lower_ascii().utf8_lossy()
-    if tag_value(text.cut(';').0, "v") != "DMARC1".bytes {
+    if not has_exact_version(record) {
       ignored_policy(record, "doesn't begin with exactly v=DMARC1;", "Correct its first tag.")
     } else if action is not ("none" | "quarantine" | "reject") {
       ignored_policy(record, "has no p=none, p=quarantine or p=reject", "Add one. {quoting_advice}")
-    } else if record.value != policies[0].value {
+    } else if record.value != counted[0].value {
       ignored_policy(
         record,
-        "competes with the one on line {policies[0].place.line}",
+        "competes with the one on line {counted[0].place.line}",
         "Keep just one.",
       )
     } else {
