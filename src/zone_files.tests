@@ -53,6 +53,12 @@ test "a file isn't the root zone just because it begins with $ORIGIN ." {
   expect apex_of("$ORIGIN .\n@ SOA a b 1 2 3 4 5", "customer") == "."
 }
 
+test "nor is it if its SOA record has lost its name" {
+  text = "$ORIGIN .\n IN SOA a b 1 2 3 4 5\nwww.b.test CNAME ghs.google.com."
+  expect apex_of(text, "b.test.zone") == "b.test"
+  expect apex_of(text, "customer") fails :no_name
+}
+
 test "what isn't a zone file is refused" {
   expect read_example(each("", "; only a comment")) fails :empty
   expect read_example("w\u{0}w\u{0}") fails :not_text
