@@ -38,6 +38,11 @@ pub fn read(contents: [u8], position: Size, file_name: Str, given: Name?) -> Zon
   // Each record and each finding is on the line where an entry begins.
   claim if succeeds { result.is_placed_at(position, entries.split(contents)) }
 
+  // No target is outside the root zone, so a file is only taken for it if something says so.
+  claim if succeeds and given is none and result.apex.depth() == 0 {
+    suggested_origin(file_name) == result.apex or result.has_own_soa()
+  }
+
   if contents.has(0) { fail NotAZone.not_text }
 
   all = entries.split(contents)
@@ -69,6 +74,10 @@ spec fn ZoneFile.accounts_for(self, entry: Entry, place: Place) -> Bool {
     or any record in @records { record.place == place and record.value is not :unread }
   (is_read and entry.fault is none)
     or any finding in @findings { finding.place == place and is_about_reading(finding.problem) }
+}
+
+spec fn ZoneFile.has_own_soa(self) -> Bool {
+  any record in @records { record.kind == :soa and record.owner.name == @apex }
 }
 
 spec fn is_followed_directive(entry: Entry) -> Bool {
