@@ -41,7 +41,7 @@
 - A second SOA record at the zone's top is harmless if it has the first one's names and numbers,
   however they're spelled. One that can't be read is only reported as that.
 - Two TXT records whose text is split into different strings are two records, as in DNS.
-- `$ORIGIN .` doesn't name the zone of a file that has no SOA record.
+- `$ORIGIN .` doesn't name the zone, unless an SOA record has the root as its name.
 - Two files for the same zone are refused.
 - ALIAS and ANAME are followed for addresses only, and may sit beside other records.
 - A chain of more than 10 aliases gets a warning. One that hasn't ended after 32 is an error

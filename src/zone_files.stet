@@ -60,8 +60,15 @@ pub fn read(contents: [u8], position: Size, file_name: Str, given: Name?) -> Zon
       reader.file.accounts_for(done, Place { file: position, line: done.line })
     }
 
+    invariant if given is none and reader.is_apex_settled { reader.file.has_own_soa() }
+
     place = Place { file: position, line: entry.line }
     reader.read_entry(entry, place) catch e { reader.file.findings.push(unreadable(place, e)) }
+  }
+
+  // "$ORIGIN ." leaves it to the SOA record to name the zone, and its name may be unreadable.
+  if not reader.is_apex_settled and reader.file.apex.depth() == 0 {
+    reader.file.apex = suggested_origin(file_name) else fail NotAZone.no_name
   }
 
   reader.file
@@ -170,6 +177,11 @@ fn Reader.read_entry(edit self, entry: Entry, place: Place) {
 
   claim @file.adds_to(old @file, place)
   claim if succeeds { @file.accounts_for(entry, place) }
+  claim if old @is_apex_settled {
+    @is_apex_settled and @file.apex == (old @file).apex
+  } else {
+    not @is_apex_settled or @file.has_own_soa()
+  }
 
   if entry.fault == :open_bracket { @file.is_complete = false }
 
