@@ -36,6 +36,11 @@ test "DNAME records that loop are reported, whatever their own names lead to" {
   expect problems_in(zone + own).first_items(2) == ["1 alias_loop", "2 alias_loop"]
 }
 
+test "a DNAME record isn't blamed for its target's own alias, which the names below don't use" {
+  (own, problem) = each(("CNAME new", "alias_loop"), ("ALIAS gone", "missing_target"))
+  expect problems_in("old DNAME new\nnew {own}\nwww.new A 192.0.2.1") == ["2 {problem}"]
+}
+
 test "a loop's finding shows the way round" {
   finding = findings_of("a CNAME b\nb CNAME a")[0]
   expect finding.cause
