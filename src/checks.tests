@@ -75,6 +75,21 @@ test "a name that doesn't exist is never used in silence" (seed: u64, wildcard: 
   }
 }
 
+test "what a DNAME record is blamed for happens to the names below it" (seed: u64, target: Host) {
+  drawn = model.crowded_world(seed)
+  world = World { ..drawn, rows: [Row { owner: :b, data: :dname(target) }] + drawn.rows }
+  problems = problems_at(every_finding(world.texts()), world, 0)
+  outcomes = ["*", "a", "b", "a.b"].map(label => {
+    world.look_up("{label}.{Host.b.text}", :address).outcome
+  })
+
+  if problems.has("alias_loop") or problems.has("endless_aliases") {
+    expect outcomes.any(outcome => outcome is :circle | :endless)
+  }
+
+  if problems.has("missing_target") { expect outcomes.all(outcome => outcome is not :found(_)) }
+}
+
 // Findings quote sender lists, so the case of those is tested in messy_zones.tests.
 test "letter case changes no finding" (drawn: World, capitals: List<Bool>) {
   world = World { ..drawn, rows: drawn.rows.filter(row => row.data is not :senders(_)) }
