@@ -44,6 +44,7 @@
 - `$ORIGIN .` doesn't name the zone, unless an SOA record has the root as its name.
 - Two files for the same zone are refused.
 - ALIAS and ANAME are followed for addresses only, and may sit beside other records.
+- A DNAME record isn't blamed if its target's own alias is broken, since the names below don't use it.
 - A chain of more than 10 aliases gets a warning. One that hasn't ended after 32 is an error
   wherever it leads, and a loop that long is reported as such a chain.
 - A target that doesn't exist is blamed on a forgotten dot if, with the dot, it would be in a

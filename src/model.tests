@@ -361,7 +361,12 @@ pub fn World.target_problems(self, row: Row) -> List<Text> {
   (:cname(target) | :dname(target) | :alias(target) | :mail(target)) = row.data else return []
   if not @serves(row) { return [] }
 
-  var outcome = @look_up(target.text, :address).outcome
+  lookup = @look_up(target.text, :address)
+  var outcome = lookup.outcome
+  if row.data is :dname(_) and outcome != :unknown and @stands_by_itself(lookup) {
+    outcome = :found(target.text)
+  }
+
   if row.data is :dname(_) and outcome is not (:circle | :endless) {
     below = @look_up("*.{target.text}", :address).outcome
     if below is :circle | :endless { outcome = below }
@@ -377,6 +382,16 @@ pub fn World.target_problems(self, row: Row) -> List<Text> {
     :endless => ["endless_aliases"]
     :unknown => ["unverified_target"]
   }
+}
+
+// Whether the name exists, once any DNAME records above it have renamed it.
+fn World.stands_by_itself(self, lookup: Lookup) -> Bool {
+  for name in lookup.path {
+    zone = @zone_for(name) else return false
+    if zone.diversion(name) is none { return zone.exists(name) }
+  }
+
+  false
 }
 
 fn World.has_records(self, start: Str, source: Str) -> Bool {

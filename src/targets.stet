@@ -18,17 +18,21 @@ pub spec fn end_below(supplied: Zones, name: Name) -> End {
   resolver.resolve(supplied, name.child("*"), :address).end
 }
 
-// How the lookup of a record's target ends. For a DNAME record, a name below it may not end.
+// How the lookup of a record's target ends. For a DNAME record, a name below it may not end, and
+// what goes wrong after the target's own alias doesn't count.
 pub spec fn end_of(supplied: Zones, record: Record) -> End? {
   :target(target) = record.value else return none
   if not is_followed(record) { return none }
 
   own = resolver.resolve(supplied, target.name, :address)
   leaves_at_once = own.aliases.is_empty() and own.end is :unverified(:outside | :delegated(_))
-  if record.kind != :dname or leaves_at_once or own.end.is_endless() { return own.end }
+  if record.kind != :dname or leaves_at_once { return own.end }
+
+  counted: End? = if breaks_past_own_alias(own) { none } else { own.end }
+  if counted is some(end) and end.is_endless() { return end }
 
   below = end_below(supplied, target.name)
-  if below.is_endless() { below } else { own.end }
+  if below.is_endless() { below } else { counted }
 }
 
 // Only a record that may be there for its target's other records can do without an address.
@@ -72,7 +76,7 @@ pub fn check(supplied: Zones, record: Record) -> List<Finding> {
   target = record.target() else return []
   if record.kind is :mx | :srv and target.depth() == 0 { return [] }  // "." means "no service".
 
-  trace = trace_target(supplied, record.kind, target)
+  trace = trace_target(supplied, record.kind, target) else return []
   var found = List<Finding>()
   if problem_at_end(supplied, record, trace) is some(problem) {
     found.push(end_finding(record, target, trace, problem))
@@ -92,14 +96,24 @@ pub fn is_dead_end(supplied: Zones, record: Record) -> Bool {
   })
 }
 
-fn trace_target(supplied: Zones, kind: Kind, target: Name) -> Trace {
+fn trace_target(supplied: Zones, kind: Kind, target: Name) -> Trace? {
   trace = resolver.resolve(supplied, target, :address)
   is_out_of_reach = trace.aliases.is_empty() and trace.end is :unverified(:outside | :delegated(_))
-  if kind != :dname or is_out_of_reach or trace.end.is_endless() { return trace }
+  if kind != :dname or is_out_of_reach { return trace }
+
+  is_beside_the_point = breaks_past_own_alias(trace)
+  if trace.end.is_endless() and not is_beside_the_point { return trace }
 
   // A DNAME record renames the names below its own, so only one of those can show a loop.
   below = resolver.resolve(supplied, target.child("*"), :address)
-  if below.end.is_endless() { below } else { trace }
+  if below.end.is_endless() { below } else if is_beside_the_point { none } else { trace }
+}
+
+// The names below a name follow the DNAME records above it, but not an alias that's just its own.
+fn breaks_past_own_alias(trace: Trace) -> Bool {
+  trace.end.is_broken()
+    and trace.aliases.first_where(alias => alias.record.kind != :dname) is some(alias)
+    and alias.record.owner.name == alias.name
 }
 
 fn names_a_server(kind: Kind) -> Bool { kind is :mx | :ns | :srv }
