@@ -27,6 +27,11 @@ test "names that hold settings aren't expected to have an address" {
   expect problems_in("{star}\n_acme-challenge TXT x\n_sip._tcp SRV 0 0 1 ns").is_empty()
 }
 
+test "nor are the hashed names of a signed zone" {
+  hashed = "0p9mhaveqvm6t7vbl5lop2u3t2rp3tom NSEC3 1 0 0 - 2t7b4g4vsa5smi47k61mv5bv1a22bojr A"
+  expect problems_in("{star}\n{hashed}\n RRSIG NSEC3 13").is_empty()
+}
+
 test "a name with an address doesn't get the wildcard's mail servers" {
   expect problems_in("*.eu MX 10 ns\nweb.eu A 192.0.2.1") == ["2 wildcard_gap"]
   expect problems_in("*.eu MX 10 ns\nweb.eu A 192.0.2.1\n MX 10 ns").is_empty()
