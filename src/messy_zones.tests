@@ -152,6 +152,23 @@ test "how the lines end changes no finding" (seed: u64) {
   expect every_finding(mixed) == every_finding(files.map(lines => lines.join("\n")))
 }
 
+// What a signer adds at the top of the zone, and for one of its names.
+const signatures = """
+  @ dnskey 257 3 13 a2V5
+    nsec3param 1 0 0 -
+    rrsig dnskey 13
+  0p9mhaveqvm6t7vbl5lop2u3t2rp3tom nsec3 1 0 0 - 2t7b4g4vsa5smi47k61mv5bv1a22bojr a rrsig
+    rrsig nsec3 13
+  """
+
+test "signing a zone changes no finding" (seed: u64, has_dname_at_top: Bool) {
+  var rng = random.new(seed)
+  lines = draw_files(edit rng)[0]
+  top = if has_dname_at_top { "@ dname example.net." } else { "" }
+  plain = "{lines.join("\n")}\n$origin example.com.\n{top}\n"
+  expect every_finding([plain + signatures]) == every_finding([plain])
+}
+
 test "each finding is printed once, with its file, its line and its symptom" (seed: u64) {
   var rng = random.new(seed)
   found = every_finding(draw_files(edit rng).map(lines => lines.join("\n")))
