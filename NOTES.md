@@ -53,7 +53,8 @@
   also called missing, but a loop or an endless chain that it leads into is reported.
 - After a forgotten dot in `$ORIGIN` or the SOA record's own name, the file is read as it was meant.
 - The targets of records that are never served, and the names in an SOA record, aren't followed.
-- Names with a part that begins with `_` aren't expected to have an address.
+- Names with a part that begins with `_` aren't expected to have an address. Nor are the hashed
+  names of NSEC3 records, which may also sit below a DNAME record at the zone's top.
 - A sender list is judged for a sender that matches none of its terms. A list outside the supplied
   zones counts as one lookup, a term with a macro is unverified, and `ptr` isn't followed.
 - Findings are listed by severity, then by file and line. One about a whole zone is on line 1.

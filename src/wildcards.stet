@@ -13,6 +13,7 @@ pub fn check_name(supplied: Zones, zone: Zone, name: Name, node: Node) -> Findin
   }
 
   if name == zone.apex or name.is_for_a_service() or name.begins_with("*") { return none }
+  if node.is_hashed() { return none }
 
   star = name.ancestor(name.depth() - 1).child("*")
   wildcard = try zone.nodes.get(star)

@@ -10,6 +10,11 @@ pub data Node {
 
 pub fn Node.has(self, kind: Kind) -> Bool { @sets.has(kind) }
 
+// A signed zone's NSEC3 records are kept at hashed names, which nobody looks up (RFC 5155).
+pub fn Node.is_hashed(self) -> Bool {
+  @has(:nsec3) and @sets.all((kind, _) => kind is :nsec3 | :rrsig)
+}
+
 pub fn Node.of_kind(self, kind: Kind) -> [Record] {
   from self
 
