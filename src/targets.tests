@@ -18,6 +18,14 @@ test "an alias of a name with other records may be meant" {
   expect problems_in("@ MX 10 key\nkey TXT x") == ["1 missing_address"]
 }
 
+// This is how RFC 2317 hands out part of a block of addresses.
+test "an alias in a reverse zone needs a PTR record, and not an address" {
+  zone = "$ORIGIN 2.0.192.in-addr.arpa.\n1 CNAME 1.0/25\n"
+  expect problems_in(zone + "1.0/25 PTR ns").is_empty()
+  expect findings_of(zone).map(finding => finding.symptom)
+    == ["The reverse lookup fails, so mail from that address may be refused as spam."]
+}
+
 test "each alias in a loop, or that leads into one, is reported" {
   expect problems_in("a CNAME b\nb CNAME A\nblog CNAME a\n@ MX 10 b")
     == ["1 alias_loop", "2 alias_loop", "3 alias_loop", "4 alias_loop"]
