@@ -1,4 +1,4 @@
-import ./samples { findings_of, problems_in }
+import ./samples { findings_of, name_of, problems_in, zones_of }
 
 test "targets with addresses have no findings" {
   expect problems_in("www CNAME WEB\nweb AAAA 2001:db8::1\n@ MX 10 web\n_sip._tcp SRV 0 0 5060 web")
@@ -24,6 +24,17 @@ test "an alias in a reverse zone needs a PTR record, and not an address" {
   expect problems_in(zone + "1.0/25 PTR ns").is_empty()
   expect findings_of(zone).map(finding => finding.symptom)
     == ["The reverse lookup fails, so mail from that address may be refused as spam."]
+}
+
+test "such an alias is reported just if the reverse lookup doesn't find a PTR record" {
+  apex = each("2.0.192.in-addr.arpa", "8.b.d.0.1.0.0.2.ip6.arpa")
+  rest =
+    each("", "b PTR ns", "b TXT x", "b CNAME c\nc PTR ns", "b CNAME a", "x.b PTR ns", "* PTR ns")
+  zone = "$ORIGIN {apex}.\na CNAME b\n{rest}"
+  found = findings_of(zone).filter(finding => finding.place.line == 2)
+  trace = resolver.resolve(zones_of([zone]), name_of("a.{apex}."), :ptr)
+  expect found.any(finding => finding.problem != :wildcard_target) == trace.end.is_broken()
+  expect found.all(finding => finding.symptom.contains("reverse lookup"))
 }
 
 test "each alias in a loop, or that leads into one, is reported" {
