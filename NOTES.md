@@ -55,6 +55,7 @@
 - The targets of records that are never served, and the names in an SOA record, aren't followed.
 - Names with a part that begins with `_` aren't expected to have an address. Nor are the hashed
   names of NSEC3 records, which may also sit below a DNAME record at the zone's top.
+- An alias in a reverse zone is fine if it leads to a PTR record.
 - A sender list is judged for a sender that matches none of its terms. A list outside the supplied
   zones counts as one lookup, a term with a macro is unverified, and `ptr` isn't followed.
 - Findings are listed by severity, then by file and line. One about a whole zone is on line 1.

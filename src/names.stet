@@ -55,6 +55,12 @@ pub fn Name.begins_with(self, label: [u8]) -> Bool {
 // Names such as _dmarc and _sip._tcp hold settings, and nobody visits them.
 pub fn Name.is_for_a_service(self) -> Bool { @labels.any(label => label.starts_with("_")) }
 
+// Names in in-addr.arpa and ip6.arpa stand for addresses, and are asked for their PTR records.
+pub fn Name.is_reverse(self) -> Bool {
+  [top, family, ..] = @labels else return false
+  top[..] == "arpa" and (family[..] == "in-addr" or family[..] == "ip6")
+}
+
 // Puts `origin` in place of the top `depth` labels, or returns none if the name would be too long.
 pub fn Name.moved(self, depth: Size, origin: Name) -> Name? {
   require depth <= @depth()

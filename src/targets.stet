@@ -130,6 +130,8 @@ fn problem_at_end(supplied: Zones, record: Record, trace: Trace) -> Problem? {
       node = trace.node(supplied) else panic("the trace ended at a node")
       if node.sets.is_empty() { return :missing_address }
 
+      if record.kind == :cname and record.owner.name.is_reverse() and node.has(:ptr) { return none }
+
       // Such an alias may be there for the target's mail settings or keys.
       if record.owner.name.is_for_a_service() { none } else { :alias_without_address }
     }
@@ -204,7 +206,8 @@ pub fn symptom(record: Record) -> Text {
     :mx => "Mail to {owner} is delayed or bounces."
     :ns => "The website and mail of {owner} are slow to reach, or can't be reached at all."
     :srv => "Apps that look for the service {owner} can't connect."
-    :ptr => "The reverse lookup fails, so mail from that address may be refused as spam."
+    :ptr | :cname if record.kind == :ptr or owner.is_reverse() =>
+      "The reverse lookup fails, so mail from that address may be refused as spam."
     :dname => "Visitors to any name below {owner} get \"server not found\"."
     :a | :aaaa | :cname | :alias | :aname if not owner.is_for_a_service() =>
       "Visitors to {owner} get \"server not found\"."
@@ -217,7 +220,8 @@ pub fn wildcard_symptom(record: Record) -> Text {
   owner = record.owner.name
   if record.kind == :mx {
     "Mail to {owner} goes to the wildcard's server, which may refuse it."
-  } else if record.kind == :dname or (record.kind == :cname and owner.is_for_a_service()) {
+  } else if record.kind == :dname
+      or (record.kind == :cname and (owner.is_for_a_service() or owner.is_reverse())) {
     "Unless the wildcard has the right records: {symptom(record)}"
   } else {
     "Whoever uses {owner} reaches the wildcard's server, which may be the wrong one."
