@@ -59,6 +59,10 @@ test "a star is a wildcard only as the whole first label" {
   expect problems_in("{each("*shop", "shop*", "www.*.eu", "*.*.eu")} TXT x") == ["1 false_wildcard"]
 }
 
+test "a forgotten dot in the target doesn't hide a false wildcard" {
+  expect problems_in("*shop CNAME ghs.google.com").sorted() == ["1 false_wildcard", "1 missing_dot"]
+}
+
 test "the bare name needs an address if www has one" {
   zone = "@ SOA ns admin 1 2 3 4 5\n@ NS ns\nns A 192.0.2.53\n"
   found = checks.run_all(zones_of([zone + each(star, "www A 192.0.2.1")]))
