@@ -1,6 +1,6 @@
 // Tests the rules that hold of any file, on drawn files with every kind of line and of mistake.
 import random { Rng }
-import ./findings { Finding }
+import ./findings { Finding, Problem }
 import ./report { Source }
 import ./resolver { Question }
 import ./samples { every_finding, name_of, zones_of }
@@ -42,9 +42,11 @@ const patterns: List<Text> = [
 
 fn pick(edit rng: Rng, choices: [Text]) -> Text { choices[rng.below(choices.size)] }
 
-fn draw_line(edit rng: Rng) -> Text {
+fn draw_line(edit rng: Rng) -> Text { fill_in(edit rng, pick(edit rng, patterns)) }
+
+fn fill_in(edit rng: Rng, pattern: Str) -> Text {
   var line = ""
-  for letter in pick(edit rng, patterns).char_list() {
+  for letter in pattern.char_list() {
     match letter {
       'N' => line.add(pick(edit rng, spellings))
       'D' => line.add(pick(edit rng, domains))
@@ -150,6 +152,15 @@ test "how the lines end changes no finding" (seed: u64) {
   })
 
   expect every_finding(mixed) == every_finding(files.map(lines => lines.join("\n")))
+}
+
+test "what's wrong with a record's name is reported whatever its value is" (seed: u64) {
+  var rng = random.new(seed)
+  for (owner, problem) in [("*x", Problem.false_wildcard), ("x.example.com", Problem.missing_dot)] {
+    pattern = pick(edit rng, patterns.filter(each => each.starts_with("N ")))
+    found = every_finding(["@ soa ns admin 1 2 3 4 5\n{fill_in(edit rng, owner + pattern[1..])}"])
+    expect found.any(finding => finding.place.line == 2 and finding.problem == problem)
+  }
 }
 
 // What a signer adds at the top of the zone, and for one of its names.
