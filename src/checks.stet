@@ -123,7 +123,10 @@ fn check_records(supplied: Zones, zone: Zone, node: Node, standing: Standing) ->
       invariant before.is_prefix_of(found) and covers_set(supplied, zone, set[..at], found)
 
       if dots.check_owner(zone.apex, record) is some(finding) { found.push(finding) }
-      if standing.serves(kind) { found.append(check_record(supplied, record)) }
+      if not standing.serves(kind) { continue }
+
+      if wildcards.check_owner(record) is some(finding) { found.push(finding) }
+      found.append(check_record(supplied, record))
     }
   }
 
@@ -200,9 +203,9 @@ fn check_record(supplied: Zones, record: Record) -> List<Finding> {
   }
 
   if forgotten.is_empty() {
-    doubts = wildcards.check_record(supplied, record, followed)
-    prove doubts.all(finding => finding.problem.severity != :error)
-    return followed + doubts
+    caught = wildcards.check_target(supplied, record, followed) else return followed
+    prove caught.problem.severity == :warning
+    return followed + [caught]
   }
 
   // A forgotten dot explains whatever else is wrong with the target, but a loop is always named.

@@ -88,22 +88,12 @@ fn lacks(supplied: Zones, name: Name, question: Question) -> Bool {
   trace.aliases.is_empty() and trace.end is :no_such_records(_)
 }
 
-// `followed` is what has been found by following the record's target.
-pub fn check_record(supplied: Zones, record: Record, followed: [Finding]) -> List<Finding> {
-  claim every finding in result {
-    finding.place == record.place
-      and (finding.problem == :false_wildcard
-        or (finding.problem == :wildcard_target and record.value is :target(_)))
+// Finds a * that only looks like a wildcard.
+pub fn check_owner(record: Record) -> Finding? {
+  claim if result is some(finding) {
+    finding.place == record.place and finding.problem == :false_wildcard
   }
 
-  claim if record.value is :target(target) and source_for(supplied, target.name) is not none {
-    not result.is_empty() or not followed.is_empty()
-  }
-
-  [misplaced_star(record), caught_target(supplied, record, followed)].filter_map(finding => finding)
-}
-
-fn misplaced_star(record: Record) -> Finding? {
   owner = record.owner.name
   stars = owner.labels.sum(label => label.count(byte => byte == '*'))
   if stars == if owner.begins_with("*") { 1 } else { 0 } { return none }
@@ -122,8 +112,19 @@ pub fn source_for(supplied: Zones, name: Name) -> Name? {
   if (try supplied.holder(name)).find(name) is :wildcard(star) { star } else { none }
 }
 
-// A wildcard makes a mistyped or deleted target look as if it worked.
-fn caught_target(supplied: Zones, record: Record, followed: [Finding]) -> Finding? {
+// A wildcard makes a mistyped or deleted target look as if it worked. `followed` is what has been
+// found by following the target.
+pub fn check_target(supplied: Zones, record: Record, followed: [Finding]) -> Finding? {
+  claim if result is some(finding) {
+    finding.place == record.place
+      and finding.problem == :wildcard_target
+      and record.value is :target(_)
+  }
+
+  claim if record.value is :target(target) and source_for(supplied, target.name) is not none {
+    result is not none or not followed.is_empty()
+  }
+
   target = try record.target()
   star = try source_for(supplied, target)
   if not followed.is_empty() and not leads_to_address(supplied, target) { return none }
