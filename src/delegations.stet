@@ -19,7 +19,7 @@ pub fn check(supplied: Zones, zone: Zone) -> List<Finding> {
     invariant every finding in found { blame.is_placed(supplied, finding) }
 
     standing = supplied.standing(zone, name)
-    if node.is_hashed() and standing == :below_dname(zone.apex) { continue }
+    if node.is_hashed() and standing is :below_dname(above) and above == zone.apex { continue }
     if standing == :at_delegation { found.append(missing_glue(zone, name, node.of_kind(:ns))) }
 
     // Glue is a name server's address, which the parent gives out so that the child can be found.
