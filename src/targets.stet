@@ -18,6 +18,16 @@ pub spec fn end_below(supplied: Zones, name: Name) -> End {
   resolver.resolve(supplied, name.child("*"), :address).end
 }
 
+// Whether the name has an alias of its own, once any DNAME records above it have renamed it.
+spec fn has_own_alias(trace: Trace) -> Bool {
+  any at in 0..trace.aliases.size {
+    alias = trace.aliases[at]
+    alias.record.kind != :dname
+      and alias.record.owner.name == alias.name
+      and every earlier in 0..at { trace.aliases[earlier].record.kind == :dname }
+  }
+}
+
 // How the lookup of a record's target ends. For a DNAME record, a name below it may not end, and
 // what goes wrong after the target's own alias doesn't count.
 pub spec fn end_of(supplied: Zones, record: Record) -> End? {
@@ -28,7 +38,7 @@ pub spec fn end_of(supplied: Zones, record: Record) -> End? {
   leaves_at_once = own.aliases.is_empty() and own.end is :unverified(:outside | :delegated(_))
   if record.kind != :dname or leaves_at_once { return own.end }
 
-  counted: End? = if breaks_past_own_alias(own) { none } else { own.end }
+  counted: End? = if own.end.is_broken() and has_own_alias(own) { none } else { own.end }
   if counted is some(end) and end.is_endless() { return end }
 
   below = end_below(supplied, target.name)
@@ -111,6 +121,8 @@ fn trace_target(supplied: Zones, kind: Kind, target: Name) -> Trace? {
 
 // The names below a name follow the DNAME records above it, but not an alias that's just its own.
 fn breaks_past_own_alias(trace: Trace) -> Bool {
+  claim result == (trace.end.is_broken() and has_own_alias(trace))
+
   trace.end.is_broken()
     and trace.aliases.first_where(alias => alias.record.kind != :dname) is some(alias)
     and alias.record.owner.name == alias.name
