@@ -13,6 +13,20 @@
   would say so, but DNS compares a TXT record's text byte by byte. It serves both, and receivers
   then reject the list. Keeping quiet would hide broken mail, so it's an error, though an exact copy
   isn't. The same goes for two DMARC policies.
+- **Should a zone's name be guessed from a file name with an unknown ending?** Only one known ending
+  is taken off, and `.zone` is a real top-level domain. So `example.com.zone.txt` and
+  `example.com.bak` are the zones `example.com.zone` and `example.com.bak`, unless the file names its
+  own. Broken targets in example.com are then only unverified. The alternative is to ask for
+  `--origin` more often.
+- **Should more types of record be read?** An HTTPS or SVCB record's target isn't followed, even into
+  a loop. A name that's indented by mistake and spelled like such a type, as in ` cert IN A 192.0.2.1`,
+  passes as a record of that type. Rare types that servers do know, such as RESINFO, DSYNC and
+  `TYPE1`, are errors.
+- **Are two ALIAS records at one name an error?** Some servers allow it, so it isn't. Lookups use the
+  first, so a loop through the second is missed.
+- **Should RFC 7208's other limits on a sender list be errors?** Receivers may give up after two terms
+  that find nothing, and here each is only a warning. An `mx` term with more than 10 servers isn't
+  reported. Nor are `include=x`, which receivers ignore, and `ip4:0.0.0.0/0`, which allows everyone.
 
 ## Rules that must always hold
 
@@ -31,7 +45,8 @@
   unreadable directive other than `$TTL`, a name that's missing or that a wildcard would answer for
   is unverified.
 - A record whose value can't be read, or is in `\#` form, still makes its name exist. An answer that
-  depends on it is unverified.
+  depends on it is unverified. But one of an unknown type is never taken for a delegation, a DNAME
+  record or glue.
 - Values are read for A, AAAA, CNAME, DNAME, ALIAS, ANAME, NS, MX, SRV, PTR, SOA, TXT and SPF. Other
   known types only need to have one. An unknown type, or a class other than IN, is an error.
 - Only the case of A to Z is ignored, as in DNS. Other bytes are shown as `\DDD`, and international
@@ -58,5 +73,7 @@
 - An alias in a reverse zone is fine if it leads to a PTR record.
 - A sender list is judged for a sender that matches none of its terms. A list outside the supplied
   zones counts as one lookup, a term with a macro is unverified, and `ptr` isn't followed.
+- A DKIM record with an empty `p=` is a key that was withdrawn, and gets no finding.
+- Shared (100.64.0.0/10), documentation and reserved addresses don't count as private.
 - Findings are listed by severity, then by file and line. One about a whole zone is on line 1.
   One about a name is on its first record's line, or if it has none, on that of the first below it.
