@@ -34,7 +34,7 @@ SOA record, or else from a file name such as `example.com.zone` or `db.example.c
 yourself, pass `--origin example.com`, once for each file.
 
 The exit code is 1 if there's an error or the traced name is broken, 2 if the files or the options
-can't be used, 3 if the output couldn't be written, and otherwise 0.
+can't be used, 3 if the output couldn't be written (141 for a closed pipe), and otherwise 0.
 
 ## What it finds
 
@@ -46,7 +46,7 @@ An **error** can't work, a **warning** probably isn't what the customer meant, a
 | Final dots | forgotten in a target, a record's name or `$ORIGIN` | probably forgotten |
 | Aliases | loops, an alias beside other records, two aliases for one name | long chains, a server whose name is an alias |
 | Addresses | a target that doesn't exist, a server with no address, an IP address or URL in place of a name | an alias of a name that only has other records, www works but the bare name doesn't |
-| Wildcards | | a name that a wildcard skips, a target that only a wildcard answers for, a `*` that isn't a wildcard |
+| Wildcards | | a name that a wildcard skips, a target or a sender list's term that only a wildcard answers for, a `*` that isn't a wildcard |
 | Delegations | no name server can be found | missing or stale glue, parent and child disagree, records that are never served |
 | Sender lists (SPF) | lists that include each other, including a missing or broken list, two lists, bad syntax, over 10 lookups | `+all`, terms that never match |
 | Other mail settings | "no mail" beside a mail server, a bad DMARC policy, a DKIM record with no key | a mail server with only private addresses, DMARC at the wrong name |
@@ -75,12 +75,15 @@ into entries, reading names and values, and the wording and printing of findings
    - Such a term in a sender list, or one with a macro, is judged unverified, unless it's `ptr`. It
      gives no error, and doesn't lead to another list. That every served list is judged and its
      findings kept, and which lists a broken one breaks in turn, are only tested.
+   - A file is only taken for the root zone, which nothing is outside, if `--origin`, the file's name
+     or an SOA record says so. Finding any other zone's name is only tested.
 4. **Loops.** Proved: reading a file, a lookup and the checks always end. Each step of a lookup
    uses the name's own alias record, or that of its wildcard or the DNAME above it, and goes where
    that record says. Aliases that come back to a name within 32 steps are called a loop, longer
    rings are called endless, and no other aliases are called a loop. Each served record whose
-   target leads into one is reported. A DNAME record is tried with its target and one name below
-   it. Finding loops among sender lists is only tested.
+   target leads into one is reported. A DNAME record is tried with one name below its target, and
+   with the target itself unless that has an alias of its own. Finding loops among sender lists is
+   only tested.
 5. **Lines.** Proved: each record is given a line where an entry begins. A check's finding about a
    record is on the line of one whose type can have that problem, as src/blame.stet lists. If it
    says how a target's lookup ends, that record is served and its target's lookup does end so. One
@@ -91,13 +94,20 @@ into entries, reading names and values, and the wording and printing of findings
    or `$TTL` line, or gets a finding on its line. One with an unbalanced quote or bracket always
    gets a finding. That `check` and `trace` print these is only tested.
 
+Two more things are proved of the check of one record's target. That these findings reach the report
+is only tested.
+- A target that doesn't exist or never ends gets an error, and so does one with no address, unless
+  the record is a CNAME, DNAME or PTR. A forgotten dot never makes that a mere warning.
+- A target that falls to a wildcard always gets some finding.
+
 The claims cover calls that return, so they don't rule out a crash. They share a few small helpers
 with the code, which are only tested: a name's ancestors and children, whether a name is delegated,
-which types answer a question, and how a sender list begins.
+which types answer a question, how a sender list begins, and the zone that a file's name suggests.
 
 Whether the other checks find what they should is only tested. Lookups, the errors about targets
 and the findings about sender lists are compared with a plain model, on generated zones with a
 child and a sibling zone, wildcards, DNAME, ALIAS and unread lines. The results haven't been
 compared with a real name server's.
 
-A zone of a million records takes about 4 seconds and 750 MB.
+A zone of a million records takes about 4 seconds and 750 MB. Long names cost far more: an IPv6
+reverse zone of 50,000 scattered addresses takes about 20 seconds and 1.3 GB.
