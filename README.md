@@ -96,8 +96,9 @@ into entries, reading names and values, and the wording and printing of findings
 
 Two more things are proved of the check of one record's target. That these findings reach the report
 is only tested.
-- A target that doesn't exist or never ends gets an error, and so does one with no address, unless
-  the record is a CNAME, DNAME or PTR. A forgotten dot never makes that a mere warning.
+- A target whose lookup finds no such name, or never ends, gets an error, even if its dot was
+  forgotten. A DNAME record is tried as in rule 4. A target with no address gets an error too,
+  except from a CNAME, DNAME or PTR record.
 - A target that falls to a wildcard always gets some finding.
 
 The claims cover calls that return, so they don't rule out a crash. They share a few small helpers
