@@ -126,6 +126,45 @@ test "trace says when its answer rests on a dot that it added" with scenarios {
   })
 }
 
+// The four lines that a zone needs if it's to have no findings.
+const basics = """
+  @ SOA ns1 admin 1 2 3 4 5
+  @ NS ns1
+  ns1 A 192.0.2.53
+  @ A 192.0.2.1
+
+  """
+
+test "the endings of a file's name aren't part of its zone's" with scenarios {
+  with_tool(() => {
+    write_file("acme.com.zone.txt", basics + "www CNAME gone.acme.com.")
+    write_file("db.Acme.co.uk.bak", basics + "www CNAME acme.com.")
+    expect run_command("check acme.com.zone.txt db.Acme.co.uk.bak") == CommandResult {
+      exit_code: 1,
+      stdout: """
+        acme.com.zone.txt:5: error: www.acme.com is an alias of gone.acme.com, but gone.acme.com doesn't exist [missing-target]
+          Symptom: Visitors to www.acme.com get "server not found".
+          To do:   Add the record that gone.acme.com needs, or correct the name.
+
+        Checked acme.com (5 records in acme.com.zone.txt).
+        Checked acme.co.uk (5 records in db.Acme.co.uk.bak).
+        1 error, 0 warnings, 0 unverified.
+
+        """,
+    }
+  })
+}
+
+test "a file is refused if its name has to name the zone, and doesn't" with scenarios {
+  with_tool(() => {
+    file = each("acme.com (1).txt", "acme.com.backup")
+    write_file(file, basics + "www CNAME gone.acme.com.")
+    expect run_command("{each("check", "trace www.acme.com")} '{file}'") == refusal(
+      "{file}: it has no $ORIGIN line or SOA record that names its zone, so pass --origin"
+    )
+  })
+}
+
 const bakery: [u8] = embed "../examples/bakery.example.zone"
 const hosting: [u8] = embed "../examples/hosting.example.zone"
 const shop: [u8] = embed "../examples/shop.bakery.example.zone"
