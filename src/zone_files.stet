@@ -38,10 +38,8 @@ pub fn read(contents: [u8], position: Size, file_name: Str, given: Name?) -> Zon
   // Each record and each finding is on the line where an entry begins.
   claim if succeeds { result.is_placed_at(position, entries.split(contents)) }
 
-  // No target is outside the root zone, so a file is only taken for it if something says so.
-  claim if succeeds and given is none and result.apex.depth() == 0 {
-    suggested_origin(file_name) == result.apex or result.has_own_soa()
-  }
+  // No target is outside the root zone, so a file is only taken for it if it says so.
+  claim if succeeds and given is none and result.apex.depth() == 0 { result.has_own_soa() }
 
   if contents.has(0) { fail NotAZone.not_text }
 

@@ -45,6 +45,45 @@ test "the zone's name comes from the option, the contents or the file name" {
   expect apex_of("@ {soa}", each("customer.zone", "a.b/customer")) fails :no_name
 }
 
+// What may be left of a file's name without its endings, and whether that names a zone.
+table Stem      | text: Str              | is_zone: Bool {
+  common        | "acme.com"             | true
+  country       | "my-shop_2.co.uk"      | true
+  reverse       | "2.0.192.in-addr.arpa" | true
+  inner_endings | "zone.db.txt.acme.com" | true
+  one_part      | "com"                  | false
+  just_a_dot    | "."                    | false
+  empty_part    | "acme..com"            | false
+  odd_ending    | "acme.com.backup"      | false
+  dated         | "acme.com.27"          | false
+  second_copy   | "acme.com (1)"         | false
+  with_spaces   | "copy of acme.com"     | false
+  with_escape   | `\097cme.com`          | false
+  not_ascii     | "b\u{FC}cher.de"       | false
+}
+
+type Ending = zone | db | txt | hosts | dns | bak
+
+test "a file's name gives the zone that it was named after, or none" (
+  stem: Stem,
+  endings: List<Ending>,
+  is_in_capitals: Bool,
+) {
+  start = each("", "db.", "old (1).com/", "a.com/db.")
+  plain = start + stem.text + endings.map(ending => ".{ending.name}").join("")
+  file_name = if is_in_capitals { plain.upper_ascii() } else { plain }
+  text = each("@ SOA a b 1 2 3 4 5", "$ORIGIN .\nwww A 192.0.2.1")
+  if stem.is_zone {
+    expect apex_of(text, file_name) == stem.text
+  } else {
+    expect apex_of(text, file_name) fails :no_name
+  }
+
+  // It doesn't matter once something else names the zone.
+  expect apex_of("$ORIGIN b.test.\n@ NS ns", file_name) == "b.test"
+  expect apex_of(text, file_name, names.parse("b.test")) == "b.test"
+}
+
 test "a file isn't the root zone just because it begins with $ORIGIN ." {
   text = "$ORIGIN .\nb.test CNAME ghs.google.com."
   expect apex_of(text, "b.test.zone") == "b.test"
