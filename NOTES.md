@@ -13,11 +13,6 @@
   would say so, but DNS compares a TXT record's text byte by byte. It serves both, and receivers
   then reject the list. Keeping quiet would hide broken mail, so it's an error, though an exact copy
   isn't. The same goes for two DMARC policies.
-- **Should a zone's name be guessed from a file name with an unknown ending?** Only one known ending
-  is taken off, and `.zone` is a real top-level domain. So `example.com.zone.txt` and
-  `example.com.bak` are the zones `example.com.zone` and `example.com.bak`, unless the file names its
-  own. Broken targets in example.com are then only unverified. The alternative is to ask for
-  `--origin` more often.
 - **Should more types of record be read?** An HTTPS or SVCB record's target isn't followed, even into
   a loop. A name that's indented by mistake and spelled like such a type, as in ` cert IN A 192.0.2.1`,
   passes as a record of that type. Rare types that servers do know, such as RESINFO, DSYNC and

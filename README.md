@@ -30,8 +30,15 @@ On standard error, `trace` lists any line that it couldn't read, and any `$ORIGI
 that it read as if a forgotten dot were there.
 
 Each file holds one zone, in the usual BIND format. The zone's name comes from its `$ORIGIN` line or
-SOA record, or else from a file name such as `example.com.zone` or `db.example.com`. To name it
-yourself, pass `--origin example.com`, once for each file.
+SOA record. To name it yourself, pass `--origin example.com`, once for each file.
+
+Otherwise it's guessed from the file's name. A leading `db.` is taken off, and then the endings
+`.zone`, `.db`, `.txt`, `.hosts`, `.dns` and `.bak`, as many as there are. What's left names the zone
+if it has just letters, digits, hyphens, underscores and dots, has two parts or more, and ends in a
+common or two-letter top-level domain. If not, the file is refused until you pass `--origin`.
+
+The guess can be wrong: `example.com.bk` and `old-example.com.txt` aren't taken for example.com,
+so its broken targets are only unverified. The last lines of `check` say which zones were checked.
 
 The exit code is 1 if there's an error or the traced name is broken, 2 if the files or the options
 can't be used, 3 if the output couldn't be written (141 for a closed pipe), and otherwise 0.
@@ -75,8 +82,8 @@ into entries, reading names and values, and the wording and printing of findings
    - Such a term in a sender list, or one with a macro, is judged unverified, unless it's `ptr`. It
      gives no error, and doesn't lead to another list. That every served list is judged and its
      findings kept, and which lists a broken one breaks in turn, are only tested.
-   - A file is only taken for the root zone, which nothing is outside, if `--origin`, the file's name
-     or an SOA record says so. Finding any other zone's name is only tested.
+   - A file is only taken for the root zone, which nothing is outside, if `--origin` or an SOA
+     record says so. Finding any other zone's name is only tested.
 4. **Loops.** Proved: reading a file, a lookup and the checks always end. Each step of a lookup
    uses the name's own alias record, or that of its wildcard or the DNAME above it, and goes where
    that record says. Aliases that come back to a name within 32 steps are called a loop, longer
@@ -103,7 +110,7 @@ is only tested.
 
 The claims cover calls that return, so they don't rule out a crash. They share a few small helpers
 with the code, which are only tested: a name's ancestors and children, whether a name is delegated,
-which types answer a question, how a sender list begins, and the zone that a file's name suggests.
+which types answer a question, and how a sender list begins.
 
 Whether the other checks find what they should is only tested. Lookups, the errors about targets
 and the findings about sender lists are compared with a plain model, on generated zones with a

@@ -6,13 +6,6 @@ import ./resolver
 import ./targets
 import ./zones { Zones }
 
-// Any two letters count too. A miss here only costs the hint, since the target is still followed.
-const common_top_level_domains: List<Text> = """
-  com net org edu gov mil int arpa info biz name pro app dev cloud online site shop store tech xyz
-  email host hosting page blog network systems services microsoft google aws goog test example
-  """.words()
-  .map(word => "{word}")
-
 pub fn check_owner(apex: Name, record: Record) -> Finding? {
   claim if result is some(finding) {
     finding.place == record.place and finding.problem == :missing_dot and record.owner.appended > 0
@@ -91,7 +84,7 @@ fn doubt_about(supplied: Zones, mention: Mention) -> Doubt? {
 
   meant = try mention.with_final_dot()
   is_supplied = supplied.holder(meant) is some(holder) and holder.apex.depth() > 0
-  if not is_supplied and not looks_complete(meant) { return none }
+  if not is_supplied and not meant.looks_complete() { return none }
 
   zone = try supplied.holder(mention.name)
   is_caught_by_wildcard = match zone.find(mention.name) {
@@ -101,12 +94,6 @@ fn doubt_about(supplied: Zones, mention: Mention) -> Doubt? {
   }
 
   Doubt { meant, is_supplied, is_caught_by_wildcard }
-}
-
-fn looks_complete(name: Name) -> Bool {
-  [top, _, ..] = name.labels else return false
-  (top.size == 2 and top.all(byte => byte.is_letter()))
-    or common_top_level_domains.any(known => known.bytes == top[..])
 }
 
 fn finding(

@@ -4,6 +4,13 @@
 const max_label_bytes = 63
 const max_name_bytes = 255
 
+// Any two letters count too. A miss here only costs a hint about a dot, or a request for --origin.
+const common_top_level_domains: List<Text> = """
+  com net org edu gov mil int arpa info biz name pro app dev cloud online site shop store tech xyz
+  email host hosting page blog network systems services microsoft google aws goog test example
+  """.words()
+  .map(word => "{word}")
+
 pub type Label = List<u8>
 
 // The labels run from the root down, so www.example.com is com, example, www. They're put in lower
@@ -59,6 +66,13 @@ pub fn Name.is_for_a_service(self) -> Bool { @labels.any(label => label.starts_w
 pub fn Name.is_reverse(self) -> Bool {
   [top, family, ..] = @labels else return false
   top[..] == "arpa" and (family[..] == "in-addr" or family[..] == "ip6")
+}
+
+// Whether it has two parts or more, and ends in a common or two-letter top-level domain.
+pub fn Name.looks_complete(self) -> Bool {
+  [top, _, ..] = @labels else return false
+  (top.size == 2 and top.all(byte => byte.is_letter()))
+    or common_top_level_domains.any(known => known.bytes == top[..])
 }
 
 // Puts `origin` in place of the top `depth` labels, or returns none if the name would be too long.

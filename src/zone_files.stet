@@ -136,13 +136,24 @@ fn fields_of(entry: Entry) -> [Token] {
   skip_ttl_and_class(entry.tokens[if has_owner { 1 } else { 0 }..])
 }
 
-// Understands the usual names, such as db.example.com and example.com.zone.
+const zone_name_bytes = ascii_set_where(byte => byte is 'a'..='z' | '0'..='9' | '-' | '_' | '.')
+
+// Understands the usual names, such as db.example.com and example.com.zone.txt. In the wrong zone
+// every target would seem to be outside, so an odd name suggests nothing.
 fn suggested_origin(file_name: Str) -> Name? {
   path = file_name.lower_ascii()
   (whole, after_slash) = path.cut_last('/')
-  base = (after_slash else whole).trim_prefix("db.")
-  (stem, extension) = base.cut_last('.')
-  full_name(if extension is some("zone" | "db" | "txt" | "hosts" | "dns") { stem } else { base })
+  var stem = (after_slash else whole).trim_prefix("db.")
+  while stem.cut_last('.') is (rest, some("zone" | "db" | "txt" | "hosts" | "dns" | "bak")) {
+    stem = rest
+  }
+
+  name = try full_name(stem)
+  if stem.bytes.all(byte => zone_name_bytes.has(byte)) and name.looks_complete() {
+    name
+  } else {
+    none
+  }
 }
 
 // A word with no dot in it, such as @ or "customer", doesn't name a zone.
