@@ -96,3 +96,9 @@ test "terms that allow everyone or no one get a warning" {
   expect problems_in(list("@", "+all")) == ["1 anyone_may_send"]
   expect problems_in(list("@", each("mx", "a:gone.example.com"))) == ["1 unused_sender_term"]
 }
+
+test "a term with = in place of : gets a warning, and isn't followed" {
+  expect problems_in(list("@", "include=_spf.google.com ra=postmaster -all"))
+    == ["1 unused_sender_term"]
+  expect problems_in(list("@", "include=example.com")) == ["1 unused_sender_term"]
+}
