@@ -102,3 +102,43 @@ test "a term with = in place of : gets a warning, and isn't followed" {
     == ["1 unused_sender_term"]
   expect problems_in(list("@", "include=example.com")) == ["1 unused_sender_term"]
 }
+
+table Keyword | is_mechanism: Bool {
+  include     | true
+  a           | true
+  mx          | true
+  ptr         | true
+  exists      | true
+  ip4         | true
+  ip6         | true
+  exp         | false
+  ra          | false
+  all         | false
+  includes    | false
+}
+
+// A modifier, whose value would get a finding of its own if it were followed.
+data Setting { keyword: Keyword, is_in_capitals: Bool }
+
+fn Setting.written(self) -> Text {
+  word = "{@keyword.name}=gone.example.com"
+  if @is_in_capitals { word.upper_ascii() } else { word }
+}
+
+// A record's string has room for only a few terms.
+fn long_list(owner: Str, terms: [Text]) -> Text {
+  "{owner} TXT v=spf1 {terms.map(term => "\" {term}\"").join(" ")}\n"
+}
+
+test "each mechanism that's written with = is reported, wherever it is" (
+  before_all: List<Setting>,
+  after_all: List<Setting>,
+) {
+  terms = before_all.map(each => each.written()) + ["-all"] + after_all.map(each => each.written())
+  slips = (before_all + after_all).filter(setting => setting.keyword.is_mechanism)
+  found = findings_of(long_list("@", terms))
+  expect found.all(finding => finding.problem == :unused_sender_term)
+  expect found.map(finding => "{finding.cause}") == slips.map(slip => {
+    "the sender list of example.com has {slip.written()}, but receivers ignore it"
+  })
+}
