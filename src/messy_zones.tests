@@ -34,6 +34,7 @@ const patterns: List<Text> = [
   "N txt \"v=spf1 include:D -all\"",
   "N txt \"v=spf1 a:D mx:D exists:D redirect=D\"",
   "N txt \"v=spf1 +all include:D\"",
+  "N txt \"v=spf1 include=D a:D a:D mx:D -all\"",
   "N spf \"v=spf1 include:D\"",
   "N cnmae N",
   "$origin N",

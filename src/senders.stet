@@ -119,6 +119,16 @@ fn doubts_about(record: Record, list: SenderList) -> List<Finding> {
     })
   }
 
+  for term in list.ignored {
+    found.push(Finding {
+      place: record.place,
+      problem: :unused_sender_term,
+      cause: uses(record, term, "receivers ignore it"),
+      symptom: "Mail from the servers that it lists lands in spam or bounces.",
+      advice: "Write \":\" in place of \"=\".",
+    })
+  }
+
   if list.first_unreachable is some(term) {
     found.push(Finding {
       place: record.place,

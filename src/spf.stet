@@ -16,11 +16,12 @@ pub data SenderList {
   lookups: List<Lookup> = [],  // Those that a receiver can reach, in its order.
   allows_everyone: Bool = false,
   first_unreachable: Text? = none,  // A term that `all` keeps from ever being used.
+  ignored: List<Text> = [],         // Mechanisms with = in place of :, which receivers skip.
 }
 
 pub data BadTerm { written: Text }
 
-type Term = lookup(Lookup) | all(is_pass: Bool) | network | modifier
+type Term = lookup(Lookup) | all(is_pass: Bool) | network | modifier | mistyped
 
 pub fn is_sender_list(text: [u8]) -> Bool { text.cut(' ').0.equals_no_case_ascii("v=spf1") }
 
@@ -36,6 +37,7 @@ pub fn parse(text: [u8]) -> SenderList {
     term = parse_term(word.lower_ascii(), written) else fail BadTerm { written }
     match term {
       :modifier => {}
+      :mistyped => list.ignored.push(written)
       :lookup(lookup) if lookup.mechanism == :redirect => {
         if redirect is not none { fail BadTerm { written } }
         redirect = lookup
@@ -73,6 +75,7 @@ fn parse_term(word: [u8], written: Str) -> Term? {
   rest = body[keyword.size..]
   if rest.strip_prefix("=") is some(value) {
     if has_qualifier or not word[0].is_letter() { return none }
+    if keyword[..] is "include" | "a" | "mx" | "ptr" | "exists" | "ip4" | "ip6" { return :mistyped }
     if keyword != "redirect" { return :modifier }
 
     return :lookup(Lookup { mechanism: :redirect, domain: try parse_domain(value), written })
