@@ -165,6 +165,37 @@ test "a file is refused if its name has to name the zone, and doesn't" with scen
   })
 }
 
+// Checks acme.com's zone, in which these lines count from 6.
+fn check_acme(lines: Str) -> CommandResult {
+  write_file("z", "$ORIGIN acme.com.\n{basics}{lines}\n")
+  run_command("check z")
+}
+
+test "slips in a sender list get warnings" with scenarios {
+  with_tool(() => {
+    lines = """
+      @ TXT "v=spf1 include=_spf.google.com ra=postmaster -all"
+      news TXT "v=spf1 ip4:0.0.0.0/0 -all"
+      shop TXT "v=spf1 -ip4:0.0.0.0/0 ~ip6:::/0 -all"
+      """
+    expect check_acme(lines) == CommandResult {
+      stdout: """
+        z:6: warning: the sender list of acme.com has include=_spf.google.com, but receivers ignore it [unused-sender-term]
+          Symptom: Mail from the servers that it lists lands in spam or bounces.
+          To do:   Write ":" in place of "=".
+
+        z:7: warning: the sender list of news.acme.com has ip4:0.0.0.0/0, which allows every server in the world [anyone-may-send]
+          Symptom: Spammers can send mail as news.acme.com, and its real mail comes to be distrusted.
+          To do:   List only the networks that send its mail.
+
+        Checked acme.com (7 records in z).
+        0 errors, 2 warnings, 0 unverified.
+
+        """,
+    }
+  })
+}
+
 const bakery: [u8] = embed "../examples/bakery.example.zone"
 const hosting: [u8] = embed "../examples/hosting.example.zone"
 const shop: [u8] = embed "../examples/shop.bakery.example.zone"
