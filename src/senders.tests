@@ -142,3 +142,40 @@ test "each mechanism that's written with = is reported, wherever it is" (
     "the sender list of example.com has {slip.written()}, but receivers ignore it"
   })
 }
+
+table Qualifier | text: Str | allows: Bool {
+  unwritten     | ""        | true
+  pass          | "+"       | true
+  hard_fail     | "-"       | false
+  soft_fail     | "~"       | false
+  neutral       | "?"       | false
+}
+
+table Reach      | text: Str            | is_everyone: Bool {
+  all_v4         | "ip4:0.0.0.0/0"      | true
+  all_v4_by_host | "IP4:192.0.2.1/0"    | true
+  all_v6         | "ip6:::/0"           | true
+  all_v6_by_host | "ip6:2001:db8::/0"   | true
+  network_v4     | "ip4:192.0.0.0/20"   | false
+  network_v6     | "ip6:2001:db8::/100" | false
+  one_host       | "ip4:0.0.0.0"        | false
+  the_rest       | "all"                | true
+}
+
+test "each term that a receiver reaches and that allows everyone is reported, and no other" (
+  terms: List<(Qualifier, Reach)>,
+) {
+  var expected = List<Text>()
+  for (qualifier, reach) in terms {
+    if qualifier.allows and reach.is_everyone {
+      what = if reach == :the_rest { "" } else { " has {qualifier.text}{reach.text}, which" }
+      expected.push("the sender list of example.com{what} allows every server in the world")
+    }
+
+    if reach == :the_rest { break }
+  }
+
+  zone = long_list("@", terms.map(((qualifier, reach)) => qualifier.text + reach.text))
+  found = findings_of(zone).filter(finding => finding.problem == :anyone_may_send)
+  expect found.map(finding => "{finding.cause}") == expected
+}
