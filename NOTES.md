@@ -21,7 +21,7 @@
   first, so a loop through the second is missed.
 - **Should RFC 7208's other limits on a sender list be errors?** Receivers may give up after two terms
   that find nothing, and here each is only a warning. An `mx` term with more than 10 servers isn't
-  reported. Nor is `ip4:0.0.0.0/0`, which allows everyone.
+  reported.
 
 ## Rules that must always hold
 
@@ -70,6 +70,8 @@
   zones counts as one lookup, a term with a macro is unverified, and `ptr` isn't followed.
 - `include`, `a`, `mx`, `ptr`, `exists`, `ip4` or `ip6` followed by `=` gets a warning, even after
   `all`, and isn't followed. Other modifiers get no finding.
+- Each `ip4` or `ip6` term that ends in `/0` gets a warning, if it has no qualifier but `+` and comes
+  before any `all`.
 - A DKIM record with an empty `p=` is a key that was withdrawn, and gets no finding.
 - Shared (100.64.0.0/10), documentation and reserved addresses don't count as private.
 - Findings are listed by severity, then by file and line. One about a whole zone is on line 1.

@@ -33,7 +33,7 @@ const patterns: List<Text> = [
   "N soa N N 1 2h 15m 2w 5m",
   "N txt \"v=spf1 include:D -all\"",
   "N txt \"v=spf1 a:D mx:D exists:D redirect=D\"",
-  "N txt \"v=spf1 +all include:D\"",
+  "N txt \"v=spf1 ip6:::/0 +all include:D\"",
   "N txt \"v=spf1 include=D a:D a:D mx:D -all\"",
   "N spf \"v=spf1 include:D\"",
   "N cnmae N",

@@ -109,14 +109,14 @@ fn read_list(node: Node, edit found: List<Finding>) -> Published? {
 fn doubts_about(record: Record, list: SenderList) -> List<Finding> {
   owner = record.owner.name
   var found = List<Finding>()
+  for term in list.open_networks {
+    cause = "the sender list of {owner} has {term}, which allows every server in the world"
+    found.push(open_to_all(record, cause, "List only the networks that send its mail."))
+  }
+
   if list.allows_everyone {
-    found.push(Finding {
-      place: record.place,
-      problem: :anyone_may_send,
-      cause: "the sender list of {owner} allows every server in the world",
-      symptom: "Spammers can send mail as {owner}, and its real mail comes to be distrusted.",
-      advice: "End the list with ~all or -all.",
-    })
+    cause = "the sender list of {owner} allows every server in the world"
+    found.push(open_to_all(record, cause, "End the list with ~all or -all."))
   }
 
   for term in list.ignored {
@@ -335,6 +335,12 @@ fn uses(record: Record, term: Str, trouble: Str) -> Text {
 fn fatal(record: Record, problem: Problem, cause: Str, advice: Str) -> Finding {
   symptom = "Mail from {record.owner.name} fails its SPF check, and lands in spam or bounces."
   Finding { place: record.place, problem, cause, symptom, advice }
+}
+
+fn open_to_all(record: Record, cause: Str, advice: Str) -> Finding {
+  symptom =
+    "Spammers can send mail as {record.owner.name}, and its real mail comes to be distrusted."
+  Finding { place: record.place, problem: :anyone_may_send, cause, symptom, advice }
 }
 
 fn matches_nothing(record: Record, lookup: Lookup, ending: Str) -> Finding {

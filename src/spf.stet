@@ -15,13 +15,14 @@ pub data Lookup { mechanism: Mechanism, domain: Domain, written: Text }
 pub data SenderList {
   lookups: List<Lookup> = [],  // Those that a receiver can reach, in its order.
   allows_everyone: Bool = false,
+  open_networks: List<Text> = [],   // Terms such as ip4:0.0.0.0/0, which allow everyone too.
   first_unreachable: Text? = none,  // A term that `all` keeps from ever being used.
   ignored: List<Text> = [],         // Mechanisms with = in place of :, which receivers skip.
 }
 
 pub data BadTerm { written: Text }
 
-type Term = lookup(Lookup) | all(is_pass: Bool) | network | modifier | mistyped
+type Term = lookup(Lookup) | all(is_pass: Bool) | network(is_open: Bool) | modifier | mistyped
 
 pub fn is_sender_list(text: [u8]) -> Bool { text.cut(' ').0.equals_no_case_ascii("v=spf1") }
 
@@ -48,7 +49,7 @@ pub fn parse(text: [u8]) -> SenderList {
         has_all = true
         list.allows_everyone = is_pass
       }
-      :network => {}
+      :network(is_open) => if is_open { list.open_networks.push(written) }
     }
   }
 
@@ -81,10 +82,11 @@ fn parse_term(word: [u8], written: Str) -> Term? {
     return :lookup(Lookup { mechanism: :redirect, domain: try parse_domain(value), written })
   }
 
+  is_pass = not has_qualifier or word[0] == '+'
   match keyword[..] {
-    "all" if rest.is_empty() => :all(not has_qualifier or word[0] == '+')
+    "all" if rest.is_empty() => :all(is_pass)
     "ip4" | "ip6" => if is_network(try rest.strip_prefix(":"), keyword == "ip4") {
-      :network
+      :network(is_pass and rest.ends_with("/0"))
     } else {
       none
     }
