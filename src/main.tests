@@ -196,6 +196,43 @@ test "slips in a sender list get warnings" with scenarios {
   })
 }
 
+test "a third lookup that finds nothing is an error" with scenarios {
+  with_tool(() => {
+    lines = """
+      @ TXT "v=spf1 a:old.acme.com include:_spf.acme.com -all"
+      _spf TXT "v=spf1 mx:acme.com a:gone.acme.com a:out.example.net -all"
+      """
+    expect check_acme(lines) == CommandResult {
+      exit_code: 1,
+      stdout: """
+        z:6: error: the sender list of acme.com makes more than 2 lookups that find nothing [too-many-empty-lookups]
+          Symptom: Mail from acme.com fails its SPF check, and lands in spam or bounces.
+          To do:   Correct or remove the terms that find nothing.
+
+        z:6: warning: the sender list of acme.com has a:old.acme.com, but old.acme.com doesn't exist [unused-sender-term]
+          Symptom: Mail from the server that this was meant to allow lands in spam or bounces.
+          To do:   Add the missing record, or correct or remove the term.
+
+        z:7: warning: the sender list of _spf.acme.com has mx:acme.com, but acme.com has no MX record [unused-sender-term]
+          Symptom: Mail from the server that this was meant to allow lands in spam or bounces.
+          To do:   Add the missing record, or correct or remove the term.
+
+        z:7: warning: the sender list of _spf.acme.com has a:gone.acme.com, but gone.acme.com doesn't exist [unused-sender-term]
+          Symptom: Mail from the server that this was meant to allow lands in spam or bounces.
+          To do:   Add the missing record, or correct or remove the term.
+
+        z:7: unverified: the sender list of _spf.acme.com has a:out.example.net, but out.example.net is outside the supplied zones [unverified-target]
+          Symptom: None if it works. If it doesn't: Mail from _spf.acme.com may land in spam.
+          To do:   Test this sender list against live DNS.
+
+        Checked acme.com (6 records in z).
+        1 error, 3 warnings, 1 unverified.
+
+        """,
+    }
+  })
+}
+
 const bakery: [u8] = embed "../examples/bakery.example.zone"
 const hosting: [u8] = embed "../examples/hosting.example.zone"
 const shop: [u8] = embed "../examples/shop.bakery.example.zone"
