@@ -260,7 +260,7 @@ fn Term.host(self) -> Host {
 }
 
 // What a receiver meets when it follows one term of a sender list.
-type Reply = list(Size) | no_list | matches | matches_nothing | unknown
+type Reply = list(Size) | no_list | matches | empty | never_ends | unknown
 
 // The rows that have a sender list for this name, in this zone's file.
 fn World.lists_at(self, apex: Str, name: Str) -> List<Size> {
@@ -279,7 +279,11 @@ fn World.reply(self, term: Term) -> Reply {
 
   if lookup.outcome == :unknown { return :unknown }
   if term is not :include(_) {
-    return if lookup.outcome is :found(_) { :matches } else { :matches_nothing }
+    return match lookup.outcome {
+      :found(_) => :matches
+      :no_name | :no_records(_) => :empty
+      else => :never_ends
+    }
   }
 
   :found(source) = lookup.outcome else return :no_list
@@ -323,6 +327,14 @@ fn World.lookup_count(self, index: Size) -> Int {
   @replies(index).sum(reply => if reply is :list(next) { 1 + @lookup_count(next) } else { 1 })
 }
 
+fn World.empty_count(self, index: Size) -> Int {
+  @replies(index).sum(reply => match reply {
+    :list(next) => @empty_count(next)
+    :empty => 1
+    else => 0
+  })
+}
+
 // The problems on the line of a row that has a sender list.
 pub fn World.sender_problems(self, index: Size) -> List<Text> {
   row = @rows[index]
@@ -338,7 +350,7 @@ pub fn World.sender_problems(self, index: Size) -> List<Text> {
   for reply in @replies(index) {
     match reply {
       :matches => {}
-      :matches_nothing => problems.push("unused_sender_term")
+      :empty | :never_ends => problems.push("unused_sender_term")
       :unknown => problems.push("unverified_target")
       :no_list => problems.push("missing_sender_list")
       :list(next) if @reached(next).has(index) => problems.push("sender_list_loop")
@@ -352,7 +364,14 @@ pub fn World.sender_problems(self, index: Size) -> List<Text> {
     }
   }
 
-  if not @leads_to_fault(index) and @lookup_count(index) > 10 { problems.push("too_many_lookups") }
+  if @leads_to_fault(index) { return problems }
+
+  if @lookup_count(index) > 10 {
+    problems.push("too_many_lookups")
+  } else if @empty_count(index) > 2 {
+    problems.push("too_many_empty_lookups")
+  }
+
   problems
 }
 

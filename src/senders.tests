@@ -179,3 +179,72 @@ test "each term that a receiver reaches and that allows everyone is reported, an
   found = findings_of(zone).filter(finding => finding.problem == :anyone_may_send)
   expect found.map(finding => "{finding.cause}") == expected
 }
+
+const probed = """
+  note TXT note
+  v6 AAAA 2001:db8::1
+  dangling CNAME gone
+  ring CNAME ring
+  away CNAME gone.example.net.
+  shop NS ns
+  garbled A 192.0.2
+  """
+
+// A term for each way that a lookup can end, among the records above.
+table Probe    | text: Str                      | is_empty: Bool {
+  no_name      | "a:gone.example.com"           | true
+  no_address   | "a:note.example.com"           | true
+  no_server    | "mx"                           | true
+  only_v6      | "exists:v6.example.com"        | true
+  dangling     | "-a:dangling.example.com/24"   | true
+  found        | "a:v6.example.com"             | false
+  ring         | "a:ring.example.com"           | false
+  outside      | "a:gone.example.net"           | false
+  outside_list | "include:gone.example.net"     | false
+  led_outside  | "mx:away.example.com"          | false
+  delegated    | "exists:gone.shop.example.com" | false
+  unread       | "a:garbled.example.com"        | false
+  computed     | `exists:%{i}.example.com`      | false
+  backward     | "ptr:gone.example.com"         | false
+}
+
+type Probes = List<Probe> where it.size <= 5
+
+fn errors_on_line(zone: Str, line: Int) -> List<Text> {
+  findings_of(zone)
+    .filter(finding => finding.place.line == line and finding.problem.severity == :error)
+    .map(finding => "{finding.problem.name}")
+}
+
+test "empty lookups are counted as a receiver makes them" (outer: Probes, inner: Probes) {
+  (links, times) = each(
+    ("", 0),
+    ("include:x.example.com", 1),
+    ("redirect=x.example.com", 1),
+    ("include:x.example.com redirect=x.example.com", 2),
+    ("-all include:x.example.com a:gone.example.com redirect=x.example.com", 0),
+  )
+  zone = long_list("@", outer.map(probe => "{probe.text}") + [links])
+    + long_list("x", inner.map(probe => "{probe.text}"))
+    + probed
+
+  lookups = outer.size + times * (1 + inner.size)
+  empty = outer.count(probe => probe.is_empty) + times * inner.count(probe => probe.is_empty)
+  expected: List<Text> = if lookups > 10 {
+    ["too_many_lookups"]
+  } else if empty > 2 {
+    ["too_many_empty_lookups"]
+  } else {
+    []
+  }
+
+  expect errors_on_line(zone, 1) == expected
+}
+
+test "a list that's broken anyway isn't also blamed for its empty lookups" {
+  empty = "a:gone.example.com ".repeat(3)
+  expect errors_on_line(list("@", empty + "include:gone.example.com"), 1) == ["missing_sender_list"]
+  expect errors_on_line(list("@", empty + "include:example.com"), 1) == ["sender_list_loop"]
+  expect errors_on_line(list("@", empty + "include:x.example.com") + list("x", "ip:1"), 1)
+    == ["includes_broken_list"]
+}
