@@ -19,15 +19,15 @@
   `TYPE1`, are errors.
 - **Are two ALIAS records at one name an error?** Some servers allow it, so it isn't. Lookups use the
   first, so a loop through the second is missed.
-- **Should RFC 7208's other limits on a sender list be errors?** Receivers may give up after two terms
-  that find nothing, and here each is only a warning. An `mx` term with more than 10 servers isn't
-  reported.
+- **Should RFC 7208's other limits on a sender list be errors?** An `mx` term with more than 10
+  servers isn't reported.
 
 ## Rules that must always hold
 
 1. Changing the letter case of a name never changes what I'm told.
 2. A wildcard never answers for a name that exists in its own right.
-3. A target outside the zones that I supplied is called unverified, and never broken.
+3. A target outside the zones that I supplied is called unverified, and never broken. It never
+   counts toward a limit on empty lookups.
 4. Aliases or sender lists that go round in a circle are reported, and never hang the checker.
    Nothing else is called a loop.
 5. Every finding gives me the line, and the symptom that the customer would notice.
@@ -68,6 +68,9 @@
 - An alias in a reverse zone is fine if it leads to a PTR record.
 - A sender list is judged for a sender that matches none of its terms. A list outside the supplied
   zones counts as one lookup, a term with a macro is unverified, and `ptr` isn't followed.
+- An `a`, `mx` or `exists` term is empty if its lookup ends at a name that doesn't exist or lacks the
+  records asked for. Empty terms are counted as lookups are, through includes and redirects. A list
+  with more than two gets one error beside their warnings, unless it's broken or over 10 lookups.
 - `include`, `a`, `mx`, `ptr`, `exists`, `ip4` or `ip6` followed by `=` gets a warning, even after
   `all`, and isn't followed. Other modifiers get no finding.
 - Each `ip4` or `ip6` term that ends in `/0` gets a warning, if it has no qualifier but `+` and comes

@@ -55,7 +55,7 @@ An **error** can't work, a **warning** probably isn't what the customer meant, a
 | Addresses | a target that doesn't exist, a server with no address, an IP address or URL in place of a name | an alias of a name that only has other records, www works but the bare name doesn't |
 | Wildcards | | a name that a wildcard skips, a target or a sender list's term that only a wildcard answers for, a `*` that isn't a wildcard |
 | Delegations | no name server can be found | missing or stale glue, parent and child disagree, records that are never served |
-| Sender lists (SPF) | lists that include each other, including a missing or broken list, two lists, bad syntax, over 10 lookups | `+all`, a network of `/0`, terms that never match, `include=` in place of `include:` |
+| Sender lists (SPF) | lists that include each other, including a missing or broken list, two lists, bad syntax, over 10 lookups, over 2 that find nothing | `+all`, a network of `/0`, terms that never match, `include=` in place of `include:` |
 | Other mail settings | "no mail" beside a mail server, a bad DMARC policy, a DKIM record with no key | a mail server with only private addresses, DMARC at the wrong name |
 | The file | unreadable lines, records outside the zone, a second SOA | no SOA or NS record |
 
@@ -82,6 +82,9 @@ into entries, reading names and values, and the wording and printing of findings
    - Such a term in a sender list, or one with a macro, is judged unverified, unless it's `ptr`. It
      gives no error, and doesn't lead to another list. That every served list is judged and its
      findings kept, and which lists a broken one breaks in turn, are only tested.
+   - A list's own count of empty lookups is that of its `a`, `mx` and `exists` terms that end at a
+     missing name or record, so an unverified term adds nothing. Adding up those counts through
+     includes, and comparing the sum with the limit, are only tested.
    - A file is only taken for the root zone, which nothing is outside, if `--origin` or an SOA
      record says so. Finding any other zone's name is only tested.
 4. **Loops.** Proved: reading a file, a lookup and the checks always end. Each step of a lookup

@@ -20,8 +20,8 @@ pub spec fn points_to(finding: Finding, record: Record) -> Bool {
     :stale_glue => record.value is :address(_)
     :hidden_record | :false_wildcard => true
     :bad_sender_list | :rival_sender_lists | :missing_sender_list | :sender_list_loop
-      | :includes_broken_list | :too_many_lookups | :anyone_may_send | :unused_sender_term =>
-        is_sender_list(record)
+      | :includes_broken_list | :too_many_lookups | :too_many_empty_lookups | :anyone_may_send
+      | :unused_sender_term => is_sender_list(record)
     :ignored_sender_list => record.kind is :txt | :spf
     :mail_refused | :private_mail_server => record.kind == :mx and record.value is :target(_)
     :bad_signing_key | :bad_mail_policy | :misplaced_mail_policy => record.kind == :txt
@@ -45,8 +45,8 @@ pub spec fn is_sender_list(record: Record) -> Bool {
 
 pub spec fn is_about_senders(problem: Problem) -> Bool {
   problem is :bad_sender_list | :rival_sender_lists | :missing_sender_list | :sender_list_loop
-    | :includes_broken_list | :too_many_lookups | :anyone_may_send | :unused_sender_term
-    | :unverified_target | :wildcard_target
+    | :includes_broken_list | :too_many_lookups | :too_many_empty_lookups | :anyone_may_send
+    | :unused_sender_term | :unverified_target | :wildcard_target
 }
 
 pub spec fn points_into(finding: Finding, node: Node) -> Bool {

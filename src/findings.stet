@@ -41,6 +41,7 @@ pub table Problem           | severity: Severity {
   sender_list_loop          | :error
   includes_broken_list      | :error
   too_many_lookups          | :error
+  too_many_empty_lookups    | :error
   anyone_may_send           | :warning
   unused_sender_term        | :warning
   ignored_sender_list       | :error

@@ -5,12 +5,14 @@ import ./explain
 import ./findings { Finding, Problem }
 import ./names { Name }
 import ./records { Place, Record }
-import ./resolver { Question, Trace }
+import ./resolver { End, Question, Trace }
 import ./spf { Lookup, SenderList }
 import ./wildcards
 import ./zones { Node, Zones }
 
-const max_lookups = 10  // This limit comes from RFC 7208, section 4.6.4.
+// These limits come from RFC 7208, section 4.6.4.
+const max_lookups = 10
+const max_empty_lookups = 2
 
 // The sender list of one name.
 type Published {
@@ -18,6 +20,7 @@ type Published {
   list: SenderList = SenderList {},
   is_faulty: Bool = false,  // A receiver gives up on this list itself.
   includes: List<Include> = [],
+  empty_lookups: Size = 0,  // Those of its own terms that find nothing.
 }
   // Following an include always uses up a lookup, so counting them ends even in a loop.
   claim @includes.is_empty() or not @list.lookups.is_empty()
@@ -143,23 +146,34 @@ fn doubts_about(record: Record, list: SenderList) -> List<Finding> {
 }
 
 // What comes of one term of a list.
-type Outcome = fine | leads_to(position: Size) | reported(Finding)
+type Outcome = fine | leads_to(position: Size) | empty(Finding) | reported(Finding)
 
-// Whether the term has a macro, or its lookup can't be finished from the supplied zones.
-spec fn is_unverifiable(supplied: Zones, record: Record, lookup: Lookup) -> Bool {
+// How the term's lookup ends. One with a macro, or `ptr`, depends on the message.
+spec fn end_of(supplied: Zones, record: Record, lookup: Lookup) -> End? {
   question: Question = match lookup.mechanism {
     :include | :redirect => :txt
     :a => :address
     :exists => :a
     :mx => :mx
-    :ptr => return false
+    :ptr => return none
   }
 
   match lookup.domain {
-    :own => resolver.resolve(supplied, record.owner.name, question).end is :unverified(_)
-    :named(name) => resolver.resolve(supplied, name, question).end is :unverified(_)
-    :computed => true
+    :own => resolver.resolve(supplied, record.owner.name, question).end
+    :named(name) => resolver.resolve(supplied, name, question).end
+    :computed => none
   }
+}
+
+// Whether the term has a macro, or its lookup can't be finished from the supplied zones.
+spec fn is_unverifiable(supplied: Zones, record: Record, lookup: Lookup) -> Bool {
+  lookup.mechanism != :ptr
+    and (lookup.domain is :computed or end_of(supplied, record, lookup) is some(:unverified(_)))
+}
+
+spec fn is_empty(supplied: Zones, record: Record, lookup: Lookup) -> Bool {
+  lookup.mechanism is :a | :mx | :exists
+    and end_of(supplied, record, lookup) is some(:no_such_name | :no_such_records(_))
 }
 
 fn Published.follow_lookups(
@@ -179,6 +193,10 @@ fn Published.follow_lookups(
     <= others + old @includes.size
   claim @is_faulty == (old @is_faulty or result.any(finding => finding.problem.severity == :error))
 
+  // Just the terms that end at a missing name or record are empty, so no unverified one is.
+  claim @empty_lookups
+    == old @empty_lookups + @list.lookups.count(lookup => is_empty(supplied, @record, lookup))
+
   claim @record == old @record and @list == old @list
   claim every finding in result { is_about_term(finding, @record) }
 
@@ -191,6 +209,10 @@ fn Published.follow_lookups(
     match follow(supplied, positions, @record, lookup) {
       :fine => {}
       :leads_to(position) => @includes.push(Include { written: lookup.written, position })
+      :empty(finding) => {
+        @empty_lookups += 1
+        found.push(finding)
+      }
       :reported(finding) => {
         if finding.problem.severity == :error { @is_faulty = true }
         found.push(finding)
@@ -211,7 +233,9 @@ fn follow(supplied: Zones, positions: Map<Name, Size>, record: Record, lookup: L
     result is :reported(finding) and finding.problem == :unverified_target
   }
 
-  claim if result is :reported(finding) { is_about_term(finding, record) }
+  claim (result is :empty(_)) == is_empty(supplied, record, lookup)
+  claim if result is :empty(finding) { finding.problem == :unused_sender_term }
+  claim if result is :empty(finding) | :reported(finding) { is_about_term(finding, record) }
 
   if lookup.mechanism == :ptr { return :fine }  // This one starts from the sender's address.
 
@@ -229,7 +253,11 @@ fn follow(supplied: Zones, positions: Map<Name, Size>, record: Record, lookup: L
   if trace.end is :unverified(_) {
     :reported(unverified(record, lookup, ending))
   } else if question != :txt {
-    if trace.end.is_broken() { :reported(matches_nothing(record, lookup, ending)) } else { :fine }
+    match trace.end {
+      :answered(_) => :fine
+      :no_such_name | :no_such_records(_) => :empty(matches_nothing(record, lookup, ending))
+      else => :reported(matches_nothing(record, lookup, ending))
+    }
   } else if trace.end is :answered(source) and positions.get(source) is some(position) {
     :leads_to(position)
   } else if trace.end is :answered(_) and may_have_unread_text(supplied, trace) {
@@ -250,9 +278,8 @@ fn Published.caught_terms(self, supplied: Zones, positions: Map<Name, Size>) -> 
   @list.lookups.filter_map(lookup => {
     :named(name) = lookup.domain else return none
     star = try wildcards.source_for(supplied, name)
-    if lookup.mechanism == :ptr or follow(supplied, positions, @record, lookup) is :reported(_) {
-      return none
-    }
+    if lookup.mechanism == :ptr { return none }
+    if follow(supplied, positions, @record, lookup) is :empty(_) | :reported(_) { return none }
 
     Finding {
       place: @record.place,
@@ -284,6 +311,7 @@ fn check_includes(lists: [Published], edit found: List<Finding>) {
   claim every finding in found {
     (old found).has(finding)
       or (finding.problem is :sender_list_loop | :includes_broken_list | :too_many_lookups
+          | :too_many_empty_lookups
         and any published in lists { finding.place == published.record.place })
   }
 
@@ -308,23 +336,41 @@ fn check_includes(lists: [Published], edit found: List<Finding>) {
       }
     }
 
-    if not leads_to_fault[at] and lookups_left(lists, at, max_lookups) is none {
-      cause = "the sender list of {record.owner.name} needs more than {max_lookups} DNS lookups"
-      advice = "Remove includes that aren't needed, or list addresses with ip4: and ip6:."
-      found.push(fatal(record, :too_many_lookups, cause, advice))
-    }
+    if not leads_to_fault[at] and check_limits(lists, at) is some(finding) { found.push(finding) }
   }
 }
 
-// Returns none if the list and those that it includes need more than `budget`. A list that's
-// outside the supplied zones counts as needing none of its own.
-fn lookups_left(lists: [Published], at: Size, budget: Size) -> Size? {
-  decreases budget
-  claim if result is some(left) { left <= budget }
+fn check_limits(lists: [Published], at: Size) -> Finding? {
+  record = lists[at].record
+  owner = record.owner.name
+  tally = count_lookups(lists, at, Tally { left: max_lookups, empty: 0 }) else {
+    cause = "the sender list of {owner} needs more than {max_lookups} DNS lookups"
+    advice = "Remove includes that aren't needed, or list addresses with ip4: and ip6:."
+    return fatal(record, :too_many_lookups, cause, advice)
+  }
 
-  var left = try Size.of(budget - lists[at].list.lookups.size)
-  for include in lists[at].includes { left = try lookups_left(lists, include.position, left) }
-  left
+  if tally.empty <= max_empty_lookups { return none }
+
+  cause = "the sender list of {owner} makes more than {max_empty_lookups} lookups that find nothing"
+  fatal(record, :too_many_empty_lookups, cause, "Correct or remove the terms that find nothing.")
+}
+
+// How many more lookups a receiver will make, and how many have found nothing so far.
+data Tally { left: Size, empty: Size }
+
+// Adds the list and those that it includes, or returns none if they need more lookups than are
+// left. A list that's outside the supplied zones counts as needing none of its own.
+fn count_lookups(lists: [Published], at: Size, before: Tally) -> Tally? {
+  decreases before.left
+  claim if result is some(after) { after.left <= before.left }
+
+  var tally = Tally {
+    left: try Size.of(before.left - lists[at].list.lookups.size),
+    empty: before.empty + lists[at].empty_lookups,
+  }
+
+  for include in lists[at].includes { tally = try count_lookups(lists, include.position, tally) }
+  tally
 }
 
 fn uses(record: Record, term: Str, trouble: Str) -> Text {
