@@ -233,6 +233,35 @@ test "a third lookup that finds nothing is an error" with scenarios {
   })
 }
 
+test "an mx term may find ten different servers, and no more" with scenarios {
+  with_tool(() => {
+    var lines = """
+      @ TXT "v=spf1 mx -all"
+      news TXT "v=spf1 include:acme.com -all"
+      ten TXT "v=spf1 mx -all"
+
+      """
+    for n in 1..=11 { lines.add("@ MX {n} m{n}\nm{n} A 192.0.2.{100 + n}\n") }
+    for n in 1..=10 { lines.add("ten MX {n} m{n}\n") }
+    expect check_acme(lines + "ten MX 20 M1") == CommandResult {
+      exit_code: 1,
+      stdout: """
+        z:6: error: the sender list of acme.com has mx, but acme.com has more than 10 mail servers [too-many-lookups]
+          Symptom: Mail from acme.com fails its SPF check, and lands in spam or bounces.
+          To do:   List their addresses with ip4: and ip6:.
+
+        z:7: error: the sender list of news.acme.com has include:acme.com, but the list of acme.com is broken [includes-broken-list]
+          Symptom: Mail from news.acme.com fails its SPF check, and lands in spam or bounces.
+          To do:   Mend that list first.
+
+        Checked acme.com (40 records in z).
+        2 errors, 0 warnings, 0 unverified.
+
+        """,
+    }
+  })
+}
+
 const bakery: [u8] = embed "../examples/bakery.example.zone"
 const hosting: [u8] = embed "../examples/hosting.example.zone"
 const shop: [u8] = embed "../examples/shop.bakery.example.zone"
