@@ -248,3 +248,40 @@ test "a list that's broken anyway isn't also blamed for its empty lookups" {
   expect errors_on_line(list("@", empty + "include:x.example.com") + list("x", "ip:1"), 1)
     == ["includes_broken_list"]
 }
+
+// MX records that add no server to a set that has m0.
+table Extra      | value: Str {
+  repeated       | "0 m0"
+  other_priority | "99 m0"
+  other_spelling | "5 M0.Example.COM."
+  no_service     | "0 ."
+  unread         | "m99"
+}
+
+// Where the MX records are, what the term asks for, and what's needed in between.
+table Route   | owner: Str | term: Str                 | alias: Str {
+  own         | "x"        | "mx"                      | ""
+  named       | "pool"     | "~MX:pool.example.com/24" | ""
+  by_alias    | "pool"     | "mx:way.example.com"      | "way CNAME pool"
+  by_wildcard | "*.pool"   | "mx:a.pool.example.com"   | ""
+}
+
+test "a list is broken just if an mx term finds over ten different servers" (
+  route: Route,
+  extras: List<Extra>,
+  is_outside: Bool,
+) {
+  count = each(1, 10, 11, 12)
+  var zone = list("x", route.term) + list("@", "include:x.example.com") + "{route.alias}\n"
+  for n in 0..count {
+    zone.add("{route.owner} MX 0 m{n}{if is_outside and n > 0 { ".example.net." } else { "" }}\n")
+  }
+
+  for extra in extras { zone.add("{route.owner} MX {extra.value}\n") }
+
+  expected: List<Text> = if count > 10 { ["too_many_lookups", "includes_broken_list"] } else { [] }
+  expect errors_on_line(zone, 1) + errors_on_line(zone, 2) == expected
+
+  // The name may be the real mistake, so the error doesn't hide that a wildcard answered.
+  expect problems_in(zone).has("1 wildcard_target") == (route == :by_wildcard)
+}
