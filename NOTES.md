@@ -19,8 +19,6 @@
   `TYPE1`, are errors.
 - **Are two ALIAS records at one name an error?** Some servers allow it, so it isn't. Lookups use the
   first, so a loop through the second is missed.
-- **Should RFC 7208's other limits on a sender list be errors?** An `mx` term with more than 10
-  servers isn't reported.
 
 ## Rules that must always hold
 
@@ -71,6 +69,8 @@
 - An `a`, `mx` or `exists` term is empty if its lookup ends at a name that doesn't exist or lacks the
   records asked for. Empty terms are counted as lookups are, through includes and redirects. A list
   with more than two gets one error beside their warnings, unless it's broken or over 10 lookups.
+- An `mx` term that finds more than 10 different servers breaks its list, and those that include it.
+  A server counts wherever its name is, but `.` and a record that can't be read don't.
 - `include`, `a`, `mx`, `ptr`, `exists`, `ip4` or `ip6` followed by `=` gets a warning, even after
   `all`, and isn't followed. Other modifiers get no finding.
 - Each `ip4` or `ip6` term that ends in `/0` gets a warning, if it has no qualifier but `+` and comes

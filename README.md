@@ -55,7 +55,7 @@ An **error** can't work, a **warning** probably isn't what the customer meant, a
 | Addresses | a target that doesn't exist, a server with no address, an IP address or URL in place of a name | an alias of a name that only has other records, www works but the bare name doesn't |
 | Wildcards | | a name that a wildcard skips, a target or a sender list's term that only a wildcard answers for, a `*` that isn't a wildcard |
 | Delegations | no name server can be found | missing or stale glue, parent and child disagree, records that are never served |
-| Sender lists (SPF) | lists that include each other, including a missing or broken list, two lists, bad syntax, over 10 lookups, over 2 that find nothing | `+all`, a network of `/0`, terms that never match, `include=` in place of `include:` |
+| Sender lists (SPF) | lists that include each other, including a missing or broken list, two lists, bad syntax, over 10 lookups, over 2 that find nothing, `mx` with over 10 servers | `+all`, a network of `/0`, terms that never match, `include=` in place of `include:` |
 | Other mail settings | "no mail" beside a mail server, a bad DMARC policy, a DKIM record with no key | a mail server with only private addresses, DMARC at the wrong name |
 | The file | unreadable lines, records outside the zone, a second SOA | no SOA or NS record |
 

@@ -13,6 +13,7 @@ import ./zones { Node, Zones }
 // These limits come from RFC 7208, section 4.6.4.
 const max_lookups = 10
 const max_empty_lookups = 2
+const max_mail_servers = 10
 
 // The sender list of one name.
 type Published {
@@ -226,6 +227,7 @@ fn Published.follow_lookups(
 spec fn is_about_term(finding: Finding, record: Record) -> Bool {
   finding.place == record.place
     and finding.problem is :unverified_target | :unused_sender_term | :missing_sender_list
+      | :too_many_lookups
 }
 
 fn follow(supplied: Zones, positions: Map<Name, Size>, record: Record, lookup: Lookup) -> Outcome {
@@ -254,6 +256,8 @@ fn follow(supplied: Zones, positions: Map<Name, Size>, record: Record, lookup: L
     :reported(unverified(record, lookup, ending))
   } else if question != :txt {
     match trace.end {
+      :answered(_) if question == :mx and has_too_many_servers(supplied, trace) =>
+        :reported(too_many_servers(record, lookup, trace.name))
       :answered(_) => :fine
       :no_such_name | :no_such_records(_) => :empty(matches_nothing(record, lookup, ending))
       else => :reported(matches_nothing(record, lookup, ending))
@@ -279,7 +283,12 @@ fn Published.caught_terms(self, supplied: Zones, positions: Map<Name, Size>) -> 
     :named(name) = lookup.domain else return none
     star = try wildcards.source_for(supplied, name)
     if lookup.mechanism == :ptr { return none }
-    if follow(supplied, positions, @record, lookup) is :empty(_) | :reported(_) { return none }
+
+    // A wildcard with too many mail servers still answers for a name that may be mistyped.
+    outcome = follow(supplied, positions, @record, lookup)
+    if outcome is :empty(other) | :reported(other) and other.problem != :too_many_lookups {
+      return none
+    }
 
     Finding {
       place: @record.place,
@@ -297,6 +306,18 @@ table question_for(mechanism: spf.Mechanism) -> Question {
   :exists               => :a
   :mx                   => :mx
   :ptr                  => :ptr
+}
+
+fn has_too_many_servers(supplied: Zones, trace: Trace) -> Bool {
+  node = trace.node(supplied) else panic("the trace ended at a node")
+  var servers = Set<Name>()
+  for record in node.of_kind(:mx) {
+    // "." means "no service".
+    if record.target() is some(server) and server.depth() > 0 { _ = servers.add(server) }
+    if servers.size > max_mail_servers { return true }
+  }
+
+  false
 }
 
 fn may_have_unread_text(supplied: Zones, trace: Trace) -> Bool {
@@ -387,6 +408,11 @@ fn open_to_all(record: Record, cause: Str, advice: Str) -> Finding {
   symptom =
     "Spammers can send mail as {record.owner.name}, and its real mail comes to be distrusted."
   Finding { place: record.place, problem: :anyone_may_send, cause, symptom, advice }
+}
+
+fn too_many_servers(record: Record, lookup: Lookup, name: Name) -> Finding {
+  cause = uses(record, lookup.written, "{name} has more than {max_mail_servers} mail servers")
+  fatal(record, :too_many_lookups, cause, "List their addresses with ip4: and ip6:.")
 }
 
 fn matches_nothing(record: Record, lookup: Lookup, ending: Str) -> Finding {
