@@ -262,6 +262,24 @@ test "an mx term may find ten different servers, and no more" with scenarios {
   })
 }
 
+test "a second ALIAS record with another target is an error" with scenarios {
+  with_tool(() => {
+    lines = "x ALIAS @\nx ALIAS y\ny CNAME x\nshop ALIAS @\nshop ANAME ACME.com."
+    expect check_acme(lines) == CommandResult {
+      exit_code: 1,
+      stdout: """
+        z:7: error: x.acme.com already has a different ALIAS record, on line 6 [rival-aliases]
+          Symptom: The server refuses the zone, or visitors to x.acme.com reach one target or the other.
+          To do:   Keep just one of them.
+
+        Checked acme.com (9 records in z).
+        1 error, 0 warnings, 0 unverified.
+
+        """,
+    }
+  })
+}
+
 const bakery: [u8] = embed "../examples/bakery.example.zone"
 const hosting: [u8] = embed "../examples/hosting.example.zone"
 const shop: [u8] = embed "../examples/shop.bakery.example.zone"
