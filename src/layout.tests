@@ -24,6 +24,39 @@ test "a name has one alias at most" {
   expect problems_in("www CNAME ns\nwww CNAME NS.example.com.").is_empty()
 }
 
+// A name may have one target of each sort.
+table AliasKind | sort: Int {
+  cname         | 1
+  dname         | 2
+  alias         | 3
+  aname         | 3
+}
+
+table Target  | written: Str   | host: Int {
+  top         | "@"            | 1
+  top_in_full | "Example.COM." | 1
+  server      | "ns"           | 2
+  outside     | "example.net." | 3
+}
+
+test "each alias that differs from the first of its sort is reported, and no other" (
+  aliases: List<(AliasKind, Target)>,
+) {
+  var zone = "", expected = List<Text>()
+  for index, (kind, target) in aliases {
+    zone.add("x {kind.name} {target.written}\n")
+    first = aliases.find_where(other => other.0.sort == kind.sort) else panic("this is one")
+    (first_kind, first_target) = aliases[first]
+    if target.host == first_target.host { continue }
+
+    rival = "{first_kind.name.upper_ascii()} record, on line {first + 1}"
+    expected.push("{index + 1}: x.example.com already has a different {rival}")
+  }
+
+  found = findings_of(zone).filter(finding => finding.problem == :rival_aliases)
+  expect found.map(finding => "{finding.place.line}: {finding.cause}") == expected
+}
+
 test "a record has to be in its zone" {
   expect problems_in("{each("www.", "www.example.net.")} A 192.0.2.1") == ["1 outside_zone"]
 }
