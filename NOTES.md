@@ -17,8 +17,6 @@
   a loop. A name that's indented by mistake and spelled like such a type, as in ` cert IN A 192.0.2.1`,
   passes as a record of that type. Rare types that servers do know, such as RESINFO, DSYNC and
   `TYPE1`, are errors.
-- **Are two ALIAS records at one name an error?** Some servers allow it, so it isn't. Lookups use the
-  first, so a loop through the second is missed.
 
 ## Rules that must always hold
 
@@ -51,7 +49,9 @@
 - Two TXT records whose text is split into different strings are two records, as in DNS.
 - `$ORIGIN .` doesn't name the zone, unless an SOA record has the root as its name.
 - Two files for the same zone are refused.
-- ALIAS and ANAME are followed for addresses only, and may sit beside other records.
+- ALIAS and ANAME are followed for addresses only, and may sit beside other records. Each whose
+  target differs from that of the name's first, of either type, is an error. Lookups use the first
+  ALIAS record, or if there's none, the first ANAME.
 - A DNAME record isn't blamed if its target's own alias is broken, since the names below don't use it.
 - A chain of more than 10 aliases gets a warning. One that hasn't ended after 32 is an error
   wherever it leads, and a loop that long is reported as such a chain.

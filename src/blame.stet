@@ -14,7 +14,7 @@ pub spec fn points_to(finding: Finding, record: Record) -> Bool {
       | :server_is_alias | :long_alias_chain => record.value is :target(_)
     :unverified_target | :wildcard_target => record.value is :target(_) or is_sender_list(record)
     :mixed_alias => record.kind == :cname
-    :rival_aliases => record.kind is :cname | :dname
+    :rival_aliases => record.kind is :cname | :dname | :alias | :aname
     :extra_soa => record.kind == :soa
     :unreachable_zone | :missing_glue | :not_delegated | :servers_differ => record.kind == :ns
     :stale_glue => record.value is :address(_)

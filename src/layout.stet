@@ -49,6 +49,10 @@ pub fn check_node(zone: Zone, name: Name, node: Node) -> List<Finding> {
   if mixed_alias(name, node, name == zone.apex) is some(finding) { found.push(finding) }
   for kind in [Kind.cname, Kind.dname] { found.append(rival_aliases(node.of_kind(kind))) }
 
+  // ALIAS and ANAME are two names for one kind of record.
+  flattened = node.of_kind(:alias) + node.of_kind(:aname)
+  found.append(rival_aliases(flattened.sorted_by(record => record.place.line)))
+
   // A zone transfer ends by repeating its SOA record, so a copy is harmless.
   authorities = node.of_kind(:soa)
   first = authorities.first_where(record => record.authority() is not none)?.authority()
@@ -122,7 +126,7 @@ fn rival_aliases(set: [Record]) -> List<Finding> {
     Finding {
       place: record.place,
       problem: :rival_aliases,
-      cause: "{name} already has a different {record.kind} record, on line {first.place.line}",
+      cause: "{name} already has a different {first.kind} record, on line {first.place.line}",
       symptom: "The server refuses the zone, or visitors to {name} reach one target or the other.",
       advice: "Keep just one of them.",
     }
