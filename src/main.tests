@@ -280,6 +280,34 @@ test "a second ALIAS record with another target is an error" with scenarios {
   })
 }
 
+test "an indented name is reported even if it's spelled like a type" with scenarios {
+  with_tool(() => {
+    lines = """
+      www A 192.0.2.1
+       cert IN A 192.0.2.2
+       uri CNAME www
+       RRSIG A 13 3 3600 20270201000000 20270101000000 12345 acme.com. AAAA
+       NSEC acme.com. A RRSIG NSEC
+      """
+    expect check_acme(lines) == CommandResult {
+      exit_code: 1,
+      stdout: """
+        z:7: error: cert looks like a name (a name has to begin its line, with no indent) [unreadable-line]
+          Symptom: The server rejects this record or the whole zone, so changes don't take effect.
+          To do:   Correct the line, and check the zone again.
+
+        z:8: error: uri looks like a name (a name has to begin its line, with no indent) [unreadable-line]
+          Symptom: The server rejects this record or the whole zone, so changes don't take effect.
+          To do:   Correct the line, and check the zone again.
+
+        Checked acme.com (9 records in z).
+        2 errors, 0 warnings, 0 unverified.
+
+        """,
+    }
+  })
+}
+
 const bakery: [u8] = embed "../examples/bakery.example.zone"
 const hosting: [u8] = embed "../examples/hosting.example.zone"
 const shop: [u8] = embed "../examples/shop.bakery.example.zone"
