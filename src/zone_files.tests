@@ -177,3 +177,42 @@ test "an address or a URL isn't a name" {
   expect read_example("@ MX 10 192.0.2.1\nwww CNAME https://example.net/shop").problems()
     == ["1 address_as_name", "2 url_as_name"]
 }
+
+const unread_kinds: List<Kind> = Kind.all.filter(kind => {
+  kind is not (:a | :aaaa | :cname | :dname | :alias | :aname | :ns | :mx | :srv | :ptr | :soa
+    | :txt | :spf | :unknown)
+})
+
+// What the checks and lookups get to see of a line that follows an alias.
+fn effect_of(line: Str) -> (List<Text>, List<Text>, List<records.Value>) {
+  file = read_example("www CNAME @\n{line}\n TXT x")
+  (file.problems(), file.listed(), file.records.map(record => record.value))
+}
+
+test "an indented name has the same effect however it's spelled" {
+  before_type = each("", "IN", "300", "1h in", "IN 300")
+  rest = "{before_type} {each("A 192.0.2.2", "aaaa 2001:db8::2", "CNAME www", "A 192.0.2.2 )")}"
+  for kind in unread_kinds {
+    for name in ["{kind.name}", "{kind}"] {
+      expect effect_of(" {name} {rest}") == effect_of(" shop {rest}")
+      expect effect_of("{name} {rest}").0 == effect_of("shop {rest}").0
+    }
+  }
+}
+
+test "a real record isn't taken for an indented name" {
+  line = each(
+    " IN A 192.0.2.2",
+    " 300 CNAME www",
+    " TXT A 192.0.2.2",
+    " CERT PGP 0 0 a2V5",
+    " IN HINFO CNAME x",
+    " RRSIG CNAME 13 3 3600 20270201000000 20270101000000 12345 example.com. AAAA",
+    " NSEC a AAAA",
+    " NSEC in A AAAA",
+    " CSYNC 66 3 A AAAA",
+    " KX 10 a",
+    "x HINFO CNAME x",
+  )
+  expect effect_of(line).0.is_empty()
+}
