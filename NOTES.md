@@ -13,10 +13,6 @@
   would say so, but DNS compares a TXT record's text byte by byte. It serves both, and receivers
   then reject the list. Keeping quiet would hide broken mail, so it's an error, though an exact copy
   isn't. The same goes for two DMARC policies.
-- **Should more types of record be read?** An HTTPS or SVCB record's target isn't followed, even into
-  a loop. A name that's indented by mistake and spelled like such a type, as in ` cert IN A 192.0.2.1`,
-  passes as a record of that type. Rare types that servers do know, such as RESINFO, DSYNC and
-  `TYPE1`, are errors.
 
 ## Rules that must always hold
 
@@ -40,6 +36,9 @@
   record or glue.
 - Values are read for A, AAAA, CNAME, DNAME, ALIAS, ANAME, NS, MX, SRV, PTR, SOA, TXT and SPF. Other
   known types only need to have one. An unknown type, or a class other than IN, is an error.
+- An indented line that begins with one of those other types, and goes on with a whole A, AAAA or
+  CNAME record, is an error and counts as a record of an unknown type. That's so even if it could be
+  a record of the first type, as ` HINFO CNAME x` could.
 - Only the case of A to Z is ignored, as in DNS. Other bytes are shown as `\DDD`, and international
   names have to be written in their `xn--` form. Where a finding or a trace quotes the file, it
   keeps the file's capitals.

@@ -59,6 +59,14 @@ An **error** can't work, a **warning** probably isn't what the customer meant, a
 | Other mail settings | "no mail" beside a mail server, a bad DMARC policy, a DKIM record with no key | a mail server with only private addresses, DMARC at the wrong name |
 | The file | unreadable lines, records outside the zone, a second SOA | no SOA or NS record |
 
+It has these limits:
+- The targets of HTTPS and SVCB records aren't followed, even into a loop.
+- Rare types that some servers know, such as RESINFO, are errors.
+- Most types' values aren't read (NOTES.md lists those that are). So a name that's indented by mistake
+  and spelled like such a type is only noticed if the rest of its line is a whole A, AAAA or CNAME
+  record. ` cert IN A 192.0.2.2` is an error, but ` cert IN MX 10 mail` passes as a CERT record. And
+  ` txt IN A 192.0.2.2` passes because it's a valid TXT record.
+
 ## What's proved, and what's tested
 
 These follow the rules in NOTES.md. The proofs stop short of the text at both ends: splitting a file

@@ -14,7 +14,8 @@ test "the finding names the other records' lines" {
 }
 
 test "signatures and names below may go with an alias" {
-  expect problems_in("www CNAME ns\n RRSIG CNAME 13\n NSEC x CNAME\n_a.www TXT x").is_empty()
+  signature = "RRSIG CNAME 13 3 3600 20270201000000 20270101000000 12345 example.com. AAAA"
+  expect problems_in("www CNAME ns\n {signature}\n NSEC x CNAME\n_a.www TXT x").is_empty()
 }
 
 test "the top of a zone can't be an alias" { expect problems_in("@ CNAME ns") == ["1 mixed_alias"] }

@@ -37,6 +37,7 @@ const patterns: List<Text> = [
   "N txt \"v=spf1 include=D a:D a:D mx:D -all\"",
   "N spf \"v=spf1 include:D\"",
   "N cnmae N",
+  "  cert in cname N",
   "$origin N",
   "$include more",
 ]

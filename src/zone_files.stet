@@ -237,7 +237,12 @@ fn Reader.read_directive(edit self, word: Str, entry: Entry, place: Place) {
 fn Reader.read_record(edit self, entry: Entry, place: Place) {
   var owner = @read_owner(entry)
   fields = fields_of(entry)
-  kind = if fields.first() is some(word) { records.parse_kind(word.text) } else { Kind.unknown }
+  kind = if fields.first() is some(word) and not has_indented_name(entry, @origin) {
+    records.parse_kind(word.text)
+  } else {
+    Kind.unknown
+  }
+
   if kind == :soa {
     owner = @repair_dot(owner, "SOA record", place)
     @owner = owner.name
@@ -253,6 +258,21 @@ fn Reader.read_record(edit self, entry: Entry, place: Place) {
 
   written_value = records.show(fields.last_items(max(fields.size - 1, 0)))
   @file.records.push(Record { place, owner, kind, value, written_value })
+}
+
+// Whether a line such as " cert IN A 192.0.2.2" only passes for a record because its name is
+// spelled like a type whose values aren't read.
+fn has_indented_name(entry: Entry, origin: Name) -> Bool {
+  if not entry.is_indented { return false }
+
+  rest = entry.tokens[1..]
+  [type_word, value] = skip_ttl_and_class(rest) else return false
+  (seeming, meant) = (records.parse_kind(entry.tokens[0].text), records.parse_kind(type_word.text))
+  if seeming == :unknown or meant is not (:a | :aaaa | :cname) { return false }
+
+  _ = records.parse_value(meant, [value], origin) catch _ { return false }
+  seeming_value = records.parse_value(seeming, rest, origin) catch _ { return false }
+  seeming_value == :other
 }
 
 fn Reader.read_owner(edit self, entry: Entry) -> Mention {
@@ -284,7 +304,13 @@ fn Reader.read_value(
 
   if kind == :unknown {
     hint = if entry.is_indented { " (a name has to begin its line, with no indent)" } else { "" }
-    fail BadValue.malformed("{records.show(fields[..1])} isn't a record type or a TTL{hint}")
+    trouble = if has_indented_name(entry, @origin) {
+      "looks like a name"
+    } else {
+      "isn't a record type or a TTL"
+    }
+
+    fail BadValue.malformed("{records.show(fields[..1])} {trouble}{hint}")
   }
 
   records.parse_value(kind, fields[1..], @origin)
