@@ -1,19 +1,5 @@
 # Notes
 
-## Open questions about the spec
-
-- **Is a delegation without glue "broken", when the zone that it leads to wasn't supplied?** A name
-  server whose name is inside the zone that it serves needs an address in the parent zone. The
-  missing line belongs in a supplied file, so it's reported as a fault of that file.
-- **Is `MX 10 192.0.2.1.` a target outside the supplied zones?** It's taken as an address that was
-  written where a name must go, and is an error.
-- **Does a name "exist in its own right" if only names below it have records?** Yes, as in RFC 4592.
-  A record for `_dmarc.shop` stops `*` from answering for `shop`.
-- **Are two sender lists at one name the same, if a name in them differs only in case?** Rule 1
-  would say so, but DNS compares a TXT record's text byte by byte. It serves both, and receivers
-  then reject the list. Keeping quiet would hide broken mail, so it's an error, though an exact copy
-  isn't. The same goes for two DMARC policies.
-
 ## Rules that must always hold
 
 1. Changing the letter case of a name never changes what I'm told.
@@ -43,9 +29,16 @@
   names have to be written in their `xn--` form. Where a finding or a trace quotes the file, it
   keeps the file's capitals.
 - A name is answered by the closest supplied zone, even if its parent doesn't delegate to it.
+- A name exists in its own right even if only names below it have records, as in RFC 4592. A record
+  for `_dmarc.shop` stops `*` from answering for `shop`.
+- A name server whose name is inside the zone that it serves needs an address in the parent zone. If
+  that's missing, it's a fault of the parent's file, even if the delegated zone wasn't supplied.
+- An address where a name must go, as in `MX 10 192.0.2.1.`, is an error and not an outside target.
 - A second SOA record at the zone's top is harmless if it has the first one's names and numbers,
   however they're spelled. One that can't be read is only reported as that.
-- Two TXT records whose text is split into different strings are two records, as in DNS.
+- Two TXT records are two records if their text differs only in case, or is split into different
+  strings, as in DNS. So two such sender lists or DMARC policies at one name are an error, even if
+  only the case of a name in them differs. An exact copy isn't.
 - `$ORIGIN .` doesn't name the zone, unless an SOA record has the root as its name.
 - Two files for the same zone are refused.
 - ALIAS and ANAME are followed for addresses only, and may sit beside other records. Each whose

@@ -51,7 +51,7 @@ An **error** can't work, a **warning** probably isn't what the customer meant, a
 | About | Errors | Warnings |
 |-|-|-|
 | Final dots | forgotten in a target, a record's name or `$ORIGIN` | probably forgotten |
-| Aliases | loops, an alias beside other records, two aliases for one name | long chains, a server whose name is an alias |
+| Aliases | loops, an alias beside other records, two aliases for one name (ALIAS and ANAME too) | long chains, a server whose name is an alias |
 | Addresses | a target that doesn't exist, a server with no address, an IP address or URL in place of a name | an alias of a name that only has other records, www works but the bare name doesn't |
 | Wildcards | | a name that a wildcard skips, a target or a sender list's term that only a wildcard answers for, a `*` that isn't a wildcard |
 | Delegations | no name server can be found | missing or stale glue, parent and child disagree, records that are never served |
@@ -73,8 +73,8 @@ These follow the rules in NOTES.md. The proofs stop short of the text at both en
 into entries, reading names and values, and the wording and printing of findings are only tested.
 
 1. **Letter case.** Proved: no name is held with a capital letter A to Z in it. That case changes no
-   finding is tested, on drawn files with every kind of line. NOTES.md has an open question about
-   two sender lists that differ only in case.
+   finding is tested, on drawn files with every kind of line. Two sender lists or DMARC policies at
+   one name are still two if they differ only in case (see NOTES.md).
 2. **Wildcards.** Proved: a zone loses no record that was read, and makes none up. A wildcard never
    answers for a name that has a record in that zone, or has one below it. A name is only called
    missing if the wildcard at its closest existing ancestor doesn't exist either.
