@@ -29,6 +29,12 @@ type Published {
 // An include or a redirect that leads to the list at this position.
 data Include { written: Text, position: Size }
 
+// What a term finds at the name that answers it. Many terms may ask for the same one.
+data Index {
+  positions: Map<Name, Size>,  // Where each name's list is.
+  crowded: Set<Name>,          // The names that have too many mail servers.
+}
+
 // Whether this is the line of a sender list that the world sees.
 spec fn has_served_list(supplied: Zones, place: Place) -> Bool {
   any _, zone in supplied.by_apex {
@@ -68,8 +74,9 @@ pub fn check(supplied: Zones) -> List<Finding> {
     }
   }
 
-  for edit published in lists { found.append(published.follow_lookups(supplied, positions)) }
-  for published in lists { found.append(published.caught_terms(supplied, positions)) }
+  index = Index { positions, crowded: crowded_names(supplied) }
+  for edit published in lists { found.append(published.follow_lookups(supplied, index)) }
+  for published in lists { found.append(published.caught_terms(supplied, index)) }
   check_includes(lists, edit found)
 
   found
@@ -177,11 +184,7 @@ spec fn is_empty(supplied: Zones, record: Record, lookup: Lookup) -> Bool {
     and end_of(supplied, record, lookup) is some(:no_such_name | :no_such_records(_))
 }
 
-fn Published.follow_lookups(
-  edit self,
-  supplied: Zones,
-  positions: Map<Name, Size>,
-) -> List<Finding> {
+fn Published.follow_lookups(edit self, supplied: Zones, index: Index) -> List<Finding> {
   // A term that leads outside the supplied zones is reported as unverified.
   claim if @list.lookups.any(lookup => is_unverifiable(supplied, @record, lookup)) {
     result.any(finding => finding.problem == :unverified_target)
@@ -207,7 +210,7 @@ fn Published.follow_lookups(
       <= @list.lookups[..at].count(each => not is_unverifiable(supplied, @record, each))
         + old @includes.size
 
-    match follow(supplied, positions, @record, lookup) {
+    match follow(supplied, index, @record, lookup) {
       :fine => {}
       :leads_to(position) => @includes.push(Include { written: lookup.written, position })
       :empty(finding) => {
@@ -230,7 +233,7 @@ spec fn is_about_term(finding: Finding, record: Record) -> Bool {
       | :too_many_lookups
 }
 
-fn follow(supplied: Zones, positions: Map<Name, Size>, record: Record, lookup: Lookup) -> Outcome {
+fn follow(supplied: Zones, index: Index, record: Record, lookup: Lookup) -> Outcome {
   claim if is_unverifiable(supplied, record, lookup) {
     result is :reported(finding) and finding.problem == :unverified_target
   }
@@ -256,13 +259,13 @@ fn follow(supplied: Zones, positions: Map<Name, Size>, record: Record, lookup: L
     :reported(unverified(record, lookup, ending))
   } else if question != :txt {
     match trace.end {
-      :answered(_) if question == :mx and has_too_many_servers(supplied, trace) =>
+      :answered(source) if question == :mx and index.crowded.has(source) =>
         :reported(too_many_servers(record, lookup, trace.name))
       :answered(_) => :fine
       :no_such_name | :no_such_records(_) => :empty(matches_nothing(record, lookup, ending))
       else => :reported(matches_nothing(record, lookup, ending))
     }
-  } else if trace.end is :answered(source) and positions.get(source) is some(position) {
+  } else if trace.end is :answered(source) and index.positions.get(source) is some(position) {
     :leads_to(position)
   } else if trace.end is :answered(_) and may_have_unread_text(supplied, trace) {
     :reported(unverified(record, lookup, "its list may be on a line that wasn't read"))
@@ -274,7 +277,7 @@ fn follow(supplied: Zones, positions: Map<Name, Size>, record: Record, lookup: L
 }
 
 // Finds terms that only seem to work, because a wildcard answers for a name that doesn't exist.
-fn Published.caught_terms(self, supplied: Zones, positions: Map<Name, Size>) -> List<Finding> {
+fn Published.caught_terms(self, supplied: Zones, index: Index) -> List<Finding> {
   claim every finding in result {
     finding.place == @record.place and finding.problem == :wildcard_target
   }
@@ -285,7 +288,7 @@ fn Published.caught_terms(self, supplied: Zones, positions: Map<Name, Size>) -> 
     if lookup.mechanism == :ptr { return none }
 
     // A wildcard with too many mail servers still answers for a name that may be mistyped.
-    outcome = follow(supplied, positions, @record, lookup)
+    outcome = follow(supplied, index, @record, lookup)
     if outcome is :empty(other) | :reported(other) and other.problem != :too_many_lookups {
       return none
     }
@@ -308,16 +311,29 @@ table question_for(mechanism: spf.Mechanism) -> Question {
   :ptr                  => :ptr
 }
 
-fn has_too_many_servers(supplied: Zones, trace: Trace) -> Bool {
-  node = trace.node(supplied) else panic("the trace ended at a node")
-  var servers = Set<Name>()
-  for record in node.of_kind(:mx) {
-    // "." means "no service".
-    if record.target() is some(server) and server.depth() > 0 { _ = servers.add(server) }
-    if servers.size > max_mail_servers { return true }
+fn crowded_names(supplied: Zones) -> Set<Name> {
+  var crowded = Set<Name>()
+  for _, zone in supplied.by_apex {
+    for name, node in zone.nodes {
+      if has_too_many_servers(node.of_kind(:mx)) and supplied.standing(zone, name) == :served {
+        _ = crowded.add(name)
+      }
+    }
   }
 
-  false
+  crowded
+}
+
+fn has_too_many_servers(set: [Record]) -> Bool {
+  if set.size <= max_mail_servers { return false }
+
+  var servers = Set<Name>()
+  for record in set {
+    // "." means "no service".
+    if record.target() is some(server) and server.depth() > 0 { _ = servers.add(server) }
+  }
+
+  servers.size > max_mail_servers
 }
 
 fn may_have_unread_text(supplied: Zones, trace: Trace) -> Bool {

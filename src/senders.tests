@@ -285,3 +285,10 @@ test "a list is broken just if an mx term finds over ten different servers" (
   // The name may be the real mistake, so the error doesn't hide that a wildcard answered.
   expect problems_in(zone).has("1 wildcard_target") == (route == :by_wildcard)
 }
+
+test "mail servers that are never served don't count" {
+  left_behind = List.filled_by(11, n => "shop MX 0 m{n}\n").join("")
+  zone = list("@", "mx:shop.example.com") + "shop NS ns.shop\n" + left_behind
+  expect not problems_in(zone, beside: "$ORIGIN shop.example.com.\n@ MX 0 ns")
+    .has("1 too_many_lookups")
+}

@@ -41,3 +41,13 @@ expect_last_line 1 '50,000 errors, 0 warnings, 0 unverified.' check big.example.
 make_zone 101 'printf "h%d TXT \"v=spf1 %s\"\n", i,
   i == n - 1 ? "-all" : "include:h" i + 1 ".big.example include:h" i + 1 ".big.example"'
 expect_last_line 1 '98 errors, 0 warnings, 0 unverified.' check big.example.zone
+
+# Every list asks for the same 20,000 mail servers, and then every list has three empty lookups.
+make_zone 20000 'printf "@ MX 10 h%d\nh%d A 192.0.2.1\n TXT \"v=spf1 mx:big.example\"\n", i, i'
+expect_last_line 1 '20,000 errors, 0 warnings, 0 unverified.' check big.example.zone
+make_zone 20000 'printf "h%d TXT \"v=spf1 a mx exists:gone.big.example\"\n", i'
+expect_last_line 1 '20,000 errors, 60,000 warnings, 0 unverified.' check big.example.zone
+
+# Every list asks for one mail server, whose record is repeated 100,000 times.
+make_zone 100000 'printf "@ MX 10 ns\nh%d TXT \"v=spf1 mx:big.example\"\n", i'
+expect_last_line 0 '0 errors, 0 warnings, 0 unverified.' check big.example.zone
