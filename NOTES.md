@@ -1,5 +1,13 @@
 # Notes
 
+## Open questions
+
+- Should `compare` leave out the hashed names of NSEC3 records? The ticket takes every name that
+  exists, so it doesn't. In a zone with a wildcard, each hashed name that's on one side only is
+  reported as losing or gaining the wildcard's answers, though nobody looks such a name up.
+- When a reverse name's alias to an outside zone is removed, should the finding be about PTR? By the
+  ticket's order the first question that differs is TXT, so it says "lost its TXT records".
+
 ## Rules that must always hold
 
 1. Changing the letter case of a name never changes what I'm told.
@@ -10,6 +18,8 @@
    Nothing else is called a loop.
 5. Every finding gives me the line, and the symptom that the customer would notice.
 6. A line that the checker can't read is reported, and never passed over in silence.
+7. `compare` tells me of every compared name whose answers are known to differ, and never calls an
+   answer changed when it's only written differently.
 
 ## Other rules
 
@@ -71,3 +81,28 @@
 - Shared (100.64.0.0/10), documentation and reserved addresses don't count as private.
 - Findings are listed by severity, then by file and line. One about a whole zone is on line 1.
   One about a name is on its first record's line, or if it has none, on that of the first below it.
+
+## Other rules of `compare`
+
+- A wildcard is judged on each side by the names that exist on that side.
+- A name's own CNAME is its first, in the closest supplied zone. Reverse names and names with a part
+  that begins with `_` are asked for TXT, SRV, NS and PTR, wherever their CNAME points.
+- Two lookups leave the supplied zones at the same name if their aliases end at it. Two names below
+  one delegation aren't the same.
+- Two lookups that both depend on unread lines aren't compared.
+- If only some of an answer's records, or of a delegation's, could be read, it depends on unread
+  lines. But values that were read still show a loss, a gain or a value that the other side lacks.
+  As in `trace`, an `$INCLUDE` line or a record of an unknown type isn't taken to add to an answer.
+- A name's unverified questions share one finding, about the first that differs. It's `lost-answer`
+  if that lookup left the supplied zones before, and now the name's address is nothing (or every
+  answer, if it isn't asked for an address).
+- A change is on the line of the first record that `trace` lists only after it, or else only before
+  it, or else on line 1 of NEW. Records match by name, type and value, however they're spelled.
+- Before and After give the values, sorted as text, and the wildcard that holds them, if one does.
+  A sender list is shown in lower case, and a `"` or `\` in a text as `\DDD`. With no values, they
+  give the reason as `trace` does, or a delegation's servers.
+- An error or warning of `check` is left out if OLD has that code for the same name. That's the name
+  of the record on its line, or the name or zone that the finding is about. A line with no name, such
+  as a bad directive, is left out if OLD has a finding in the same words.
+- OLD counts as the first file. On one line, the findings of `check` come first, and the rest go by
+  name as text, then by question.
