@@ -88,7 +88,18 @@ pub type Value =
 // `file` is the file's position on the command line.
 pub data Place { file: Size, line: Line }
 
-pub data Record { place: Place, owner: Mention, kind: Kind, value: Value, written_value: Text }
+// The numbers before an SRV record's target. An MX record has just a priority, and others have
+// none.
+pub data Numbers { priority: u16 = 0, weight: u16 = 0, port: u16 = 0 }
+
+pub data Record {
+  place: Place,
+  owner: Mention,
+  kind: Kind,
+  value: Value,
+  numbers: Numbers,
+  written_value: Text,
+}
 
 pub fn Record.target(self) -> read Name? {
   if @value is :target(mention) { mention.name } else { none }
@@ -129,11 +140,11 @@ pub fn parse_value(kind: Kind, tokens: [Token], origin: Name) -> Value {
       :target(parse_target(name, origin))
     }
     :mx => {
-      if tokens.size != 2 or not is_u16(tokens[0]) { fail expected(kind, "a priority and a name") }
+      if parse_numbers(kind, tokens) is none { fail expected(kind, "a priority and a name") }
       :target(parse_target(tokens[1], origin))
     }
     :srv => {
-      if tokens.size != 4 or not tokens[..3].all(is_u16) {
+      if parse_numbers(kind, tokens) is none {
         fail expected(kind, "a priority, a weight, a port and a name")
       }
 
@@ -153,6 +164,19 @@ pub fn parse_value(kind: Kind, tokens: [Token], origin: Name) -> Value {
       :text(strings.flat_map(string => string), strings.map(string => Int(string.size)))
     }
     else => :other
+  }
+}
+
+// Returns none unless these are the fields of an MX or SRV record.
+pub fn parse_numbers(kind: Kind, tokens: [Token]) -> Numbers? {
+  match tokens {
+    [priority, _] if kind == :mx => Numbers { priority: try parse_u16(priority) }
+    [priority, weight, port, _] if kind == :srv => Numbers {
+      priority: try parse_u16(priority),
+      weight: try parse_u16(weight),
+      port: try parse_u16(port),
+    }
+    else => none
   }
 }
 
@@ -187,7 +211,7 @@ fn parse_string(token: Token) -> List<u8> {
   bytes
 }
 
-fn is_u16(token: Token) -> Bool { token.text.to_u64() is some(n) and u16.of(n) is not none }
+fn parse_u16(token: Token) -> u16? { u16.of(try token.text.to_u64()) }
 fn parse_u32(token: Token) -> u32? { u32.of(try token.text.to_u64()) }
 
 pub fn is_duration(token: Token) -> Bool { parse_duration(token) is not none }

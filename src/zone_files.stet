@@ -256,8 +256,10 @@ fn Reader.read_record(edit self, entry: Entry, place: Place) {
     records.Value.unread
   }
 
-  written_value = records.show(fields.last_items(max(fields.size - 1, 0)))
-  @file.records.push(Record { place, owner, kind, value, written_value })
+  written = fields.last_items(max(fields.size - 1, 0))
+  numbers = records.parse_numbers(kind, written) else records.Numbers {}
+  written_value = records.show(written)
+  @file.records.push(Record { place, owner, kind, value, numbers, written_value })
 }
 
 // Whether a line such as " cert IN A 192.0.2.2" only passes for a record because its name is

@@ -1,0 +1,89 @@
+// What a lookup gives, without anything that depends on how the zone was written.
+import addr
+import ./names { Name }
+import ./records { Numbers, Record }
+import ./resolver { Question, Trace }
+import ./spf
+import ./zones { Zones }
+
+// A record's value, which is equal to another just if they mean the same.
+pub type Value =
+  | address(addr.Addr)
+  | target(Name)
+  | mail_server(priority: u16, Name)
+  | service(Numbers, Name)
+  | text(List<u8>)
+  | unread
+
+pub fn value_of(record: Record) -> Value {
+  match record.value {
+    :address(address) => :address(address)
+    :target(server) if record.kind == :mx => :mail_server(record.numbers.priority, server.name)
+    :target(server) if record.kind == :srv => :service(record.numbers, server.name)
+    :target(target) => :target(target.name)
+    :text(text, _) => :text(if spf.is_sender_list(text) { text.lower_ascii() } else { text })
+    // No lookup that's compared uses an SOA record, or a type whose values aren't read.
+    :unread | :authority(_) | :other => :unread
+  }
+}
+
+// The name in `outside` and `delegated` is the one at which the lookup leaves the supplied zones.
+pub type Answer =
+  | values(Set<Value>)
+  | nothing
+  | outside(Name)
+  | delegated(Name, servers: Set<Value>)
+  | unread
+
+pub fn look_up(supplied: Zones, name: Name, question: Question) -> Answer {
+  trace = resolver.resolve(supplied, name, question)
+  match trace.end {
+    :answered(source) => :values(values_at(supplied, trace, source, question))
+    :no_such_records(_) | :no_such_name | :circular | :too_many_aliases | :name_too_long => :nothing
+    :unverified(:outside) => :outside(trace.name)
+    :unverified(:delegated(cut)) => :delegated(trace.name, values_at(supplied, trace, cut, :ns))
+    :unverified(:unread) => :unread
+  }
+}
+
+// The values that `source` has in the zone where the trace ended.
+fn values_at(supplied: Zones, trace: Trace, source: Name, question: Question) -> Set<Value> {
+  zone = supplied.holder(trace.name) else panic("the trace ended in a supplied zone")
+  var values = Set<Value>()
+  for kind, set in zone.nodes[source].sets {
+    if not resolver.is_answer(question, kind) { continue }
+
+    for record in set { _ = values.add(value_of(record)) }
+  }
+
+  values
+}
+
+pub fn Answer.depends_on_unread_line(self) -> Bool {
+  match self {
+    :values(values) | :delegated(_, values) => values.has(:unread)
+    :nothing | :outside(_) => false
+    :unread => true
+  }
+}
+
+pub type Difference = lost | gained | changed | unverified
+
+// Returns none if the answers are the same, or aren't compared.
+pub fn difference(before: Answer, after: Answer) -> Difference? {
+  if before == after { return none }
+  if before.depends_on_unread_line() and after.depends_on_unread_line() { return none }
+
+  match (before, after) {
+    (:values(_), :nothing) => :lost
+    (:nothing, :values(_)) => :gained
+    (:values(had), :values(has)) if not may_stand_for(had, has) and not may_stand_for(has, had) =>
+      :changed
+    else => :unverified
+  }
+}
+
+// Whether the records that weren't read could make the first set equal to the second.
+fn may_stand_for(partial: Set<Value>, whole: Set<Value>) -> Bool {
+  partial.has(:unread) and partial.all(value => value == :unread or whole.has(value))
+}
