@@ -1,0 +1,75 @@
+import ./samples { zones_of }
+
+// Lists the changes between two versions of example.com's zone, perhaps with another `beside` it.
+fn changes_of(before: Str, after: Str, beside: Str? = none) -> List<Text> {
+  others: List<Str> = if beside is some(other) { [other] } else { [] }
+  find(zones_of([before] + others), zones_of([after] + others)).map(change => {
+    "{"{change.name}".trim_suffix(".example.com")} {change.question.name} {change.difference.name}"
+  })
+}
+
+// Records of each type that's compared, and of some that aren't.
+fn every_type(name: Str) -> Text {
+  values = ["PTR x", "NS x", "SRV 0 0 1 x", "TXT x", "MX 0 x", "AAAA ::1", "CAA 0 issue x", "SPF x"]
+  values.map(value => "{name} {value}\n").join("")
+}
+
+test "a name is asked six questions, in order" {
+  expect changes_of(every_type("@"), "@ SOA a b 1 2 3 4 5")
+    == ["address", "mx", "txt", "srv", "ns", "ptr"].map(question => "example.com {question} lost")
+}
+
+test "reverse names and names with a _ part aren't asked for an address or MX" {
+  apex = each("2.0.192.in-addr.arpa", "8.b.d.0.1.0.0.2.ip6.arpa", "_a.test", "a._b.test")
+  expect changes_of("$ORIGIN {apex}.", "$ORIGIN {apex}.\n{every_type("@")}")
+    == ["txt", "srv", "ns", "ptr"].map(question => "{apex} {question} gained")
+}
+
+test "wildcards and names with only names below them are asked, and go by name as text" {
+  expect changes_of("* A 192.0.2.1", "* A 192.0.2.2\nb.a TXT x\na.b A 192.0.2.1") == [
+    "* address changed", "a address lost", "b.a address lost", "b.a txt gained", "b address lost",
+  ]
+}
+
+test "the names of the other zones are asked too" {
+  beside = "$ORIGIN example.net.\nwww CNAME web.example.com."
+  expect changes_of("web A 192.0.2.1", "x CAA 0 issue x", beside)
+    == ["web address lost", "www.example.net address lost"]
+}
+
+test "an alias of a zone's top is asked for an address, and for its own types" {
+  top = "@ A 192.0.2.1\n@ MX 10 x\n@ TXT x\n"
+  beside = "$ORIGIN example.net.\n{top}"
+  alias = top + each("www CNAME @", "www CNAME example.net.")
+  expect changes_of(alias, top + "www A 192.0.2.1", beside) == []
+  expect changes_of(top, alias, beside) == ["www address gained"]
+  expect changes_of(alias, top + "www A 192.0.2.1\n TXT y", beside) == ["www txt changed"]
+  expect changes_of(top + "www A 192.0.2.1\n MX 20 x", alias, beside) == ["www mx changed"]
+}
+
+test "other aliases are asked every question" {
+  top = "@ A 192.0.2.1\n@ TXT x\nweb CNAME @\n"
+  before = top + each("www CNAME web", "* CNAME @")
+  expect changes_of(before, before.replace("www CNAME web", "") + "\nwww A 192.0.2.1")
+    == ["www txt lost"]
+  expect changes_of(top + "_x CNAME @", top) == ["_x txt lost"]
+}
+
+test "a name's unverified questions share one change, about the first that differs" {
+  outside = "www CNAME example.net."
+  expect changes_of(outside, "www CNAME example.org.") == ["www address unverified"]
+  expect changes_of("www TXT x", outside) == ["www address unverified"]
+  expect changes_of(outside, "www ALIAS example.net.") == ["www mx unverified"]
+  expect changes_of("www A 192.0.2.1\n TXT x", "www A 1\n MX x\n TXT y")
+    == ["www address unverified", "www txt changed"]
+}
+
+test "a lookup that left the zones is lost only if the name has stopped working" {
+  leaves = each("CNAME example.net.", "NS example.net.")
+  expect changes_of("www {leaves}", each("www TXT x", "www CNAME www")) == ["www address lost"]
+  expect changes_of("www {leaves}", each("www A 192.0.2.1", "www A 1"))
+    == ["www address unverified"]
+  expect changes_of("_x {leaves}", "_x A 192.0.2.1") == ["_x txt lost"]
+  expect changes_of("_x {leaves}", "_x SRV 0 0 1 x") == ["_x txt unverified"]
+  expect changes_of("www A 1", "www TXT x") == ["www address unverified", "www txt gained"]
+}
