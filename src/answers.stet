@@ -15,6 +15,19 @@ pub type Value =
   | text(List<u8>)
   | unread
 
+pub Value is Shown {
+  fn text(self) -> Text {
+    match self {
+      :address(address) => "{address}"
+      :target(target) => "{target}"
+      :mail_server(priority, server) => "{priority} {server}"
+      :service(numbers, server) => "{numbers.priority} {numbers.weight} {numbers.port} {server}"
+      :text(text) => "\"{names.escaped(text, `"\`)}\""
+      :unread => "a value that wasn't read"
+    }
+  }
+}
+
 pub fn value_of(record: Record) -> Value {
   match record.value {
     :address(address) => :address(address)

@@ -28,6 +28,8 @@ pub spec fn points_to(finding: Finding, record: Record) -> Bool {
     // These aren't about one of a zone's records.
     :outside_zone | :incomplete_zone | :wildcard_gap | :bare_name_without_address | :unreadable_line
       | :address_as_name | :url_as_name | :skipped_line => false
+    // No check gives these, since they're about two versions of a zone.
+    :lost_answer | :changed_answer | :unverified_change => false
   }
 }
 

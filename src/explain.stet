@@ -31,21 +31,8 @@ pub fn ending(trace: Trace, question: Question) -> Text {
 
 // Lists each record that the trace used, with its line, and then the verdict.
 pub fn in_full(supplied: Zones, trace: Trace, question: Question, sources: [Source]) -> Text {
-  var used = List<Record>()
-  for alias in trace.aliases {
-    add_delegations(supplied, alias.name, edit used)
-    used.push(alias.record)
-  }
-
-  add_delegations(supplied, trace.name, edit used)
-  if trace.end is :answered(_) and trace.node(supplied) is some(node) {
-    for kind, set in node.sets {
-      if resolver.is_answer(question, kind) { used.extend(set) }
-    }
-  }
-
   var text = "{path(trace)}\n"
-  for record in used {
+  for record in records_used(supplied, trace, question) {
     location = report.location(record.place, sources)
     text.add("  {location}: {record.owner.name} {record.kind} {record.written_value}\n")
   }
@@ -59,6 +46,23 @@ pub fn in_full(supplied: Zones, trace: Trace, question: Question, sources: [Sour
   }
 
   text + "{verdict}: {ending(trace, question)}.\n"
+}
+
+pub fn records_used(supplied: Zones, trace: Trace, question: Question) -> List<Record> {
+  var used = List<Record>()
+  for alias in trace.aliases {
+    add_delegations(supplied, alias.name, edit used)
+    used.push(alias.record)
+  }
+
+  add_delegations(supplied, trace.name, edit used)
+  if trace.end is :answered(_) and trace.node(supplied) is some(node) {
+    for kind, set in node.sets {
+      if resolver.is_answer(question, kind) { used.extend(set) }
+    }
+  }
+
+  used
 }
 
 // Adds the NS records by which the supplied zones hand the name down, unless they're listed

@@ -50,14 +50,21 @@ pub table Problem           | severity: Severity {
   bad_signing_key           | :error
   bad_mail_policy           | :error
   misplaced_mail_policy     | :warning
+  lost_answer               | :error
+  changed_answer            | :warning
+  unverified_change         | :unverified
 }
 
 pub type Sentence = Text where not it.is_empty()
+
+// What a lookup gave on each side of a change.
+pub data Contrast { before: Sentence, after: Sentence }
 
 pub data Finding {
   place: Place,
   problem: Problem,
   cause: Sentence,
+  contrast: Contrast? = none,
   symptom: Sentence,  // What the customer would notice.
   advice: Sentence,
 }
