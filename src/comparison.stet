@@ -8,7 +8,8 @@ import ./records { Kind, Place, Record }
 import ./resolver { Question, Trace }
 import ./zones { Zones }
 
-// The position of the zone's new version on the command line.
+// The positions of the zone's two versions on the command line.
+pub const old_file = 0
 pub const new_file = 1
 
 pub fn changed_answers(before: Zones, after: Zones) -> List<Finding> {

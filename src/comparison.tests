@@ -9,7 +9,7 @@ fn version(text: Str, position: Size) -> Zones {
 }
 
 fn first_change(before: Str, after: Str) -> Finding {
-  changed_answers(version(before, 0), version(after, new_file))[0]
+  changed_answers(version(before, old_file), version(after, new_file))[0]
 }
 
 fn line_of(before: Str, after: Str) -> Text {

@@ -4,6 +4,7 @@ import io
 import printf
 import system
 import ./checks
+import ./comparison { new_file, old_file }
 import ./explain
 import ./findings { Finding }
 import ./names { Name }
@@ -21,6 +22,8 @@ data Options {
 type Command =
   | check(files: Files)                            // report every problem in the zones
   | trace(name: Text, files: Files, TraceOptions)  // show how one name resolves
+  // show what a change to a zone does
+  | compare(old: cli.File, new: cli.File, files: List<cli.File>)
 
 data TraceOptions {
   question: Text = "address",  // address, A, AAAA, MX, TXT, NS, SRV, PTR or CAA
@@ -34,7 +37,7 @@ TraceOptions is cli.Cli { question as "--type TYPE" }
 // A reason why nothing could be checked.
 type Refusal { message: Text }
 
-data Input { supplied: Zones, sources: List<Source>, found: List<Finding> }
+data Input { supplied: Zones = Zones(), sources: List<Source> = [], found: List<Finding> = [] }
 
 data Answer {
   text: Text,
@@ -48,37 +51,47 @@ fn parse_argument(written: Str) -> Name {
   }
 }
 
-fn read_zone_files(files: [cli.File], origins: [Text]) -> Input {
+// Reads the file at this position, and notes its name and the lines that weren't read.
+fn Input.read_zone(edit self, files: [cli.File], origins: [Text], position: Size) -> Zone {
   if not origins.is_empty() and origins.size != files.size {
     fail Refusal { message: "give --origin once for each file, or not at all" }
   }
 
-  var input = Input { supplied: Zones(), sources: [], found: [] }
-  for position, file in files {
-    given: Name? = if origins.is_empty() { none } else { parse_argument(origins[position]) }
-    file_name = printf.replace_control_chars(file.text())
-    contents = io.read(file.path()) catch e { fail Refusal { message: "{e.unquoted()}" } }
-    zone_file = zone_files.read(contents, position, file_name, given) catch e {
-      fail Refusal { message: "{file_name}: {e.reason}" }
-    }
+  file = files[position]
+  given: Name? = if origins.is_empty() { none } else { parse_argument(origins[position]) }
+  file_name = printf.replace_control_chars(file.text())
+  contents = io.read(file.path()) catch e { fail Refusal { message: "{e.unquoted()}" } }
+  zone_file = zone_files.read(contents, position, file_name, given) catch e {
+    fail Refusal { message: "{file_name}: {e.reason}" }
+  }
 
-    apex = zone_file.apex
-    input.sources.push(Source { file_name, apex, record_count: zone_file.records.size })
-    input.found.extend(zone_file.findings)
-    input.supplied.add(Zone(apex, position, zone_file.records, zone_file.is_complete)) catch _ {
-      fail Refusal { message: "{file_name}: an earlier file is also the zone {apex}" }
-    }
+  apex = zone_file.apex
+  @sources.push(Source { file_name, apex, record_count: zone_file.records.size })
+  @found.extend(zone_file.findings)
+  Zone(apex, position, zone_file.records, zone_file.is_complete)
+}
+
+fn add_zone(edit supplied: Zones, take zone: Zone, source: Source) {
+  supplied.add(zone) catch _ {
+    fail Refusal { message: "{source.file_name}: an earlier file is also the zone {source.apex}" }
+  }
+}
+
+fn read_zone_files(files: [cli.File], origins: [Text]) -> Input {
+  var input = Input {}
+  for position in 0..files.size {
+    zone = input.read_zone(files, origins, position)
+    add_zone(edit input.supplied, zone, input.sources[position])
   }
 
   input
 }
 
+fn has_error(found: [Finding]) -> Bool { found.any(finding => finding.problem.severity == :error) }
+
 fn check(input: Input) -> Answer {
   found = input.found + checks.run_all(input.supplied)
-  Answer {
-    text: report.of_findings(found, input.sources),
-    is_broken: found.any(finding => finding.problem.severity == :error),
-  }
+  Answer { text: report.of_findings(found, input.sources), is_broken: has_error(found) }
 }
 
 fn trace_name(input: Input, name: Name, question: Question) -> Answer {
@@ -90,6 +103,35 @@ fn trace_name(input: Input, name: Name, question: Question) -> Answer {
     text: explain.in_full(input.supplied, resolved, question, input.sources),
     is_broken: resolved.end.is_broken(),
     notices: input.found.map(finding => notice_of(finding, input.sources)),
+  }
+}
+
+// The first two files are the versions of one zone, and the rest apply on both sides.
+fn compare(files: [cli.File], origins: [Text]) -> Answer {
+  var input = Input {}, before = Zones(), after = Zones()
+  for position in 0..files.size {
+    zone = input.read_zone(files, origins, position)
+    if position == new_file {
+      check_same_zone(input.sources[old_file], input.sources[new_file])
+    }
+
+    if position != new_file { add_zone(edit before, zone, input.sources[position]) }
+    if position != old_file { add_zone(edit after, zone, input.sources[position]) }
+  }
+
+  found = comparison.changed_answers(before, after)
+  Answer {
+    text: report.of_comparison(found, input.sources),
+    is_broken: has_error(found),
+    notices: input.found.map(finding => notice_of(finding, input.sources)),
+  }
+}
+
+fn check_same_zone(before: Source, after: Source) {
+  if before.apex == after.apex { return }
+
+  fail Refusal {
+    message: "{before.file_name} is the zone {before.apex}, but {after.file_name} is {after.apex}",
   }
 }
 
@@ -112,6 +154,7 @@ fn run(options: Options) -> Answer {
         else fail Refusal { message: "--type can't be \"{asked.question}\" (see trace --help)" }
       trace_name(read_zone_files(files, options.origins), parse_argument(name), question)
     }
+    :compare(before, after, others) => compare([before, after] + others, options.origins)
   }
 }
 

@@ -165,9 +165,11 @@ test "a file is refused if its name has to name the zone, and doesn't" with scen
   })
 }
 
-// Checks acme.com's zone, in which these lines count from 6.
+// The zone acme.com, in which these lines count from 6.
+fn acme_zone(lines: Str) -> Text { "$ORIGIN acme.com.\n{basics}{lines}\n" }
+
 fn check_acme(lines: Str) -> CommandResult {
-  write_file("z", "$ORIGIN acme.com.\n{basics}{lines}\n")
+  write_file("z", acme_zone(lines))
   run_command("check z")
 }
 
@@ -347,5 +349,181 @@ test "a reader that goes away ends the program quietly" with scenarios {
     process = start_command("check example.com.zone")
     process.close_output()
     expect process.wait_for_exit(1m) == 141
+  })
+}
+
+fn compare_acme(before: Str, after: Str, more_arguments: Str = "") -> CommandResult {
+  write_file("old.zone", acme_zone(before))
+  write_file("new.zone", acme_zone(after))
+  run_command("compare old.zone new.zone {more_arguments}")
+}
+
+test "another provider's export of the same zone has no changes" with scenarios {
+  with_tool(() => {
+    before = """
+      @ AAAA 2001:db8::1
+      @ MX 10 mail
+      @ MX 20 backup.mailer.net.
+      @ TXT "v=spf1 include:_spf.mailer.net -all"
+      mail A 192.0.2.25
+      www CNAME @
+      ftp CNAME gone
+      blog CNAME pages.blogs.net.
+      note TXT "one two"
+      """
+    after = """
+      ACME.com. 3600 IN SOA ns1.acme.com. admin.acme.com. 2 2 3 4 5
+      acme.com. 3600 IN NS NS1.acme.com.
+      acme.com. 300 IN MX 20 Backup.Mailer.net.
+      acme.com. 300 IN MX 10 mail.acme.com.
+      acme.com. 300 IN TXT "v=spf1 include:_SPF.Mailer.net -all"
+      acme.com. 300 IN A 192.0.2.1
+      acme.com. 300 IN AAAA 2001:0DB8:0:0:0:0:0:1
+      blog.acme.com. 300 IN CNAME Pages.Blogs.net.
+      ftp.acme.com. 300 IN CNAME gone.acme.com.
+      mail.acme.com. 300 IN A 192.0.2.25
+      mail.acme.com. 300 IN A 192.0.2.25
+      note.acme.com. 300 IN TXT "one " "two"
+      ns1.acme.com. 300 IN A 192.0.2.53
+      www.acme.com. 300 IN A 192.0.2.1
+      www.acme.com. 300 IN AAAA 2001:db8::1
+      """
+    write_file("old.zone", acme_zone(before))
+    write_file("new.zone", after)
+    expect run_command("compare old.zone new.zone") == CommandResult {
+      stdout: """
+        Compared acme.com (13 records in old.zone, 15 in new.zone).
+        0 errors, 0 warnings, 0 unverified.
+
+        """,
+    }
+  })
+}
+
+test "answers that changed or were gained get warnings" with scenarios {
+  with_tool(() => {
+    before = """
+      @ MX 10 mx1.mailer.net.
+      @ MX 20 mx2.mailer.net.
+      www CNAME web
+      web A 192.0.2.9
+      web A 192.0.2.10
+      note TXT "key=AbC"
+      api A 192.0.2.1
+      ftp CNAME @
+      """
+    after = """
+      @ MX 30 mx1.mailer.net.
+      @ MX 20 mx2.mailer.net.
+      www CNAME web
+      web A 192.0.2.9
+      note TXT "key=abc"
+      api ALIAS @
+      shop A 192.0.2.30
+      ftp CNAME @
+      """
+    expect compare_acme(before, after) == CommandResult {
+      stdout: """
+        old.zone:10: warning: the address of web.acme.com changed [changed-answer]
+          Before:  192.0.2.10, 192.0.2.9
+          After:   192.0.2.9
+          Symptom: Visitors to web.acme.com may reach a different server.
+          To do:   Make sure that this was meant.
+
+        old.zone:10: warning: the address of www.acme.com changed [changed-answer]
+          Before:  192.0.2.10, 192.0.2.9
+          After:   192.0.2.9
+          Symptom: Visitors to www.acme.com may reach a different server.
+          To do:   Make sure that this was meant.
+
+        new.zone:6: warning: the MX records of acme.com changed [changed-answer]
+          Before:  10 mx1.mailer.net, 20 mx2.mailer.net
+          After:   20 mx2.mailer.net, 30 mx1.mailer.net
+          Symptom: Mail to acme.com may go to a different server.
+          To do:   Make sure that this was meant.
+
+        new.zone:10: warning: the TXT records of note.acme.com changed [changed-answer]
+          Before:  "key=AbC"
+          After:   "key=abc"
+          Symptom: Mail checks or ownership checks that read note.acme.com may give a different result.
+          To do:   Make sure that this was meant.
+
+        new.zone:12: warning: shop.acme.com gained an address [changed-answer]
+          Before:  shop.acme.com doesn't exist
+          After:   192.0.2.30
+          Symptom: Visitors to shop.acme.com now reach a server.
+          To do:   Make sure that this was meant.
+
+        Compared acme.com (12 records in old.zone, 12 in new.zone).
+        0 errors, 5 warnings, 0 unverified.
+
+        """,
+    }
+  })
+}
+
+test "a change that involves an outside name is unverified" with scenarios {
+  with_tool(() => {
+    before = """
+      www A 192.0.2.1
+      shop NS ns1.stores.net.
+      blog CNAME pages.blogs.net.
+      """
+    after = """
+      www CNAME sites.builder.net.
+      shop NS ns1.stores.net.
+      shop NS ns2.stores.net.
+      blog CNAME pages.blogs.net.
+      """
+    expect compare_acme(before, after) == CommandResult {
+      stdout: """
+        new.zone:6: unverified: the address of www.acme.com may have changed [unverified-change]
+          Before:  192.0.2.1
+          After:   sites.builder.net is outside the supplied zones
+          Symptom: None if the answers are the same. If they aren't: Visitors to www.acme.com may reach a different server.
+          To do:   Look up the answers in live DNS, or supply the other zones too.
+
+        new.zone:8: unverified: the address of shop.acme.com may have changed [unverified-change]
+          Before:  shop.acme.com is delegated to ns1.stores.net
+          After:   shop.acme.com is delegated to ns1.stores.net, ns2.stores.net
+          Symptom: None if the answers are the same. If they aren't: Visitors to shop.acme.com may reach a different server.
+          To do:   Look up the answers in live DNS, or supply the other zones too.
+
+        Compared acme.com (7 records in old.zone, 8 in new.zone).
+        0 errors, 0 warnings, 2 unverified.
+
+        """,
+    }
+  })
+}
+
+test "compare refuses two different zones, and what check would refuse" with scenarios {
+  with_tool(() => {
+    write_file("old.zone", acme_zone(""))
+    write_file("new.zone", "$ORIGIN acme.net.\n{basics}")
+    expect run_command("compare old.zone new.zone")
+      == refusal("old.zone is the zone acme.com, but new.zone is acme.net")
+    expect run_command("compare old.zone old.zone old.zone")
+      == refusal("old.zone: an earlier file is also the zone acme.com")
+    expect run_command("compare old.zone gone") == refusal("gone: no such file or folder")
+    expect run_command("compare --origin acme.com old.zone old.zone")
+      == refusal("give --origin once for each file, or not at all")
+    expect run_command("compare old.zone").exit_code == 2
+  })
+}
+
+test "compare takes an origin for each file, in order" with scenarios {
+  with_tool(() => {
+    write_file("one", "@ CAA x")
+    write_file("two", basics)
+    origins = "--origin a.test --origin A.test. --origin b.test"
+    expect run_command("compare {origins} one one two") == CommandResult {
+      stdout: """
+        Compared a.test (1 record in one, 1 in one).
+        Checked b.test (4 records in two).
+        0 errors, 0 warnings, 0 unverified.
+
+        """,
+    }
   })
 }

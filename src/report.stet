@@ -6,8 +6,25 @@ import ./records { Place }
 // One of the supplied files.
 pub data Source { file_name: Text, apex: Name, record_count: Size }
 
-// The worst findings come first, and those of one severity are in the order of their lines.
 pub fn of_findings(all: [Finding], sources: [Source]) -> Text {
+  lay_out(all, sources, sources.map(checked))
+}
+
+// The first two sources are the versions of one zone.
+pub fn of_comparison(all: [Finding], sources: [Source]) -> Text {
+  (before, after) = (sources[0], sources[1])
+  counts = "{records_in(before)}, {after.record_count.with_commas()} in {after.file_name}"
+  lay_out(all, sources, ["Compared {after.apex} ({counts})."] + sources[2..].map(checked))
+}
+
+fn checked(source: Source) -> Text { "Checked {source.apex} ({records_in(source)})." }
+
+fn records_in(source: Source) -> Text {
+  "{source.record_count.with_noun("record", "records")} in {source.file_name}"
+}
+
+// The worst findings come first, and those of one severity are in the order of their lines.
+fn lay_out(all: [Finding], sources: [Source], summary: [Text]) -> Text {
   var text = ""
   for finding in all.sorted_by(
     each => (Int(each.problem.severity), each.place.file, each.place.line)
@@ -15,10 +32,7 @@ pub fn of_findings(all: [Finding], sources: [Source]) -> Text {
     text.add(paragraph(finding, sources))
   }
 
-  for source in sources {
-    count = source.record_count.with_noun("record", "records")
-    text.add("Checked {source.apex} ({count} in {source.file_name}).\n")
-  }
+  for line in summary { text.add("{line}\n") }
 
   errors = count_of(all, :error).with_noun("error", "errors")
   warnings = count_of(all, :warning).with_noun("warning", "warnings")
@@ -27,8 +41,14 @@ pub fn of_findings(all: [Finding], sources: [Source]) -> Text {
 
 fn paragraph(finding: Finding, sources: [Source]) -> Text {
   code = finding.problem.name.replace("_", "-")
+  sides = if finding.contrast is some(contrast) {
+    "\n  Before:  {contrast.before}\n  After:   {contrast.after}"
+  } else {
+    ""
+  }
+
   """
-    {location(finding.place, sources)}: {finding.problem.severity.name}: {finding.cause} [{code}]
+    {location(finding.place, sources)}: {finding.problem.severity.name}: {finding.cause} [{code}]{sides}
       Symptom: {finding.symptom}
       To do:   {finding.advice}
 
