@@ -1,15 +1,8 @@
-import ./zone_files
-
-// Reads one version of example.com's zone, as the file at this position.
-fn version(text: Str, position: Size) -> Zones {
-  file = zone_files.read(text, position, "example.com", none)
-  var supplied = Zones()
-  supplied.add(zones.Zone(file.apex, position, file.records, file.is_complete))
-  supplied
-}
+import ./samples { versions_of }
 
 fn first_change(before: Str, after: Str) -> Finding {
-  changed_answers(version(before, old_file), version(after, new_file))[0]
+  versions = versions_of([before, after])
+  changed_answers(versions.before, versions.after)[0]
 }
 
 fn line_of(before: Str, after: Str) -> Text {

@@ -159,6 +159,7 @@ fn disagreement_with_parent(supplied: Zones, child: Zone) -> Finding? {
   :delegated(cut) = parent.find(apex) else return Finding {
     place: top.of_kind(:ns).first()?.place else Place { file: child.file, line: 1 },
     problem: :not_delegated,
+    about: apex,
     cause: "{parent.apex} has no NS records that delegate {apex}",
     symptom: "Nothing in {apex} is found, unless the same servers hold both zones.",
     advice: "Copy this zone's NS records into {parent.apex}.",

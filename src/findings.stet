@@ -1,4 +1,5 @@
 // What the checker reports.
+import ./names { Name }
 import ./records { Place }
 
 // An error can't work, a warning probably isn't what the customer meant, and what's unverified
@@ -63,6 +64,7 @@ pub data Contrast { before: Sentence, after: Sentence }
 pub data Finding {
   place: Place,
   problem: Problem,
+  about: Name? = none,  // Set by a check of a whole name or zone, in place of one record.
   cause: Sentence,
   contrast: Contrast? = none,
   symptom: Sentence,  // What the customer would notice.

@@ -29,6 +29,7 @@ pub fn check_zone(zone: Zone) -> List<Finding> {
     found.push(Finding {
       place: Place { file: zone.file, line: 1 },
       problem: :incomplete_zone,
+      about: zone.apex,
       cause: "{zone.apex} has no {kind} record",
       symptom: "If this is the whole zone, it doesn't load, and neither website nor mail works.",
       advice: "Add one, unless the server adds it by itself.",

@@ -8,6 +8,7 @@ import ./comparison { new_file, old_file }
 import ./explain
 import ./findings { Finding }
 import ./names { Name }
+import ./regressions
 import ./report { Source }
 import ./resolver { Question }
 import ./zone_files
@@ -119,7 +120,8 @@ fn compare(files: [cli.File], origins: [Text]) -> Answer {
     if position != old_file { add_zone(edit after, zone, input.sources[position]) }
   }
 
-  found = comparison.changed_answers(before, after)
+  // The report keeps this order among the findings on one line.
+  found = regressions.find(before, after, input.found) + comparison.changed_answers(before, after)
   Answer {
     text: report.of_comparison(found, input.sources),
     is_broken: has_error(found),

@@ -527,3 +527,190 @@ test "compare takes an origin for each file, in order" with scenarios {
     }
   })
 }
+
+test "lost answers are errors, beside what check newly finds" with scenarios {
+  with_tool(() => {
+    before = """
+      @ MX 10 mail
+      mail A 192.0.2.25
+      s1._domainkey CNAME s1.mailer.net.
+      www CNAME shops.stores.net.
+      """
+    after = """
+      @ MX 10 mail
+      www TXT "verify=4f1c"
+      """
+    expect compare_acme(before, after) == CommandResult {
+      exit_code: 1,
+      stdout: """
+        old.zone:7: error: mail.acme.com lost its address [lost-answer]
+          Before:  192.0.2.25
+          After:   mail.acme.com doesn't exist
+          Symptom: Visitors to mail.acme.com get "server not found".
+          To do:   Restore what it had, unless this was meant.
+
+        old.zone:8: error: s1._domainkey.acme.com lost its TXT records [lost-answer]
+          Before:  s1.mailer.net is outside the supplied zones
+          After:   s1._domainkey.acme.com doesn't exist
+          Symptom: Mail checks or ownership checks that read s1._domainkey.acme.com fail.
+          To do:   Restore what it had, unless this was meant.
+
+        old.zone:9: error: www.acme.com lost its address [lost-answer]
+          Before:  shops.stores.net is outside the supplied zones
+          After:   www.acme.com has no address
+          Symptom: Visitors to www.acme.com get "server not found".
+          To do:   Restore what it had, unless this was meant.
+
+        new.zone:6: error: mail for acme.com goes to mail.acme.com, but mail.acme.com doesn't exist [missing-target]
+          Symptom: Mail to acme.com is delayed or bounces.
+          To do:   Add the record that mail.acme.com needs, or correct the name.
+
+        Compared acme.com (8 records in old.zone, 6 in new.zone).
+        4 errors, 0 warnings, 0 unverified.
+
+        """,
+    }
+  })
+}
+
+test "a wildcard answers on each side just for the names that don't exist there" with scenarios {
+  with_tool(() => {
+    before = """
+      * A 192.0.2.80
+      * MX 10 mx.mailer.net.
+      shop A 192.0.2.30
+      shop MX 10 mx.mailer.net.
+      """
+    after = """
+      * A 192.0.2.80
+      * MX 10 mx.mailer.net.
+      _acme-challenge.cakes TXT "mQ3x"
+      """
+    expect compare_acme(before, after) == CommandResult {
+      exit_code: 1,
+      stdout: """
+        old.zone:6: error: cakes.acme.com lost its address [lost-answer]
+          Before:  192.0.2.80 (from *.acme.com)
+          After:   cakes.acme.com has no address
+          Symptom: Visitors to cakes.acme.com get "server not found".
+          To do:   Restore what it had, unless this was meant.
+
+        old.zone:7: error: cakes.acme.com lost its MX records [lost-answer]
+          Before:  10 mx.mailer.net (from *.acme.com)
+          After:   cakes.acme.com has no MX record
+          Symptom: Mail to cakes.acme.com bounces, or goes to the wrong server.
+          To do:   Restore what it had, unless this was meant.
+
+        new.zone:6: warning: the address of shop.acme.com changed [changed-answer]
+          Before:  192.0.2.30
+          After:   192.0.2.80 (from *.acme.com)
+          Symptom: Visitors to shop.acme.com may reach a different server.
+          To do:   Make sure that this was meant.
+
+        new.zone:8: warning: cakes.acme.com gets no address or MX record from *.acme.com (line 6), because a name below it has records [wildcard-gap]
+          Symptom: Visitors to cakes.acme.com get "server not found", though made-up names beside it work.
+          To do:   If cakes.acme.com should work like the rest, copy the wildcard's records to it.
+
+        new.zone:8: warning: _acme-challenge.cakes.acme.com gained TXT records [changed-answer]
+          Before:  _acme-challenge.cakes.acme.com matches *.acme.com, which has no TXT record
+          After:   "mQ3x"
+          Symptom: Mail checks or ownership checks that read _acme-challenge.cakes.acme.com may give a different result.
+          To do:   Make sure that this was meant.
+
+        Compared acme.com (8 records in old.zone, 7 in new.zone).
+        2 errors, 3 warnings, 0 unverified.
+
+        """,
+    }
+  })
+}
+
+test "a change reaches the names of the other zones" with scenarios {
+  with_tool(() => {
+    before = "www A 192.0.2.1"
+    after = "www CNAME www.acme.net."
+    other = """
+      $ORIGIN acme.net.
+      @ SOA ns1.acme.com. admin 1 2 3 4 5
+      @ NS ns1.acme.com.
+      @ A 192.0.2.1
+      www CNAME www.acme.com.
+      """
+    write_file("net.zone", other)
+    expect compare_acme(before, after, "net.zone") == CommandResult {
+      exit_code: 1,
+      stdout: """
+        new.zone:6: error: www.acme.com is an alias of www.acme.net, but the aliases go round in a loop (www.acme.net -> www.acme.com -> www.acme.net) [alias-loop]
+          Symptom: Visitors to www.acme.com get "server not found".
+          To do:   Point one of these aliases at a name that has an address.
+
+        new.zone:6: error: www.acme.com lost its address [lost-answer]
+          Before:  192.0.2.1
+          After:   the aliases go round in a loop
+          Symptom: Visitors to www.acme.com get "server not found".
+          To do:   Restore what it had, unless this was meant.
+
+        new.zone:6: error: www.acme.net lost its address [lost-answer]
+          Before:  192.0.2.1
+          After:   the aliases go round in a loop
+          Symptom: Visitors to www.acme.net get "server not found".
+          To do:   Restore what it had, unless this was meant.
+
+        net.zone:5: error: www.acme.net is an alias of www.acme.com, but the aliases go round in a loop (www.acme.com -> www.acme.net -> www.acme.com) [alias-loop]
+          Symptom: Visitors to www.acme.net get "server not found".
+          To do:   Point one of these aliases at a name that has an address.
+
+        Compared acme.com (5 records in old.zone, 5 in new.zone).
+        Checked acme.net (4 records in net.zone).
+        4 errors, 0 warnings, 0 unverified.
+
+        """,
+    }
+  })
+}
+
+test "an answer that depends on an unread line is unverified" with scenarios {
+  with_tool(() => {
+    before = "www A 192.0.2.30"
+    after = "www A 192.0.2.300"
+    expect compare_acme(before, after) == CommandResult {
+      exit_code: 1,
+      stdout: """
+        new.zone:6: error: the A record needs one IPv4 address [unreadable-line]
+          Symptom: The server rejects this record or the whole zone, so changes don't take effect.
+          To do:   Correct the line, and check the zone again.
+
+        old.zone:6: unverified: the address of www.acme.com may have changed [unverified-change]
+          Before:  192.0.2.30
+          After:   the answer for www.acme.com depends on a line that wasn't read
+          Symptom: None if the answers are the same. If they aren't: Visitors to www.acme.com may reach a different server.
+          To do:   Deal with the line that wasn't read, and compare again.
+
+        Compared acme.com (5 records in old.zone, 5 in new.zone).
+        1 error, 0 warnings, 1 unverified.
+
+        """,
+      stderr: "whydns: new.zone:6 wasn't read: the A record needs one IPv4 address\n",
+    }
+  })
+}
+
+test "compare lists each file's unread lines once, even if they aren't new" with scenarios {
+  with_tool(() => {
+    write_file("a.test", "{basics}$INCLUDE more")
+    expect compare_acme("www A 1", "\nwww A 2", "a.test") == CommandResult {
+      stdout: """
+        Compared acme.com (5 records in old.zone, 5 in new.zone).
+        Checked a.test (4 records in a.test).
+        0 errors, 0 warnings, 0 unverified.
+
+        """,
+      stderr: """
+        whydns: old.zone:6 wasn't read: the A record needs one IPv4 address
+        whydns: new.zone:7 wasn't read: the A record needs one IPv4 address
+        whydns: a.test:5 wasn't read: the checker doesn't read $INCLUDE lines
+
+        """,
+    }
+  })
+}

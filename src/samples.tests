@@ -26,6 +26,23 @@ pub fn every_finding(texts: [Text]) -> List<Finding> {
   found + checks.run_all(zones_of(texts.map(text => text[..])))
 }
 
+// `unread` is what reading the files finds.
+pub data Versions { before: Zones, after: Zones, unread: List<Finding> }
+
+// The first two texts are the versions of one zone, and the rest apply on both sides.
+pub fn versions_of(texts: [Text]) -> Versions {
+  var versions = Versions { before: Zones(), after: Zones(), unread: [] }
+  for position, text in texts {
+    file = zone_files.read(text, position, "example.com", none)
+    zone = Zone(file.apex, position, file.records, file.is_complete)
+    versions.unread.extend(file.findings)
+    if position != 1 { versions.before.add(zone) }
+    if position != 0 { versions.after.add(zone) }
+  }
+
+  versions
+}
+
 // A name with no final dot is in example.com.
 pub fn name_of(written: Str) -> names.Name {
   names.parse_mention(written, names.parse("example.com")).name

@@ -40,6 +40,7 @@ pub fn check_name(supplied: Zones, zone: Zone, name: Name, node: Node) -> Findin
   Finding {
     place: node.place,
     problem: :wildcard_gap,
+    about: name,
     cause: "{name} gets no {lost} from {star} (line {wildcard.place.line}), because {reason}",
     symptom: if loses_address {
       "Visitors to {name} get \"server not found\", though made-up names beside it work."
@@ -71,6 +72,7 @@ pub fn check_apex(supplied: Zones, zone: Zone) -> Finding? {
   Finding {
     place: zone.nodes[source].place,
     problem: :bare_name_without_address,
+    about: zone.apex,
     cause: "{www} is set up, but {zone.apex} has no address{remark}",
     symptom: "The website opens with www in front, and gives \"server not found\" without it.",
     advice: "Add an A or AAAA record for @.",

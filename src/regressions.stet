@@ -1,0 +1,46 @@
+// Finds the errors and warnings of `check` that a change to a zone brings with it.
+import ./checks
+import ./comparison { new_file, old_file }
+import ./findings { Finding, Problem }
+import ./names { Name }
+import ./records { Place }
+import ./zones { Zones }
+
+// `from_reading` is what was found as the files were read, on either side.
+pub fn find(before: Zones, after: Zones, from_reading: [Finding]) -> List<Finding> {
+  had = from_reading.filter(finding => finding.place.file != new_file) + checks.run_all(before)
+  has = from_reading.filter(finding => finding.place.file != old_file) + checks.run_all(after)
+  (old_owners, new_owners) = (owners_of(before, had), owners_of(after, has))
+  known = Set.of(had.map(finding => identity(finding, old_owners)))
+  has.filter(finding => {
+    finding.problem.severity != :unverified and not known.has(identity(finding, new_owners))
+  })
+}
+
+// A line that has no name can only be recognized by what's said of it.
+type Subject = name(Name) | words(Text)
+
+fn identity(finding: Finding, owners: Map<Place, Name>) -> (Problem, Subject) {
+  if finding.about is some(name) { return (finding.problem, :name(name)) }
+  if owners.get(finding.place) is some(name) { return (finding.problem, :name(name)) }
+
+  (finding.problem, :words(finding.cause.lower_ascii()))
+}
+
+// The name of the record on each finding's line, if there's one.
+fn owners_of(supplied: Zones, found: [Finding]) -> Map<Place, Name> {
+  places = Set.of(found.map(finding => finding.place))
+  var owners = Map<Place, Name>()
+  for _, zone in supplied.by_apex {
+    for record in zone.strays { owners[record.place] = record.owner.name }
+    for name, node in zone.nodes {
+      for _, set in node.sets {
+        for record in set {
+          if places.has(record.place) { owners[record.place] = name }
+        }
+      }
+    }
+  }
+
+  owners
+}
