@@ -1,3 +1,4 @@
+import ./model
 import ./samples { zones_of }
 
 // Lists the changes between two versions of example.com's zone, perhaps with another `beside` it.
@@ -72,4 +73,13 @@ test "a lookup that left the zones is lost only if the name has stopped working"
   expect changes_of("_x {leaves}", "_x A 192.0.2.1") == ["_x txt lost"]
   expect changes_of("_x {leaves}", "_x SRV 0 0 1 x") == ["_x txt unverified"]
   expect changes_of("www A 1", "www TXT x") == ["www address unverified", "www txt gained"]
+}
+
+test "the changes are those of the model" (seed: u64, edit_seed: u64) {
+  before = model.crowded_world(seed)
+  after = before.edited(edit_seed)
+  had = zones_of(before.texts().map(text => text[..]))
+  has = zones_of(after.texts().map(text => text[..]))
+  expect find(had, has).map(each => "{each.name}. {each.question.name} {each.difference.name}")
+    == model.changes_between(before, after)
 }

@@ -3,7 +3,9 @@ import random { Rng }
 import ./findings { Finding, Problem }
 import ./report { Source }
 import ./resolver { Question }
-import ./samples { every_finding, name_of, zones_of }
+import ./samples { every_finding, name_of, versions_of, zones_of }
+import ./regressions
+import ./comparison
 
 // Relative names, complete ones, and those that have lost their dot.
 const spellings: List<Text> = """
@@ -191,4 +193,43 @@ test "each finding is printed once, with its file, its line and its symptom" (se
   printed = paragraphs[..paragraphs.size - 1].map(text => "{text.cut(' ').0}{text.lines()[1]}")
   expect printed.sorted()
     == found.map(each => "f{each.place.file}:{each.place.line}:  Symptom: {each.symptom}").sorted()
+}
+
+// What `compare` reports. The first two files are the versions of one zone.
+fn compared(files: [List<Text>]) -> List<Finding> {
+  versions = versions_of(files.map(lines => lines.join("\n")))
+  regressions.find(versions.before, versions.after, versions.unread)
+    + comparison.changed_answers(versions.before, versions.after)
+}
+
+test "compare finds nothing in a zone that's only written differently" (seed: u64) {
+  var rng = random.new(seed)
+  files = draw_files(edit rng)
+  respelled = files[0].map(line => {
+    split = line.replace("v=spf1 ", "v=sp\" \"f1 ").replace(" mx 10 ", " 300 in mx 010 ")
+    recased(edit rng, seed, split.replace("2001:db8::1", "2001:0db8:0::01"))
+  })
+
+  expect compared([[spread_out(edit rng, respelled).0]] + files) == []
+}
+
+test "the order of the records, and copies of them, change no answer" (seed: u64) {
+  var rng = random.new(seed)
+  files = draw_files(edit rng)
+
+  // A directive or an indented line depends on its place, and a name uses its first alias.
+  (top, rest) = (files[0][..2], files[0][2..].filter(line => line[0] is not ('$' | ' ')))
+  aliases = rest.filter(line => line.words().get(1) is some("cname" | "dname" | "alias" | "aname"))
+  var others = rest.filter(line => not aliases.has(line)).flat_map(line => [line, line])
+  rng.shuffle(edit others)
+  found = compared([top + rest, top + others + aliases] + files[1..])
+  expect found.filter(finding => finding.contrast is not none) == []
+}
+
+test "letter case changes nothing that compare reports" (seed: u64) {
+  var rng = random.new(seed)
+  files = draw_files(edit rng)
+  plain = [draw_files(edit rng)[0]] + files
+  mixed = plain.map(lines => lines.map(line => recased(edit rng, seed, line)))
+  expect with_plain_quotes(compared(mixed)) == with_plain_quotes(compared(plain))
 }

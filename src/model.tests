@@ -174,7 +174,7 @@ fn Zone.source_of(self, name: Str) -> Text {
   "*.{encloser}"
 }
 
-pub type Wanted = address | txt | mx
+pub type Wanted = address | mx | txt | srv | ns | ptr
 
 pub type Outcome = found(Text) | no_records(Text) | no_name | circle | endless | unknown
 
@@ -211,6 +211,8 @@ fn answers(data: Data, wanted: Wanted) -> Bool {
     :address => data == :address
     :txt => data is :note | :senders(_)
     :mx => data is :mail(_)
+    :ns => data == :delegation
+    :srv | :ptr => false
   }
 }
 
@@ -419,4 +421,94 @@ fn World.has_records(self, start: Str, source: Str) -> Bool {
 
 fn World.last_zone(self, lookup: Lookup) -> Zone {
   @zone_for(lookup.path[lookup.path.size - 1]) else panic("a zone answered")
+}
+
+// The same zones, after some rows were dropped, and others were added or took a row's value.
+pub fn World.edited(self, seed: u64) -> World {
+  var rng = random.new(seed), rows = @rows.filter(_ => rng.chance(0.8))
+  for drawn in crowded_world(seed).rows.first_items(3) {
+    owner = if @rows.is_empty() or rng.chance(0.3) {
+      drawn.owner
+    } else {
+      one_of(edit rng, @rows).owner
+    }
+
+    rows.insert(rng.below(rows.size + 1), Row { ..drawn, owner })
+  }
+
+  World { ..self, rows, is_parent_partial: rng.chance(0.1) }
+}
+
+// Every delegation has the same server, so a lookup that leaves is known by its last name.
+type Answer = values(Set<Data>) | nothing | leaves(Text) | unread
+
+fn World.answer(self, name: Str, wanted: Wanted) -> Answer {
+  lookup = @look_up(name, wanted)
+  last = lookup.path[lookup.path.size - 1]
+  match lookup.outcome {
+    :found(source) =>
+      :values(Set.of(@last_zone(lookup).data_at(source).filter(data => answers(data, wanted))))
+    :unknown => if @hands_on(last) { :leaves(last) } else { :unread }
+    else => :nothing
+  }
+}
+
+fn World.hands_on(self, name: Str) -> Bool {
+  zone = @zone_for(name) else return true
+  zone.diversion(name) is not none
+    or (not zone.is_partial and zone.diversion(zone.source_of(name)) is not none)
+}
+
+// Every name that can exist is a host.
+fn World.has_name(self, name: Str) -> Bool {
+  @files().any(file => file.0 == name) or @rows.any(row => {
+    is_at_or_below(row.owner.text, name) and is_at_or_below(name, @zone_of(row))
+  })
+}
+
+fn World.own_data(self, name: Str) -> List<Data> {
+  zone = @zone_for(name) else return []
+  zone.data_at(name)
+}
+
+fn World.points_at_top(self, name: Str) -> Bool {
+  @own_data(name).first_where(data => data is :cname(_)) is some(:cname(target))
+    and @files().any(file => file.0 == target.text)
+}
+
+// What `compare` says of each name and question, in order.
+pub fn changes_between(before: World, after: World) -> List<Text> {
+  var found = List<Text>()
+  for name in Host.all.map(host => host.text).sorted() {
+    if not before.has_name(name) and not after.has_name(name) { continue }
+
+    is_alias_of_top = before.points_at_top(name) or after.points_at_top(name)
+    own = before.own_data(name) + after.own_data(name)
+    var unverified = 0
+    for wanted in Wanted.all {
+      if is_alias_of_top and wanted != :address and not own.any(data => answers(data, wanted)) {
+        continue
+      }
+
+      (had, has) = (before.answer(name, wanted), after.answer(name, wanted))
+      if had == has { continue }
+
+      verdict = match (had, has) {
+        (:values(_), :nothing) => "lost"
+        (:nothing, :values(_)) => "gained"
+        (:values(_), :values(_)) => "changed"
+        else => {
+          unverified += 1
+          if unverified > 1 { continue }
+
+          is_lost = had is :leaves(_) and after.answer(name, :address) == :nothing
+          if is_lost { "lost" } else { "unverified" }
+        }
+      }
+
+      found.push("{name} {wanted.name} {verdict}")
+    }
+  }
+
+  found
 }
