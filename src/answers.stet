@@ -4,7 +4,7 @@ import ./names { Name }
 import ./records { Numbers, Record }
 import ./resolver { Question, Trace }
 import ./spf
-import ./zones { Zones }
+import ./zones { Node, Zones }
 
 // A record's value, which is equal to another just if they mean the same.
 pub type Value =
@@ -49,6 +49,20 @@ pub type Answer =
   | unread
 
 pub fn look_up(supplied: Zones, name: Name, question: Question) -> Answer {
+  spec traced = resolver.resolve(supplied, name, question)
+
+  // Only a lookup that `trace` calls broken gives nothing, so one that leaves the zones never does.
+  claim (result is :nothing) == traced.end.is_broken()
+  claim (result is :values(_)) == (traced.end is :answered(_))
+
+  // The values are those of the records at the lookup's end, whatever led there.
+  claim if result is :values(values) {
+    traced.end is :answered(source)
+      and supplied.holder(traced.name) is some(zone)
+      and zone.nodes.get(source) is some(node)
+      and every value: Value { values.has(value) == has_value(node, question, value) }
+  }
+
   trace = resolver.resolve(supplied, name, question)
   match trace.end {
     :answered(source) => :values(values_at(supplied, trace, source, question))
@@ -59,14 +73,31 @@ pub fn look_up(supplied: Zones, name: Name, question: Question) -> Answer {
   }
 }
 
+spec fn has_value(node: Node, question: Question, value: Value) -> Bool {
+  any kind, set in node.sets {
+    resolver.is_answer(question, kind) and any record in set { value_of(record) == value }
+  }
+}
+
 // The values that `source` has in the zone where the trace ended.
 fn values_at(supplied: Zones, trace: Trace, source: Name, question: Question) -> Set<Value> {
   zone = supplied.holder(trace.name) else panic("the trace ended in a supplied zone")
-  var values = Set<Value>()
-  for kind, set in zone.nodes[source].sets {
-    if not resolver.is_answer(question, kind) { continue }
+  values_of(zone.nodes[source], question)
+}
 
-    for record in set { _ = values.add(value_of(record)) }
+fn values_of(node: Node, question: Question) -> Set<Value> {
+  claim every value: Value { result.has(value) == has_value(node, question, value) }
+
+  var values = Set<Value>()
+  for kind, set in node.sets {
+    invariant every value in values { has_value(node, question, value) }
+    invariant every key, done in node.sets {
+      if not _rest.has(key) and resolver.is_answer(question, key) {
+        every record in done { values.has(value_of(record)) }
+      }
+    }
+
+    if resolver.is_answer(question, kind) { values.extend(set.map(value_of)) }
   }
 
   values
@@ -84,6 +115,17 @@ pub type Difference = lost | gained | changed | unverified
 
 // Returns none if the answers are the same, or aren't compared.
 pub fn difference(before: Answer, after: Answer) -> Difference? {
+  claim (result is none)
+    == (before == after or (before.depends_on_unread_line() and after.depends_on_unread_line()))
+  claim (result == :lost) == (before is :values(_) and after is :nothing)
+  claim (result == :gained) == (before is :nothing and after is :values(_))
+
+  // An answer is called changed just if one side has a value that the other is known to lack.
+  claim (result == :changed)
+    == (before is :values(had)
+      and after is :values(has)
+      and (is_known_to_lack(had, has) or is_known_to_lack(has, had)))
+
   if before == after { return none }
   if before.depends_on_unread_line() and after.depends_on_unread_line() { return none }
 
@@ -94,6 +136,10 @@ pub fn difference(before: Answer, after: Answer) -> Difference? {
       :changed
     else => :unverified
   }
+}
+
+spec fn is_known_to_lack(own: Set<Value>, other: Set<Value>) -> Bool {
+  not own.has(:unread) and any value in other { value != :unread and not own.has(value) }
 }
 
 // Whether the records that weren't read could make the first set equal to the second.

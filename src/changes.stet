@@ -6,26 +6,116 @@ import ./zones { Node, Zones }
 
 pub data Change { name: Name, question: Question, difference: Difference }
 
+// Whether the list tells of each difference for this name. Unverified ones may share a change.
+spec fn covers(before: Zones, after: Zones, name: Name, found: [Change]) -> Bool {
+  opaque
+
+  every question in questions_for(before, after, name) {
+    tells_of(before, after, name, question, found)
+  }
+}
+
+spec fn tells_of(
+  before: Zones,
+  after: Zones,
+  name: Name,
+  question: Question,
+  found: [Change],
+) -> Bool {
+  had = answers.look_up(before, name, question)
+  difference = answers.difference(had, answers.look_up(after, name, question)) else return true
+  any change in found {
+    change.name == name
+      and (difference == :unverified
+        or (change.question == question and change.difference == difference))
+  }
+}
+
+proof fn still_covers(before: Zones, after: Zones, name: Name, found: [Change], more: [Change]) {
+  require covers(before, after, name, found) and every change in found { more.has(change) }
+
+  claim covers(before, after, name, more)
+}
+
+// Whether the answers do differ in this way, or the change is the loss of an unverified one.
+spec fn is_real(before: Zones, after: Zones, change: Change) -> Bool {
+  had = answers.look_up(before, change.name, change.question)
+  has = answers.look_up(after, change.name, change.question)
+  answers.difference(had, has) == change.difference
+    or (change.difference == :lost and had is :outside(_) | :delegated(_, _) and has is :nothing)
+}
+
+// A lookup that now leaves the supplied zones, or meets an unread line, is never called lost.
+spec fn is_fair(after: Zones, change: Change) -> Bool {
+  end = resolver.resolve(after, change.name, change.question).end
+  if change.difference == :lost { end is not (:answered(_) | :unverified(_)) }
+}
+
 // The changes go by name as text, and then by question.
 pub fn find(before: Zones, after: Zones) -> List<Change> {
+  claim terminates
+
+  // No name of either side is passed over, and nothing is made up.
+  claim every _, zone in before.by_apex {
+    every name, _ in zone.nodes { covers(before, after, name, result) }
+  }
+
+  claim every _, zone in after.by_apex {
+    every name, _ in zone.nodes { covers(before, after, name, result) }
+  }
+
+  claim every change in result { is_real(before, after, change) }
+
+  claim every change in result { is_fair(after, change) }
+
   var existing = Set<Name>(), found = List<Change>()
   add_names(before, edit existing)
   add_names(after, edit existing)
-  for name in existing { found.append(compare_name(before, after, name)) }
+  prove every _, zone in before.by_apex {
+    every name, _ in zone.nodes { existing.has(name) }
+  }
 
-  found.sorted_by(change => "{change.name}")
+  for name in existing {
+    invariant every change in found { is_real(before, after, change) }
+    invariant every change in found { is_fair(after, change) }
+    invariant every done in existing { _rest.has(done) or covers(before, after, done, found) }
+
+    found.append(compare_name(before, after, name))
+  }
+
+  spec unsorted = found
+  sorted = found.sorted_by(change => "{change.name}")
+  prove every change in unsorted { sorted.has(change) }
+  prove every name in existing { covers(before, after, name, sorted) } by {
+    still_covers(before, after, name, unsorted, sorted)
+  }
+
+  sorted
 }
 
 fn add_names(supplied: Zones, edit existing: Set<Name>) {
+  claim every name in old existing { existing.has(name) }
+  claim every _, zone in supplied.by_apex {
+    every name, _ in zone.nodes { existing.has(name) }
+  }
+
   for _, zone in supplied.by_apex {
     for name, _ in zone.nodes { _ = existing.add(name) }
   }
 }
 
 fn compare_name(before: Zones, after: Zones, name: Name) -> List<Change> {
+  claim covers(before, after, name, result)
+  claim every change in result { is_real(before, after, change) and is_fair(after, change) }
+
   var found = List<Change>(), has_unverified = false
   asked = questions_for(before, after, name)
-  for question in asked {
+  for at, question in asked {
+    invariant every change in found { change.name == name and is_real(before, after, change) }
+    invariant every change in found { is_fair(after, change) }
+    invariant if has_unverified { found.size > 0 }
+    invariant every done in asked[..at] { tells_of(before, after, name, done, found) }
+
     had = answers.look_up(before, name, question)
     difference = answers.difference(had, answers.look_up(after, name, question)) else continue
     if difference != :unverified {
