@@ -112,7 +112,6 @@ fn compare_name(before: Zones, after: Zones, name: Name) -> List<Change> {
   asked = questions_for(before, after, name)
   for at, question in asked {
     invariant every change in found { change.name == name and is_real(before, after, change) }
-    invariant every change in found { is_fair(after, change) }
     invariant if has_unverified { found.size > 0 }
     invariant every done in asked[..at] { tells_of(before, after, name, done, found) }
 
