@@ -51,3 +51,17 @@ expect_last_line 1 '20,000 errors, 60,000 warnings, 0 unverified.' check big.exa
 # Every list asks for one mail server, whose record is repeated 100,000 times.
 make_zone 100000 'printf "@ MX 10 ns\nh%d TXT \"v=spf1 mx:big.example\"\n", i'
 expect_last_line 0 '0 errors, 0 warnings, 0 unverified.' check big.example.zone
+
+# 300,000 records, in which two thirds of the addresses change.
+make_zone 100000 'printf "h%d A 192.0.2.1\n MX 10 h%d\nwww.h%d CNAME h%d\n", i, i, i, i'
+mv big.example.zone db.big.example
+make_zone 100000 'printf "h%d A 192.0.2.%d\n MX 10 h%d\nwww.h%d CNAME h%d\n", i, i % 3, i, i, i'
+expect_last_line 0 '0 errors, 133,334 warnings, 0 unverified.' \
+  compare db.big.example big.example.zone
+
+# A chain of aliases becomes a ring. Only the last 32 names had an address, and only the last 33
+# records of the chain had no finding for being endless.
+make_zone 5000 'printf "h%d CNAME %s\n", i, i == n - 1 ? "ns" : "h" i + 1'
+mv big.example.zone db.big.example
+make_zone 5000 'printf "h%d CNAME h%d\n", i, (i + 1) % n'
+expect_last_line 1 '65 errors, 0 warnings, 0 unverified.' compare db.big.example big.example.zone
