@@ -29,6 +29,19 @@ a target outside them can only be reported as unverified.
 On standard error, `trace` lists any line that it couldn't read, and any `$ORIGIN` line or SOA record
 that it read as if a forgotten dot were there.
 
+`compare OLD NEW` shows what a change to a zone does. Name any other zones after those two, and they
+apply on both sides.
+
+    $ tmp/main compare old.zone new.zone
+    old.zone:7: error: mail.acme.com lost its address [lost-answer]
+      Before:  192.0.2.25
+      After:   mail.acme.com doesn't exist
+      Symptom: Visitors to mail.acme.com get "server not found".
+      To do:   Restore what it had, unless this was meant.
+    ...
+    Compared acme.com (8 records in old.zone, 6 in new.zone).
+    4 errors, 0 warnings, 0 unverified.
+
 Each file holds one zone, in the usual BIND format. The zone's name comes from its `$ORIGIN` line or
 SOA record. To name it yourself, pass `--origin example.com`, once for each file.
 
@@ -66,6 +79,29 @@ It has these limits:
   and spelled like such a type is only noticed if the rest of its line is a whole A, AAAA or CNAME
   record. ` cert IN A 192.0.2.2` is an error, but ` cert IN MX 10 mail` passes as a CERT record. And
   ` txt IN A 192.0.2.2` passes because it's a valid TXT record.
+
+## What `compare` finds
+
+It takes every name that exists in a supplied zone on either side, and looks it up on both as `trace`
+does, for address, MX, TXT, SRV, NS and PTR. An answer that's lost is an error, and one that's changed
+or gained is a warning. If a lookup leaves the supplied zones or depends on an unread line, a change
+is unverified, unless the name led outside before and has now stopped working.
+
+It also prints the errors and warnings of `check` that are new with NEW, and lists every file's
+unread lines on standard error. To see the problems that OLD had too, run `check`.
+
+These aren't compared:
+- Other types of record, such as SOA, CAA, HTTPS, TLSA, DS and the rest of DNSSEC.
+- Order, TTLs, copies, spelling, and the aliases or wildcards on the way to an answer. A text's
+  strings are joined, and its case counts except in a sender list.
+- Why there's no answer. A missing name, a missing record and endless aliases are all nothing.
+- The address and MX of reverse names, and of names with a part that begins with `_`.
+- The types other than an address that a name such as `www` only gets by being a CNAME of a supplied
+  zone's top.
+- Names that exist on neither side. A wildcard is compared under its own name, but a DNAME record
+  only through the names that exist below it or lead there.
+- What's outside the supplied zones, and two answers that both depend on unread lines.
+- Glue, and a parent's NS records for a zone that you supplied. Only `check`'s findings cover those.
 
 ## What's proved, and what's tested
 
@@ -110,7 +146,21 @@ into entries, reading names and values, and the wording and printing of findings
    lines. That a finding has a symptom is checked as it's made.
 6. **Unread lines.** Proved: each entry gives a record that was read in full, or is an `$ORIGIN`
    or `$TTL` line, or gets a finding on its line. One with an unbalanced quote or bracket always
-   gets a finding. That `check` and `trace` print these is only tested.
+   gets a finding. That the commands print these is only tested.
+7. **Comparing.** Proved:
+   - An answer has just the values of the records at its lookup's end, and is nothing just if `trace`
+     calls the lookup broken.
+   - For every name on either side, and each question that it's asked, an answer that's lost, gained
+     or changed is listed as that. If the answers differ in another way, the name is listed, unless
+     both depend on unread lines.
+   - Nothing is listed for answers that are the same. An answer is only called changed if one side has
+     a value that the other is known to lack, and only called lost if its lookup is now broken, so
+     never one that now leads outside the supplied zones. Finding the changes always ends.
+
+   Only tested: which questions a name is asked, that two spellings give one value, when two lookups
+   that leave the zones are the same, when such a name has stopped working, and which of `check`'s
+   findings are new. So are each change's line, wording and order. Rule 2 holds on each side, since
+   `compare` uses the same lookup.
 
 Two more things are proved of the check of one record's target. That these findings reach the report
 is only tested.
@@ -123,10 +173,12 @@ The claims cover calls that return, so they don't rule out a crash. They share a
 with the code, which are only tested: a name's ancestors and children, whether a name is delegated,
 which types answer a question, and how a sender list begins.
 
-Whether the other checks find what they should is only tested. Lookups, the errors about targets
-and the findings about sender lists are compared with a plain model, on generated zones with a
-child and a sibling zone, wildcards, DNAME, ALIAS and unread lines. The results haven't been
-compared with a real name server's.
+Whether the other checks find what they should is only tested. Lookups, the errors about targets,
+the findings about sender lists and the changes that `compare` lists are compared with a plain model,
+on generated zones with a child and a sibling zone, wildcards, DNAME, ALIAS and unread lines. The
+results haven't been compared with a real name server's.
 
 A zone of a million records takes about 4 seconds and 750 MB. Long names cost far more: an IPv6
-reverse zone of 50,000 scattered addresses takes about 20 seconds and 1.3 GB.
+reverse zone of 50,000 scattered addresses takes about 20 seconds and 1.3 GB. `compare` takes
+about six times as long as `check`, and two to three times the memory. It reads an answer again for
+each name that leads to it, so 10,000 aliases of a name with 10,000 addresses take about 10 seconds.
