@@ -2,11 +2,9 @@
 
 ## Open questions
 
-- Should `compare` leave out the hashed names of NSEC3 records? The ticket takes every name that
-  exists, so it doesn't. In a zone with a wildcard, each hashed name that's on one side only is
-  reported as losing or gaining the wildcard's answers, though nobody looks such a name up.
-- When a reverse name's alias to an outside zone is removed, should the finding be about PTR? By the
-  ticket's order the first question that differs is TXT, so it says "lost its TXT records".
+- Should `check --hide-unverified` say nothing of a line that it doesn't read, such as `$INCLUDE`?
+  That line's finding is unverified, so it's hidden and counted. But rule 6 says that such a line is
+  always reported, so it's listed on standard error, as `trace` and `compare` do.
 
 ## Rules that must always hold
 
@@ -20,6 +18,8 @@
 6. A line that the checker can't read is reported, and never passed over in silence.
 7. `compare` tells me of every compared name whose answers are known to differ, and never calls an
    answer changed when it's only written differently.
+8. Hiding unverified findings never hides an error or a warning, and never changes the totals or the
+   exit code.
 
 ## Other rules
 
@@ -85,8 +85,12 @@
 ## Other rules of `compare`
 
 - A wildcard is judged on each side by the names that exist on that side.
-- A name's own CNAME is its first, in the closest supplied zone. Reverse names and names with a part
-  that begins with `_` are asked for TXT, SRV, NS and PTR, wherever their CNAME points.
+- A name isn't compared if, on each side where it exists, it has an NSEC3 record and no other records
+  but RRSIG. Its records in every supplied zone count, and so does one of an unknown type. An alias
+  that leads to such a name is still compared.
+- A name's own CNAME is its first, in the closest supplied zone. A reverse name is asked for PTR, TXT,
+  SRV and NS, in that order. Any other name with a part that begins with `_` is asked for TXT, SRV, NS
+  and PTR. Both hold wherever the name's CNAME points.
 - Two lookups leave the supplied zones at the same name if their aliases end at it. Two names below
   one delegation aren't the same.
 - Two lookups that both depend on unread lines aren't compared.
@@ -105,4 +109,4 @@
   of the record on its line, or the name or zone that the finding is about. A line with no name, such
   as a bad directive, is left out if OLD has a finding in the same words.
 - OLD counts as the first file. On one line, the findings of `check` come first, and the rest go by
-  name as text, then by question.
+  name as text, then in the order that the name's questions are asked.
