@@ -51,7 +51,7 @@ spec fn is_fair(after: Zones, change: Change) -> Bool {
   if change.difference == :lost { end is not (:answered(_) | :unverified(_)) }
 }
 
-// The changes go by name as text, and then by question.
+// The changes go by name as text, and then in the order that the name's questions are asked.
 pub fn find(before: Zones, after: Zones) -> List<Change> {
   claim terminates
 
@@ -133,10 +133,8 @@ fn compare_name(before: Zones, after: Zones, name: Name) -> List<Change> {
 const all_questions: List<Question> = [:address, :mx, :txt, :srv, :ns, :ptr]
 
 fn questions_for(before: Zones, after: Zones, name: Name) -> List<Question> {
-  if name.is_reverse() or name.is_for_a_service() {
-    return all_questions.filter(question => question is not (:address | :mx))
-  }
-
+  if name.is_reverse() { return [:ptr, :txt, :srv, :ns] }
+  if name.is_for_a_service() { return [:txt, :srv, :ns, :ptr] }
   if not points_at_top(before, name) and not points_at_top(after, name) { return all_questions }
 
   // Such a name is there for the website, and only gets the top's other records by the way.

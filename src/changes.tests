@@ -20,8 +20,14 @@ test "a name is asked six questions, in order" {
     == ["address", "mx", "txt", "srv", "ns", "ptr"].map(question => "example.com {question} lost")
 }
 
-test "reverse names and names with a _ part aren't asked for an address or MX" {
-  apex = each("2.0.192.in-addr.arpa", "8.b.d.0.1.0.0.2.ip6.arpa", "_a.test", "a._b.test")
+test "a reverse name is asked for PTR first, and not for an address or MX" {
+  apex = each("2.0.192.in-addr.arpa", "8.b.d.0.1.0.0.2.ip6.arpa", "_a.2.0.192.in-addr.arpa")
+  expect changes_of("$ORIGIN {apex}.", "$ORIGIN {apex}.\n{every_type("@")}")
+    == ["ptr", "txt", "srv", "ns"].map(question => "{apex} {question} gained")
+}
+
+test "a name with a _ part isn't asked for an address or MX" {
+  apex = each("_a.test", "a._b.test")
   expect changes_of("$ORIGIN {apex}.", "$ORIGIN {apex}.\n{every_type("@")}")
     == ["txt", "srv", "ns", "ptr"].map(question => "{apex} {question} gained")
 }
@@ -73,6 +79,14 @@ test "a lookup that left the zones is lost only if the name has stopped working"
   expect changes_of("_x {leaves}", "_x A 192.0.2.1") == ["_x txt lost"]
   expect changes_of("_x {leaves}", "_x SRV 0 0 1 x") == ["_x txt unverified"]
   expect changes_of("www A 1", "www TXT x") == ["www address unverified", "www txt gained"]
+}
+
+test "the change to a reverse name whose lookup left the zones is about PTR" {
+  top = "$ORIGIN 2.0.192.in-addr.arpa.\n"
+  before = top + each("25 CNAME 25.rev.example.net.", "25 NS example.net.")
+  expect changes_of(before, top) == ["25.2.0.192.in-addr.arpa ptr lost"]
+  expect changes_of(before, top + each("25 PTR example.net.", "25 TXT x"))
+    == ["25.2.0.192.in-addr.arpa ptr unverified"]
 }
 
 test "the changes are those of the model" (seed: u64, edit_seed: u64) {

@@ -714,3 +714,45 @@ test "compare lists each file's unread lines once, even if they aren't new" with
     }
   })
 }
+
+// Compares two versions of a reverse zone, in which these lines count from 4.
+fn compare_reverse(before: Str, after: Str) -> CommandResult {
+  top = """
+    $ORIGIN 2.0.192.in-addr.arpa.
+    @ SOA ns1.acme.com. admin.acme.com. 1 2 3 4 5
+    @ NS ns1.acme.com.
+    """
+  write_file("old.zone", "{top}\n{before}\n")
+  write_file("new.zone", "{top}\n{after}\n")
+  run_command("compare old.zone new.zone")
+}
+
+test "a reverse name whose outside alias is removed has lost its PTR records" with scenarios {
+  with_tool(() => {
+    expect compare_reverse("25 CNAME 25.rev.isp.net.", "") == CommandResult {
+      exit_code: 1,
+      stdout: """
+        old.zone:4: error: 25.2.0.192.in-addr.arpa lost its PTR records [lost-answer]
+          Before:  25.rev.isp.net is outside the supplied zones
+          After:   25.2.0.192.in-addr.arpa doesn't exist
+          Symptom: The reverse lookup of 25.2.0.192.in-addr.arpa fails, so mail from that address may be refused as spam.
+          To do:   Restore what it had, unless this was meant.
+
+        Compared 2.0.192.in-addr.arpa (3 records in old.zone, 2 in new.zone).
+        1 error, 0 warnings, 0 unverified.
+
+        """,
+    }
+  })
+}
+
+test "a reverse name's findings on one line begin with PTR" with scenarios {
+  with_tool(() => {
+    kept = "26 TXT x\n26 PTR mail.acme.com."
+    printed = compare_reverse("25 CNAME 26\n{kept}", kept).stdout
+    expect printed.lines().filter(line => line.starts_with("old.zone")) == [
+      "old.zone:4: error: 25.2.0.192.in-addr.arpa lost its PTR records [lost-answer]",
+      "old.zone:4: error: 25.2.0.192.in-addr.arpa lost its TXT records [lost-answer]",
+    ]
+  })
+}
