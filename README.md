@@ -98,6 +98,8 @@ These aren't compared:
 - The address and MX of reverse names, and of names with a part that begins with `_`.
 - The types other than an address that a name such as `www` only gets by being a CNAME of a supplied
   zone's top.
+- The hashed names of NSEC3 records, which nobody looks up. A name is left out if, on each side where
+  it exists, it has an NSEC3 record and no other records but RRSIG.
 - Names that exist on neither side. A wildcard is compared under its own name, but a DNAME record
   only through the names that exist below it or lead there.
 - What's outside the supplied zones, and two answers that both depend on unread lines.
@@ -150,9 +152,9 @@ into entries, reading names and values, and the wording and printing of findings
 7. **Comparing.** Proved:
    - An answer has just the values of the records at its lookup's end, and is nothing just if `trace`
      calls the lookup broken.
-   - For every name on either side, and each question that it's asked, an answer that's lost, gained
-     or changed is listed as that. If the answers differ in another way, the name is listed, unless
-     both depend on unread lines.
+   - For every name on either side but the hashed ones, and each question that it's asked, an answer
+     that's lost, gained or changed is listed as that. If the answers differ in another way, the name
+     is listed, unless both depend on unread lines. No change is listed for a hashed name.
    - Nothing is listed for answers that are the same. An answer is only called changed if one side has
      a value that the other is known to lack, and only called lost if its lookup is now broken, so
      never one that now leads outside the supplied zones. Finding the changes always ends.
@@ -175,8 +177,8 @@ which types answer a question, and how a sender list begins.
 
 Whether the other checks find what they should is only tested. Lookups, the errors about targets,
 the findings about sender lists and the changes that `compare` lists are compared with a plain model,
-on generated zones with a child and a sibling zone, wildcards, DNAME, ALIAS and unread lines. The
-results haven't been compared with a real name server's.
+on generated zones with a child and a sibling zone, wildcards, DNAME, ALIAS, NSEC3 and unread lines.
+The results haven't been compared with a real name server's.
 
 A zone of a million records takes about 4 seconds and 750 MB. Long names cost far more: an IPv6
 reverse zone of 50,000 scattered addresses takes about 20 seconds and 1.3 GB. `compare` takes

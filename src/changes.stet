@@ -6,6 +6,19 @@ import ./zones { Node, Zones }
 
 pub data Change { name: Name, question: Question, difference: Difference }
 
+// Whether the name exists on this side, and isn't just the hashed name of an NSEC3 record there.
+spec fn is_compared(supplied: Zones, name: Name) -> Bool {
+  any _, zone in supplied.by_apex {
+    zone.nodes.get(name) is some(node)
+      and (not has_nsec3(supplied, name)
+        or any kind, _ in node.sets { kind is not (:nsec3 | :rrsig) })
+  }
+}
+
+spec fn has_nsec3(supplied: Zones, name: Name) -> Bool {
+  any _, zone in supplied.by_apex { zone.nodes.get(name) is some(node) and node.sets.has(:nsec3) }
+}
+
 // Whether the list tells of each difference for this name. Unverified ones may share a change.
 spec fn covers(before: Zones, after: Zones, name: Name, found: [Change]) -> Bool {
   opaque
@@ -55,30 +68,27 @@ spec fn is_fair(after: Zones, change: Change) -> Bool {
 pub fn find(before: Zones, after: Zones) -> List<Change> {
   claim terminates
 
-  // No name of either side is passed over, and nothing is made up.
-  claim every _, zone in before.by_apex {
-    every name, _ in zone.nodes { covers(before, after, name, result) }
+  // No name of either side is passed over but the hashed ones, and nothing is made up.
+  claim every name: Name {
+    if is_compared(before, name) or is_compared(after, name) { covers(before, after, name, result) }
   }
 
-  claim every _, zone in after.by_apex {
-    every name, _ in zone.nodes { covers(before, after, name, result) }
+  claim every change in result {
+    is_compared(before, change.name) or is_compared(after, change.name)
   }
 
   claim every change in result { is_real(before, after, change) }
 
   claim every change in result { is_fair(after, change) }
 
-  var existing = Set<Name>(), found = List<Change>()
-  add_names(before, edit existing)
-  add_names(after, edit existing)
-  prove every _, zone in before.by_apex {
-    every name, _ in zone.nodes { existing.has(name) }
-  }
-
-  for name in existing {
+  var compared = Set<Name>(), found = List<Change>()
+  add_names(before, edit compared)
+  add_names(after, edit compared)
+  for name in compared {
     invariant every change in found { is_real(before, after, change) }
     invariant every change in found { is_fair(after, change) }
-    invariant every done in existing { _rest.has(done) or covers(before, after, done, found) }
+    invariant every change in found { compared.has(change.name) }
+    invariant every done in compared { _rest.has(done) or covers(before, after, done, found) }
 
     found.append(compare_name(before, after, name))
   }
@@ -86,26 +96,48 @@ pub fn find(before: Zones, after: Zones) -> List<Change> {
   spec unsorted = found
   sorted = found.sorted_by(change => "{change.name}")
   prove every change in unsorted { sorted.has(change) }
-  prove every name in existing { covers(before, after, name, sorted) } by {
+  prove every name in compared { covers(before, after, name, sorted) } by {
     still_covers(before, after, name, unsorted, sorted)
   }
 
   sorted
 }
 
-fn add_names(supplied: Zones, edit existing: Set<Name>) {
-  claim every name in old existing { existing.has(name) }
-  claim every _, zone in supplied.by_apex {
-    every name, _ in zone.nodes { existing.has(name) }
+// Leaves out the hashed names of NSEC3 records, since nobody looks them up.
+fn add_names(supplied: Zones, edit compared: Set<Name>) {
+  claim every name in old compared { compared.has(name) }
+  claim every name: Name {
+    if is_compared(supplied, name) { compared.has(name) }
   }
 
+  claim every name in compared { (old compared).has(name) or is_compared(supplied, name) }
+
+  owners = nsec3_owners(supplied)
   for _, zone in supplied.by_apex {
-    for name, _ in zone.nodes { _ = existing.add(name) }
+    for name, node in zone.nodes {
+      if not owners.has(name) or node.sets.any((kind, _) => kind is not (:nsec3 | :rrsig)) {
+        _ = compared.add(name)
+      }
+    }
   }
+}
+
+fn nsec3_owners(supplied: Zones) -> Set<Name> {
+  claim every name: Name { result.has(name) == has_nsec3(supplied, name) }
+
+  var owners = Set<Name>()
+  for _, zone in supplied.by_apex {
+    for name, node in zone.nodes {
+      if node.has(:nsec3) { _ = owners.add(name) }
+    }
+  }
+
+  owners
 }
 
 fn compare_name(before: Zones, after: Zones, name: Name) -> List<Change> {
   claim covers(before, after, name, result)
+  claim every change in result { change.name == name }
   claim every change in result { is_real(before, after, change) and is_fair(after, change) }
 
   var found = List<Change>(), has_unverified = false

@@ -1,4 +1,4 @@
-import ./model
+import ./model { World }
 import ./samples { zones_of }
 
 // Lists the changes between two versions of example.com's zone, perhaps with another `beside` it.
@@ -42,6 +42,36 @@ test "the names of the other zones are asked too" {
   beside = "$ORIGIN example.net.\nwww CNAME web.example.com."
   expect changes_of("web A 192.0.2.1", "x CAA 0 issue x", beside)
     == ["web address lost", "www.example.net address lost"]
+}
+
+const nsec3 = "NSEC3 1 0 0 - 2t7b4g4vsa5smi47k61mv5bv1a22bojr A"
+const star = "* A 192.0.2.1\n"
+
+test "a hashed name isn't compared, whichever side it's on" {
+  signed = star + each("h {nsec3}", "h {nsec3}\n RRSIG NSEC3 13", "h RRSIG NSEC3 13\nH {nsec3}")
+  expect changes_of(star, signed) == []
+  expect changes_of(signed, star) == []
+  expect changes_of(signed + "\n$INCLUDE more", signed)
+    == ["* mx unverified", "example.com address unverified"]
+}
+
+test "a name is compared if it's more than a hashed name on either side" {
+  hashed = "{star}h {nsec3}"
+  expect changes_of(hashed, star + "h A 192.0.2.2") == ["h address gained"]
+  expect changes_of(star + "h A 192.0.2.2", hashed) == ["h address lost"]
+  expect changes_of(star, hashed + "\n CAA x") == ["h address lost"]
+  expect changes_of(star, hashed + "\nh ? ?") == ["h address unverified"]
+  expect changes_of(star, star + "h RRSIG NSEC3 13") == ["h address lost"]
+  expect changes_of(star, hashed + "\na.h CAA x") == ["a.h address lost"]
+  expect changes_of(star + "www CNAME h", hashed + "\nwww CNAME h") == ["www address lost"]
+}
+
+test "a hashed name's records in every supplied zone count" {
+  parent = "$ORIGIN com.\n"
+  hashed = "{star}h {nsec3}"
+  expect changes_of(star, hashed, parent + "h.example A 192.0.2.2") == ["h address lost"]
+  expect changes_of(star + "h CAA x", star, parent + "h.example {nsec3}") == ["h address gained"]
+  expect changes_of(star, star + "a.h CAA x", parent + "h.example {nsec3}") == ["a.h address lost"]
 }
 
 test "an alias of a zone's top is asked for an address, and for its own types" {
@@ -90,8 +120,16 @@ test "the change to a reverse name whose lookup left the zones is about PTR" {
 }
 
 test "the changes are those of the model" (seed: u64, edit_seed: u64) {
-  before = model.crowded_world(seed)
-  after = before.edited(edit_seed)
+  drawn = model.crowded_world(seed)
+  expect_model(drawn, drawn.edited(edit_seed))
+}
+
+test "the changes to a signed zone are those of the model" (seed: u64, edit_seed: u64) {
+  drawn = model.crowded_world(seed)
+  expect_model(drawn.signed(~seed), drawn.edited(edit_seed).signed(~edit_seed))
+}
+
+fn expect_model(before: World, after: World) {
   had = zones_of(before.texts().map(text => text[..]))
   has = zones_of(after.texts().map(text => text[..]))
   expect find(had, has).map(each => "{each.name}. {each.question.name} {each.difference.name}")

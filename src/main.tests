@@ -756,3 +756,33 @@ test "a reverse name's findings on one line begin with PTR" with scenarios {
     ]
   })
 }
+
+test "compare leaves out the hashed names of NSEC3 records" with scenarios {
+  with_tool(() => {
+    before = """
+      * A 192.0.2.80
+      shop A 192.0.2.30
+      2t7b4g4vsa5smi47k61mv5bv1a22bojr NSEC3 1 0 0 - 2t7b4g4vsa5smi47k61mv5bv1a22bojr A RRSIG
+      2t7b4g4vsa5smi47k61mv5bv1a22bojr RRSIG NSEC3 13 3 3600 20270201000000 20270101000000 12345 acme.com. AAAA
+      """
+    after = """
+      * A 192.0.2.80
+      shop A 192.0.2.31
+      35mthgpgcu1qg68fab165klnsnk3dpvl NSEC3 1 0 0 - 35mthgpgcu1qg68fab165klnsnk3dpvl A RRSIG
+      35mthgpgcu1qg68fab165klnsnk3dpvl RRSIG NSEC3 13 3 3600 20270201000000 20270101000000 12345 acme.com. AAAA
+      """
+    expect compare_acme(before, after) == CommandResult {
+      stdout: """
+        new.zone:7: warning: the address of shop.acme.com changed [changed-answer]
+          Before:  192.0.2.30
+          After:   192.0.2.31
+          Symptom: Visitors to shop.acme.com may reach a different server.
+          To do:   Make sure that this was meant.
+
+        Compared acme.com (8 records in old.zone, 8 in new.zone).
+        0 errors, 1 warning, 0 unverified.
+
+        """,
+    }
+  })
+}

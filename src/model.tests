@@ -28,6 +28,8 @@ pub type Data =
   | mail(Host)
   | senders(Terms)
   | garbled
+  | nsec3
+  | rrsig
 
 pub type Term = include(Host) | a(Host) | mx(Host)
 pub type Terms = List<Term> where it.size <= 4
@@ -110,6 +112,8 @@ fn Row.line(self) -> Text {
     :mail(target) => "MX 10 {target.text}"
     :senders(terms) => "TXT \"v=spf1 {terms.map(term => term.written()).join(" ")}\""
     :garbled => "? ?"
+    :nsec3 => "NSEC3 1 0 0 - 2t7b4g4vsa5smi47k61mv5bv1a22bojr A"
+    :rrsig => "RRSIG NSEC3 13"
   }
 
   "{@owner.text} {value}"
@@ -439,6 +443,20 @@ pub fn World.edited(self, seed: u64) -> World {
   World { ..self, rows, is_parent_partial: rng.chance(0.1) }
 }
 
+// The same zones, with NSEC3 and RRSIG records at some names.
+pub fn World.signed(self, seed: u64) -> World {
+  var rng = random.new(seed), rows = @rows
+  for owner in Host.all {
+    for data in [Data.nsec3, :rrsig] {
+      if rng.chance(0.25) {
+        rows.push(Row { owner, data, is_left_in_parent: rng.chance(0.15) })
+      }
+    }
+  }
+
+  World { ..self, rows }
+}
+
 // Every delegation has the same server, so a lookup that leaves is known by its last name.
 type Answer = values(Set<Data>) | nothing | leaves(Text) | unread
 
@@ -466,6 +484,11 @@ fn World.has_name(self, name: Str) -> Bool {
   })
 }
 
+fn World.is_hashed(self, name: Str) -> Bool {
+  own = @rows.filter(row => row.owner.text == name and is_at_or_below(name, @zone_of(row)))
+  own.any(row => row.data == :nsec3) and own.all(row => row.data is :nsec3 | :rrsig)
+}
+
 fn World.own_data(self, name: Str) -> List<Data> {
   zone = @zone_for(name) else return []
   zone.data_at(name)
@@ -480,7 +503,8 @@ fn World.points_at_top(self, name: Str) -> Bool {
 pub fn changes_between(before: World, after: World) -> List<Text> {
   var found = List<Text>()
   for name in Host.all.map(host => host.text).sorted() {
-    if not before.has_name(name) and not after.has_name(name) { continue }
+    sides = [before, after].filter(side => side.has_name(name))
+    if sides.all(side => side.is_hashed(name)) { continue }
 
     is_alias_of_top = before.points_at_top(name) or after.points_at_top(name)
     own = before.own_data(name) + after.own_data(name)
