@@ -16,6 +16,18 @@ a target outside them can only be reported as unverified.
     ...
     6 errors, 1 warning, 1 unverified.
 
+`check --hide-unverified` leaves the unverified findings out of the report. The option may also follow
+the files. The totals still count those findings, the exit code is the same, and a line before the
+totals says how many were hidden, if any were.
+
+    $ tmp/main check --hide-unverified examples/*.zone
+    ...
+    1 unverified finding not shown.
+    6 errors, 1 warning, 1 unverified.
+
+If a hidden finding is about a line that wasn't read, such as `$INCLUDE`, that line is listed on
+standard error. `trace` and `compare` refuse the option.
+
 `trace` shows how one name resolves. It looks for an address, unless you add `--type MX` or another.
 
     $ tmp/main trace order.bakery.example examples/*.zone

@@ -21,10 +21,14 @@ data Options {
 }
 
 type Command =
-  | check(files: Files)                            // report every problem in the zones
+  | check(files: Files, CheckOptions)              // report every problem in the zones
   | trace(name: Text, files: Files, TraceOptions)  // show how one name resolves
   // show what a change to a zone does
   | compare(old: cli.File, new: cli.File, files: List<cli.File>)
+
+data CheckOptions {
+  hides_unverified: Bool,  // leave the unverified findings out of the report, but still count them
+}
 
 data TraceOptions {
   question: Text = "address",  // address, A, AAAA, MX, TXT, NS, SRV, PTR or CAA
@@ -33,6 +37,7 @@ data TraceOptions {
 type Files = List<cli.File> where it.size > 0
 
 Options is cli.Cli { origins as "--origin ZONE", command as "COMMAND" }
+CheckOptions is cli.Cli { hides_unverified as "--hide-unverified" }
 TraceOptions is cli.Cli { question as "--type TYPE" }
 
 // A reason why nothing could be checked.
@@ -90,9 +95,16 @@ fn read_zone_files(files: [cli.File], origins: [Text]) -> Input {
 
 fn has_error(found: [Finding]) -> Bool { found.any(finding => finding.problem.severity == :error) }
 
-fn check(input: Input) -> Answer {
+fn check(input: Input, hides_unverified: Bool) -> Answer {
   found = input.found + checks.run_all(input.supplied)
-  Answer { text: report.of_findings(found, input.sources), is_broken: has_error(found) }
+  Answer {
+    text: report.of_findings(found, input.sources, hides_unverified),
+    is_broken: has_error(found),
+    // A line that wasn't read is never passed over in silence, even if its finding is hidden.
+    notices: input.found
+      .filter(finding => report.is_hidden(finding, hides_unverified))
+      .map(finding => notice_of(finding, input.sources)),
+  }
 }
 
 fn trace_name(input: Input, name: Name, question: Question) -> Answer {
@@ -150,7 +162,7 @@ fn notice_of(finding: Finding, sources: [Source]) -> Text {
 
 fn run(options: Options) -> Answer {
   match options.command {
-    :check(files) => check(read_zone_files(files, options.origins))
+    :check(files, asked) => check(read_zone_files(files, options.origins), asked.hides_unverified)
     :trace(name, files, asked) => {
       question = Question.from_name(asked.question.lower_ascii())
         else fail Refusal { message: "--type can't be \"{asked.question}\" (see trace --help)" }

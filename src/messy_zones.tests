@@ -195,6 +195,25 @@ test "each finding is printed once, with its file, its line and its symptom" (se
     == found.map(each => "f{each.place.file}:{each.place.line}:  Symptom: {each.symptom}").sorted()
 }
 
+test "hiding takes out the unverified paragraphs, counts them, and changes nothing else" (
+  seed: u64,
+) {
+  var rng = random.new(seed)
+  found = every_finding(draw_files(edit rng).map(lines => lines.join("\n")))
+  sources =
+    List.filled_by(3, at => Source { file_name: "f{at}", apex: name_of("@"), record_count: 0 })
+  full = report.of_findings(found, sources).split_text("\n\n").map(text => "{text}")
+  kept = full.filter(text => text.words().get(1) != "unverified:")
+  var expected = kept.join("\n\n").lines().map(line => "{line}\n")
+  match full.size - kept.size {
+    0 => {}
+    1 => expected.insert(expected.size - 1, "1 unverified finding not shown.\n")
+    count => expected.insert(expected.size - 1, "{count} unverified findings not shown.\n")
+  }
+
+  expect report.of_findings(found, sources, hides_unverified: true) == expected.join("")
+}
+
 // What `compare` reports. The first two files are the versions of one zone.
 fn compared(files: [List<Text>]) -> List<Finding> {
   versions = versions_of(files.map(lines => lines.join("\n")))

@@ -6,8 +6,8 @@ import ./records { Place }
 // One of the supplied files.
 pub data Source { file_name: Text, apex: Name, record_count: Size }
 
-pub fn of_findings(all: [Finding], sources: [Source]) -> Text {
-  lay_out(all, sources, sources.map(checked))
+pub fn of_findings(all: [Finding], sources: [Source], hides_unverified: Bool = false) -> Text {
+  lay_out(all, sources, sources.map(checked), hides_unverified)
 }
 
 // The first two sources are the versions of one zone.
@@ -23,20 +23,40 @@ fn records_in(source: Source) -> Text {
   "{source.record_count.with_noun("record", "records")} in {source.file_name}"
 }
 
-// The worst findings come first, and those of one severity are in the order of their lines.
-fn lay_out(all: [Finding], sources: [Source], summary: [Text]) -> Text {
-  var text = ""
-  for finding in all.sorted_by(
-    each => (Int(each.problem.severity), each.place.file, each.place.line)
-  ) {
-    text.add(paragraph(finding, sources))
-  }
+pub fn is_hidden(finding: Finding, hides_unverified: Bool) -> Bool {
+  hides_unverified and finding.problem.severity == :unverified
+}
 
+fn lay_out(
+  all: [Finding],
+  sources: [Source],
+  summary: [Text],
+  hides_unverified: Bool = false,
+) -> Text {
+  var text = ""
+  shown = shown_findings(all, hides_unverified)
+  for finding in shown { text.add(paragraph(finding, sources)) }
   for line in summary { text.add("{line}\n") }
 
+  hidden = all.size - shown.size
+  if hidden > 0 {
+    text.add("{hidden.with_noun("unverified finding", "unverified findings")} not shown.\n")
+  }
+
+  text + totals(all)
+}
+
+// The worst findings come first, and those of one severity are in the order of their lines.
+fn shown_findings(all: [Finding], hides_unverified: Bool) -> List<Finding> {
+  var shown = all.sorted_by(each => (Int(each.problem.severity), each.place.file, each.place.line))
+  shown.retain(finding => not is_hidden(finding, hides_unverified))
+  shown
+}
+
+fn totals(all: [Finding]) -> Text {
   errors = count_of(all, :error).with_noun("error", "errors")
   warnings = count_of(all, :warning).with_noun("warning", "warnings")
-  text + "{errors}, {warnings}, {count_of(all, :unverified).with_commas()} unverified.\n"
+  "{errors}, {warnings}, {count_of(all, :unverified).with_commas()} unverified.\n"
 }
 
 fn paragraph(finding: Finding, sources: [Source]) -> Text {

@@ -30,6 +30,13 @@ expect_last_line 0 '0 errors, 0 warnings, 0 unverified.' check big.example.zone
 expect_last_line 0 'Found: h99999.big.example has its own address.' \
   trace www.h99999.big.example big.example.zone
 
+# 100,000 outside targets are hidden, and the one error isn't.
+make_zone 100001 'printf "h%d CNAME %s\n", i, i == n - 1 ? "gone" : "example.net."'
+expect_last_line 1 '1 error, 0 warnings, 100,000 unverified.' \
+  check --hide-unverified big.example.zone
+grep -q '^100,000 unverified findings not shown\.$' out
+[ "$(grep '^big.example.zone:' out | cut -d ' ' -f 2)" = 'error:' ]
+
 # One ring of aliases, and one of sender lists.
 make_zone 20000 'printf "h%d CNAME h%d\n", i, (i + 1) % n'
 expect_last_line 1 '20,000 errors, 0 warnings, 0 unverified.' check big.example.zone
