@@ -175,6 +175,11 @@ into entries, reading names and values, and the wording and printing of findings
    that leave the zones are the same, when such a name has stopped working, and which of `check`'s
    findings are new. So are each change's line, wording and order. Rule 2 holds on each side, since
    `compare` uses the same lookup.
+8. **Hiding.** Proved: `--hide-unverified` takes out just the unverified findings, and the report
+   begins with the rest, in the same order. It ends with the totals of all the findings, and `check`
+   counts as failed just if one of those is an error. Only tested: passing the option on to the report,
+   turning that failure into the exit code, the `Checked` and `not shown` lines, and the list of unread
+   lines on standard error.
 
 Two more things are proved of the check of one record's target. That these findings reach the report
 is only tested.

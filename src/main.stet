@@ -96,6 +96,11 @@ fn read_zone_files(files: [cli.File], origins: [Text]) -> Input {
 fn has_error(found: [Finding]) -> Bool { found.any(finding => finding.problem.severity == :error) }
 
 fn check(input: Input, hides_unverified: Bool) -> Answer {
+  // The exit code goes by all the findings, whether or not some are hidden.
+  claim result.is_broken == any finding in input.found + checks.run_all(input.supplied) {
+    finding.problem.severity == :error
+  }
+
   found = input.found + checks.run_all(input.supplied)
   Answer {
     text: report.of_findings(found, input.sources, hides_unverified),

@@ -33,10 +33,23 @@ fn lay_out(
   summary: [Text],
   hides_unverified: Bool = false,
 ) -> Text {
+  // Each finding that's shown is printed, and the totals count them all.
+  claim result.bytes.starts_with(paragraphs(shown_findings(all, hides_unverified), sources))
+  claim result.ends_with(totals(all))
+
   var text = ""
   shown = shown_findings(all, hides_unverified)
-  for finding in shown { text.add(paragraph(finding, sources)) }
-  for line in summary { text.add("{line}\n") }
+  for at, finding in shown {
+    invariant text.bytes == paragraphs(shown[..at], sources)
+
+    text.add(paragraph(finding, sources))
+  }
+
+  for line in summary {
+    invariant text.bytes.starts_with(paragraphs(shown, sources))
+
+    text.add("{line}\n")
+  }
 
   hidden = all.size - shown.size
   if hidden > 0 {
@@ -46,11 +59,26 @@ fn lay_out(
   text + totals(all)
 }
 
+spec fn paragraphs(shown: [Finding], sources: [Source]) -> [u8] {
+  shown.flat_map(finding => paragraph(finding, sources).bytes)
+}
+
 // The worst findings come first, and those of one severity are in the order of their lines.
 fn shown_findings(all: [Finding], hides_unverified: Bool) -> List<Finding> {
+  // Hiding takes out the unverified findings, and never an error or a warning.
+  claim every finding: Finding {
+    result.has(finding)
+      == (all.has(finding) and not (hides_unverified and finding.problem.severity == :unverified))
+  }
+
   var shown = all.sorted_by(each => (Int(each.problem.severity), each.place.file, each.place.line))
   shown.retain(finding => not is_hidden(finding, hides_unverified))
   shown
+}
+
+pub proof fn hiding_keeps_the_order(all: [Finding]) {
+  claim shown_findings(all, true)
+    == shown_findings(all, false).filter(finding => finding.problem.severity != :unverified)
 }
 
 fn totals(all: [Finding]) -> Text {
