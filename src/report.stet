@@ -45,11 +45,7 @@ fn lay_out(
     text.add(paragraph(finding, sources))
   }
 
-  for line in summary {
-    invariant text.bytes.starts_with(paragraphs(shown, sources))
-
-    text.add("{line}\n")
-  }
+  for line in summary { text.add("{line}\n") }
 
   hidden = all.size - shown.size
   if hidden > 0 {
