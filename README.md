@@ -119,78 +119,95 @@ These aren't compared:
 
 ## What's proved, and what's tested
 
-These follow the rules in NOTES.md. The proofs stop short of the text at both ends: splitting a file
-into entries, reading names and values, and the wording and printing of findings are only tested.
+The numbers follow the rules in NOTES.md. These gaps apply to all of them:
+- The text at both ends is only tested. That's splitting a file into entries, reading names, values
+  and a sender list's terms, and wording the findings. So is printing them, apart from rule 8.
+- Deciding that a zone has lines that could define any name, such as `$INCLUDE`, is only tested. In
+  such a zone, a missing name is unverified and not an error.
+- A record's target is the name in a CNAME, DNAME, ALIAS, ANAME, NS, MX, SRV or PTR record, other
+  than the `.` that means "no service". `check` looks up its address, so the proofs don't say whether
+  an alias leads to the PTR or TXT record that it's there for.
+- The proofs don't rule out a crash. They also share a few small helpers with the code, which are
+  only tested: a name's ancestors and children, whether a name is delegated, which types answer a
+  question, how a sender list begins, and each kind of finding's severity.
 
 1. **Letter case.** Proved: no name is held with a capital letter A to Z in it. That case changes no
-   finding is tested, on drawn files with every kind of line. Two sender lists or DMARC policies at
-   one name are still two if they differ only in case (see NOTES.md).
+   finding is only tested, on drawn files with every kind of line. Two sender lists or DMARC policies
+   at one name are still two if they differ only in case (see NOTES.md).
 2. **Wildcards.** Proved: a zone loses no record that was read, and makes none up. A wildcard never
    answers for a name that has a record in that zone, or has one below it. A name is only called
    missing if the wildcard at its closest existing ancestor doesn't exist either.
 3. **Outside targets.** Proved:
    - A lookup ends as unverified if, within 32 aliases, it leaves the supplied zones or enters a
-     delegated zone that wasn't supplied. The only other cause is a line that wasn't read, or a
-     wildcard that's delegated.
-   - A record that's served and has such a target gets an unverified finding on its line, and no
-     error from the checks of that target. That leaves out the `.` that means "no service". Where
-     the target itself is in a supplied zone, it also leaves out a name that has no final dot and no
-     records, and a DNAME record below whose target the aliases never end. Missing glue is a
-     separate check (see NOTES.md).
-   - Such a term in a sender list, or one with a macro, is judged unverified, unless it's `ptr`. It
-     gives no error, and doesn't lead to another list. That every served list is judged and its
-     findings kept, and which lists a broken one breaks in turn, are only tested.
+     delegated zone that wasn't supplied. The only other causes are unread lines in the zone where it
+     ends, and a wildcard that's delegated.
+   - A served record whose target's lookup ends so gets an unverified finding on its line, and no
+     error about that target. That leaves out two cases that may be faults of the supplied files: a
+     target in a supplied zone that has no final dot and no records, and DNAME records that never end.
+     Missing glue is a separate check (see NOTES.md).
+   - When a sender list's term is followed and its lookup ends so, or it has a macro, it's
+     unverified. It gives no error, and doesn't lead to another list. `ptr` isn't followed.
    - A list's own count of empty lookups is that of its `a`, `mx` and `exists` terms that end at a
-     missing name or record, so an unverified term adds nothing. Adding up those counts through
-     includes, and comparing the sum with the limit, are only tested.
+     missing name or record, so an unverified term adds nothing.
    - A file is only taken for the root zone, which nothing is outside, if `--origin` or an SOA
-     record says so. Finding any other zone's name is only tested.
-4. **Loops.** Proved: reading a file, a lookup and the checks always end. Each step of a lookup
-   uses the name's own alias record, or that of its wildcard or the DNAME above it, and goes where
-   that record says. Aliases that come back to a name within 32 steps are called a loop, longer
-   rings are called endless, and no other aliases are called a loop. Each served record whose
-   target leads into one is reported. A DNAME record is tried with one name below its target, and
-   with the target itself unless that has an alias of its own. Finding loops among sender lists is
-   only tested.
-5. **Lines.** Proved: each record is given a line where an entry begins. A check's finding about a
-   record is on the line of one whose type can have that problem, as src/blame.stet lists. If it
-   says how a target's lookup ends, that record is served and its target's lookup does end so. One
-   about a sender list is on a list that's served. Beyond that, which of several such records is
-   blamed is only tested. So are the line for a wildcard's gap or a bare name, and the counting of
-   lines. That a finding has a symptom is checked as it's made.
-6. **Unread lines.** Proved: each entry gives a record that was read in full, or is an `$ORIGIN`
-   or `$TTL` line, or gets a finding on its line. One with an unbalanced quote or bracket always
-   gets a finding. That the commands print these is only tested.
-7. **Comparing.** Proved:
-   - An answer has just the values of the records at its lookup's end, and is nothing just if `trace`
-     calls the lookup broken.
-   - For every name on either side but the hashed ones, and each question that it's asked, an answer
-     that's lost, gained or changed is listed as that. If the answers differ in another way, the name
-     is listed, unless both depend on unread lines. No change is listed for a hashed name.
-   - Nothing is listed for answers that are the same. An answer is only called changed if one side has
-     a value that the other is known to lack, and only called lost if its lookup is now broken, so
-     never one that now leads outside the supplied zones. Finding the changes always ends.
+     record says so.
 
-   Only tested: which questions a name is asked, that two spellings give one value, when two lookups
-   that leave the zones are the same, when such a name has stopped working, and which of `check`'s
-   findings are new. So are each change's line, wording and order. Rule 2 holds on each side, since
-   `compare` uses the same lookup.
+   Only tested: that every served list is judged and its findings kept, which lists a broken one
+   breaks in turn, the limits on lookups through includes, and finding any other zone's name.
+4. **Loops.** Proved:
+   - Reading a file, a lookup and the checks always end.
+   - Each step of a lookup uses the name's own alias record, or that of its wildcard or the DNAME
+     above it, and goes where that record says.
+   - Aliases that come back to a name within 32 steps are called a loop, and longer rings are called
+     endless. No other aliases are called a loop.
+   - Each served record whose target leads into a loop is reported. A DNAME record is tried with one
+     name below its target, and with the target itself unless that has an alias of its own.
+
+   Only tested: finding loops among sender lists.
+5. **Lines.** Proved:
+   - Each record is given a line where an entry begins.
+   - A check's finding about a record is on the line of a record whose type can have that problem, as
+     src/blame.stet lists.
+   - If the finding says how a target's lookup ends, that record is served and its target's lookup
+     does end so. If it's about a sender list, that list is served.
+
+   Only tested: which of several such records is blamed, the line for a wildcard's gap or a bare
+   name, and the counting of lines. That a finding has a symptom is checked as it's made.
+6. **Unread lines.** Proved: each entry is taken as a record, or is an `$ORIGIN` or `$TTL` line, or
+   gets a finding on its line. One with an unbalanced quote or bracket always gets a finding. That
+   doesn't mean that a record with no finding is valid: most types' values aren't read, so
+   `@ CAA nonsense` passes.
+7. **Comparing.** Proved of the list of changes that `compare` works out:
+   - An answer has just the values of the records at its lookup's end. It's nothing just if `trace`
+     calls the lookup broken.
+   - Every name on either side is covered, but for the hashed ones, which are never listed. For each
+     question that a name is asked, an answer that's lost, gained or changed is listed as that. If
+     the answers differ in another way, the name is listed, unless both depend on unread lines.
+   - Nothing is listed for answers that are the same. An answer is only called changed if one side has
+     a value that the other is known to lack. It's only called lost if its lookup is now broken, so
+     never if it now leads outside the supplied zones.
+   - Finding the changes always ends. Rule 2 holds on each side.
+
+   Only tested:
+   - Which questions a name is asked, and which of `check`'s findings are new.
+   - What counts as the same value: that two spellings do, and that another priority or port doesn't.
+   - When two lookups that leave the zones are the same, and when such a name has stopped working.
+   - That each change reaches the report, with the right severity, line and order, and the exit code.
 8. **Hiding.** Proved: `--hide-unverified` takes out just the unverified findings, and the report
-   begins with the rest, in the same order. It ends with the totals of all the findings, and `check`
-   counts as failed just if one of those is an error. Only tested: passing the option on to the report,
-   turning that failure into the exit code, the `Checked` and `not shown` lines, and the list of unread
-   lines on standard error.
+   begins with the rest, in the same order. It ends with the same totals either way. `check` counts
+   as failed just if it found an error.
+
+   Only tested: handing the findings and the option to the report, the counting behind the totals,
+   turning that failure into the exit code, the `Checked` and `not shown` lines, and the list of
+   unread lines on standard error.
 
 Two more things are proved of the check of one record's target. That these findings reach the report
 is only tested.
 - A target whose lookup finds no such name, or never ends, gets an error, even if its dot was
   forgotten. A DNAME record is tried as in rule 4. A target with no address gets an error too,
   except from a CNAME, DNAME or PTR record.
-- A target that falls to a wildcard always gets some finding.
-
-The claims cover calls that return, so they don't rule out a crash. They share a few small helpers
-with the code, which are only tested: a name's ancestors and children, whether a name is delegated,
-which types answer a question, and how a sender list begins.
+- A target that a wildcard answers for directly always gets some finding, which may be just an
+  unverified one. One that a DNAME record first renames may get none.
 
 Whether the other checks find what they should is only tested. Lookups, the errors about targets,
 the findings about sender lists and the changes that `compare` lists are compared with a plain model,
