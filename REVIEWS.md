@@ -102,3 +102,110 @@ the last two end in exit code 0.
   zone, whose target is taken for an address.
 - **IPv6 reverse zones are slow.** On 50,000 scattered addresses (3.4 MB), `check` took 16 seconds and
   1 GB. `compare`, with one record removed, took 92 seconds and 2.8 GB.
+
+## 2027-01-09, second review, at 0b87ccb
+
+The code is as it was for the review above, so its ten bugs still stand. I looked where it didn't:
+the text of DMARC, DKIM and sender records, ALIAS beside an address, a forgotten dot that meets
+another rule, pasted text, a zone inside another, and `--origin`. There was no name server to compare
+with, and I cite the RFCs from memory.
+
+Two things turned up no bug:
+- On about 18,000 random sets of zones, `check` gave the same findings when the records and files were
+  reordered and respelled. `compare` saw no change between the spellings, and after a real change it
+  listed the same names in both directions.
+- Large inputs took about 5 seconds at most. They included 100,000 sender lists in a chain or a ring,
+  100,000 changed names, delegations or bad lines, and 10,000 files.
+
+The zones begin as above, "nothing" means the same, and the numbers go on from there.
+
+### Bugs, worst first
+
+11. **An ALIAS record is ignored beside an AAAA record, though `trace --type A` follows it.**
+    - Input: `compare`, where OLD has `@ AAAA 2001:db8::1`, `@ ALIAS web` and `web A 192.0.2.1`, and
+      NEW lacks the ALIAS line.
+    - Right: a finding, since every IPv4 visitor loses the site. `trace acme.com --type A` says `Found`
+      with OLD and `Broken` with NEW. NOTES.md says that ALIAS may sit beside other records.
+    - Got: nothing. It's the same if the ALIAS moves to another host, or if it led outside the zones.
+    - `check` is wrong too. `@ AAAA 2001:db8::1`, `@ ALIAS www` and `www CNAME @` give nothing, though
+      `trace acme.com --type A` says that `the aliases go round in a loop`.
+12. **A DKIM record with no key passes, unless it begins with `v=DKIM1`.**
+    - Input: `check`, with `s1._domainkey TXT k=rsa; p=MIGfMA0GCSq`. With no quotes, the key is a
+      comment. `s1._domainkey TXT "k=rsa; MIGf"` does the same.
+    - Right: a `bad-signing-key` error, as the first line gets with `v=DKIM1; ` in front. That tag is
+      optional (RFC 6376, 3.6.1), and README.md lists "a DKIM record with no key".
+    - Got: nothing.
+13. **A bad DMARC policy passes at `_dmarc` itself.**
+    - Input: `check`, with `_dmarc TXT` and any one of `"v=DMRAC1; p=reject"`, `"DMARC1; p=reject"`,
+      `"p=reject; v=DMARC1"` and `"v=DMARC1; p=reject; sp=rejct"`.
+    - Right: a `bad-mail-policy` error, as `"v=DMARC; p=reject"` gets. Receivers apply none of these
+      (RFC 7489, 6.6.3), so forged mail gets through.
+    - Got: nothing.
+14. **A DKIM alias's forgotten dot is only a warning if the website has a wildcard.**
+    - Input: `check`, with `@ A 192.0.2.1`, `* A 192.0.2.1` and `s1._domainkey CNAME s1.mailer.net`.
+    - Right: a `missing-dot` error, as it is with no wildcard. NOTES.md makes it a warning only if the
+      wildcard may give "what the record needs". `trace s1._domainkey.acme.com --type TXT` says
+      `Broken`, since the wildcard has no TXT record.
+    - Got: a `likely-missing-dot` warning, and exit code 0.
+15. **A forgotten dot isn't named when it meets another rule, and the advice is to use the long name.**
+    Each of these targets should get `missing-dot`, as README.md lists.
+    - Input: `check`, with `@ DNAME acme.net.` and `@ MX 10 mail.acme.net`, and with an outside name
+      server in place of `ns1`. Got: no error, exit code 0, and a warning that ends `Name the server
+      itself, mail.acme.net.acme.net.` Without the DNAME line it's a `missing-dot` error.
+    - Input: `check`, with `$ORIGIN sub.acme.com.` and then `@ NS ns1.host.net`. Got: an error that
+      ends `Add an A or AAAA record for ns1.host.net.sub.acme.com to this file.`
+    - Input: `check`, with `@ A 192.0.2.1`, `mail.acme.com A 192.0.2.25`, `@ MX 10 mail.acme.com` and
+      `www CNAME acme.com`. Got: `Add the record that acme.com.acme.com needs` for `www`, and no
+      finding for the MX line. Mail works until the one dot that's reported is added, and then stops.
+16. **Bad syntax in a sender list is only unverified if the term has a `%`.**
+    - Input: `check`, with `@ TXT "v=spf1 include:_spf.mailer.net% -all"`. The terms
+      `exists:%{i.mailer.net` and `exists:%{z}.mailer.net` do the same.
+    - Right: a `bad-sender-list` error, as with `,` in place of that `%`. None is a valid macro, so
+      receivers give up on the list (RFC 7208, 7.1).
+    - Got: `unverified: ... the name that it looks up depends on the message`, and exit code 0.
+17. **Two warnings that README.md lists are missed when the answer is one step away.**
+    - Input: `check`, with `@ A 192.0.2.1`, `* CNAME hub`, `hub A 192.0.2.1`, `hub MX 10 ns1` and
+      `shop A 192.0.2.2`. Right: a `wildcard-gap` warning, as `shop` gets if the wildcard has those
+      records itself. `trace --type MX` says `Found` for a made-up name, and `Broken` for `shop`.
+    - Input: `check` on acme.com with `www NS ns1` and no address at `@`, and www.acme.com with
+      `@ A 192.0.2.1`. Right: a `bare-name-without-address` warning, as `www A 192.0.2.1` gets.
+    - Got: nothing, for both.
+18. **A parent and a child that agree are said not to.** Neither of these should get a warning.
+    - Input: `check` on acme.com with `sub NS ns.sub` and `ns.sub A 192.0.2.7`, and sub.acme.com with
+      `ns ALIAS h`, `h A 192.0.2.7` and just the NS record `@ NS ns`. Got: `stale-glue`, though
+      `trace ns.sub.acme.com` finds that address.
+    - Input: `check` on acme.com with `sub NS ns1`, and sub.acme.com whose one NS record is
+      `@ NS \# 14 036e73310461636d6503636f6d00`, which is that same name. Got: `servers-differ`. As in
+      bug 10, that rests on a line that wasn't read.
+19. **A PTR record that lists a service is given the symptom of a reverse name.**
+    - Input: `check`, with `_http._tcp PTR gone._http._tcp`.
+    - Right: the error's symptom is that apps can't find the service. No address or mail is involved.
+    - Got: `The reverse lookup fails, so mail from that address may be refused as spam.`
+
+### For the owner to decide
+
+These follow the tickets or the notes, or are left open by them, but each could hurt a user. All but
+the last end in exit code 0.
+
+- **A missing space in a sender list passes for an outside name.** The strings
+  `"v=spf1 include:_spf.acme.com" "-all"` are joined, so the list includes `_spf.acme.com-all` and
+  can't work. That's only unverified, so `--hide-unverified` hides it. So is
+  `include:a.net,include:b.net`.
+- **A line that loses its indent, as in a pasted email, gets no finding.** `IN MX 10 ns1` at the
+  margin is a record for in.acme.com, as a server would read it, and the domain has no MX record. An
+  indent that begins with a no-break space does the like.
+- **`compare` gives nothing when a DNAME record is deleted or pointed elsewhere,** unless some name
+  leads through it. So removing `@ DNAME acme.com.` from acme.net loses www.acme.net in silence.
+- **Nor does it when a mail server whose name begins with `_` moves.** With `@ MX 10 _dc-mx`, a change
+  to the address of `_dc-mx` isn't compared. Nor is a changed DS record, which can take a whole child
+  zone off the air, or a CAA record that now forbids every certificate.
+- **Supplying the child zone makes a lost delegation look milder.** Deleting `shop NS ns1` is a
+  `lost-answer` error. With shop.acme.com supplied it's a warning, and `trace` says `Found`.
+- **A wildcard for mail settings makes a mistyped alias look milder.** With `* TXT "v=spf1 -all"`,
+  `www CNAME wbe` is only a warning, though the site is down.
+- **Some names that a wildcard skips get no warning:** one with just an AAAA record beside `* A`, which
+  IPv4 visitors can't reach, and any host beside `* TXT "v=spf1 -all"`, which has no sender list.
+- **More mail settings that look wrong get no finding:** `a/0` and `mx/0`, which allow as much as
+  `ip4:0.0.0.0/0`, a list that begins `spf1` or `v=sfp1`, and a DMARC `rua=` with no `mailto:`.
+- **An old Sender ID record, `v=spf2.0/pra ...`, is an error beside a sound sender list.** The symptom
+  says that mail may land in spam, and following the advice would give the name two lists.
