@@ -2,9 +2,7 @@
 
 ## Open questions
 
-- Should `check --hide-unverified` say nothing of a line that it doesn't read, such as `$INCLUDE`?
-  That line's finding is unverified, so it's hidden and counted. But rule 6 says that such a line is
-  always reported, so it's listed on standard error, as `trace` and `compare` do.
+None.
 
 ## Rules that must always hold
 
@@ -23,6 +21,8 @@
 
 ## Other rules
 
+- `check --hide-unverified` hides and counts the finding about a line that it doesn't read, such as
+  `$INCLUDE`, and lists the line on standard error.
 - A line ends with LF, CR LF or a lone CR, even inside quotes. CR CR LF is one line end.
 - `$INCLUDE` and `$GENERATE` aren't followed. In a zone that has one, an unclosed `(` or an
   unreadable directive other than `$TTL`, a name that's missing or that a wildcard would answer for
