@@ -917,3 +917,81 @@ test "compare leaves out the hashed names of NSEC3 records" with scenarios {
     }
   })
 }
+
+// The zone acme.com with no address at its top. These lines count from 5.
+fn bare_zone(lines: Str) -> Text {
+  "$ORIGIN acme.com.\n@ SOA ns1 admin 1 2 3 4 5\n@ NS ns1\nns1 A 192.0.2.53\n{lines}\n"
+}
+
+fn compare_bare(before: Str, after: Str) -> CommandResult {
+  write_file("old.zone", bare_zone(before))
+  write_file("new.zone", bare_zone(after))
+  run_command("compare old.zone new.zone")
+}
+
+test "deleting the ALIAS beside an AAAA record cuts off the IPv4 visitors" with scenarios {
+  with_tool(() => {
+    before = """
+      @ AAAA 2001:db8::1
+      @ ALIAS web
+      web A 192.0.2.1
+      www CNAME @
+      """
+    after = """
+      @ AAAA 2001:db8::1
+      web A 192.0.2.1
+      www CNAME @
+      """
+    expect compare_bare(before, after) == CommandResult {
+      exit_code: 1,
+      stdout: """
+        old.zone:6: error: acme.com lost its A records [lost-answer]
+          Before:  192.0.2.1
+          After:   acme.com has no A record
+          Symptom: IPv4 visitors to acme.com get "server not found".
+          To do:   Restore what it had, unless this was meant.
+
+        old.zone:6: error: www.acme.com lost its A records [lost-answer]
+          Before:  192.0.2.1
+          After:   acme.com has no A record
+          Symptom: IPv4 visitors to www.acme.com get "server not found".
+          To do:   Restore what it had, unless this was meant.
+
+        Compared acme.com (7 records in old.zone, 6 in new.zone).
+        2 errors, 0 warnings, 0 unverified.
+
+        """,
+    }
+  })
+}
+
+test "an ALIAS beside an AAAA record is compared by the A records that it gives" with scenarios {
+  with_tool(() => {
+    before = """
+      @ AAAA 2001:db8::1
+      @ A 192.0.2.1
+      web A 192.0.2.1
+      shop AAAA 2001:db8::2
+      shop ALIAS site.host.net.
+      """
+    after = """
+      @ AAAA 2001:db8::1
+      @ ALIAS web
+      web A 192.0.2.1
+      shop AAAA 2001:db8::2
+      """
+    expect compare_bare(before, after) == CommandResult {
+      stdout: """
+        old.zone:9: unverified: the A records of shop.acme.com may have changed [unverified-change]
+          Before:  site.host.net is outside the supplied zones
+          After:   shop.acme.com has no A record
+          Symptom: None if the answers are the same. If they aren't: IPv4 visitors to shop.acme.com may reach a different server.
+          To do:   Look up the answers in live DNS, or supply the other zones too.
+
+        Compared acme.com (8 records in old.zone, 7 in new.zone).
+        0 errors, 0 warnings, 1 unverified.
+
+        """,
+    }
+  })
+}
