@@ -1,5 +1,6 @@
+import random
 import ./model { World }
-import ./samples { zones_of }
+import ./samples { name_of, zones_of }
 
 // Lists the changes between two versions of example.com's zone, perhaps with another `beside` it.
 fn changes_of(before: Str, after: Str, beside: Str? = none) -> List<Text> {
@@ -129,9 +130,49 @@ test "the changes to a signed zone are those of the model" (seed: u64, edit_seed
   expect_model(drawn.signed(~seed), drawn.edited(edit_seed).signed(~edit_seed))
 }
 
+test "the changes to a zone with IPv4 and IPv6 are those of the model" (seed: u64, edit_seed: u64) {
+  drawn = model.crowded_world(seed).dual_stack(~seed)
+  expect_model(drawn, drawn.edited(edit_seed))
+}
+
 fn expect_model(before: World, after: World) {
   had = zones_of(before.texts().map(text => text[..]))
   has = zones_of(after.texts().map(text => text[..]))
   expect find(had, has).map(each => "{each.name}. {each.question.name} {each.difference.name}")
     == model.changes_between(before, after)
+}
+
+const hosts: List<Text> = ["@", "a", "b", "*"]
+
+// Each way that a name can get an address, or may.
+const address_values: List<Text> = [
+  "A 192.0.2.1", "A 192.0.2.2", "A bad", "AAAA ::1", "AAAA ::2", "AAAA bad", "ALIAS a", "ALIAS b",
+  "ANAME b", "ALIAS x", "ALIAS example.net.", "CNAME a", "CNAME @",
+]
+
+fn draw_address(edit rng: random.Rng) -> Text {
+  "{hosts[rng.below(hosts.size)]} {address_values[rng.below(address_values.size)]}"
+}
+
+test "an address is said to differ just if it does, for IPv4 or for IPv6" (seed: u64) {
+  var rng = random.new(seed)
+  names_exist = hosts.map(host => "{host} TXT x")
+  lines = List.filled_by(12, _ => draw_address(edit rng))
+  for at in 0..lines.size {
+    var edited = copy lines
+    edited[at] = draw_address(edit rng)
+    before = zones_of([(names_exist + lines).join("\n")])
+    after = zones_of([(names_exist + edited).join("\n")])
+    found = find(before, after).filter(change => change.question is :address | :a | :aaaa)
+    for name in hosts.map(host => name_of(host)) {
+      own = found.filter(change => change.name == name)
+      differences = [Question.a, :aaaa].filter_map(family => {
+        had = answers.look_up(before, name, family)
+        answers.difference(had, answers.look_up(after, name, family))
+      })
+
+      if differences.any(difference => difference != :unverified) { expect not own.is_empty() }
+      if differences.is_empty() { expect own.all(change => change.difference == :unverified) }
+    }
+  }
 }

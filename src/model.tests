@@ -19,7 +19,8 @@ pub table Host | text: Str {
 }
 
 pub type Data =
-  | address
+  | ipv4
+  | ipv6
   | note
   | cname(Host)
   | dname(Host)
@@ -54,7 +55,7 @@ pub fn crowded_world(seed: u64) -> World {
 
     target = one_of(edit rng, hosts)
     others: List<Data> = [
-      :address,
+      :ipv4,
       :note,
       :cname(target),
       :cname(target),
@@ -103,7 +104,8 @@ fn World.zone_of(self, row: Row) -> Text {
 
 fn Row.line(self) -> Text {
   value: Text = match @data {
-    :address => "A 192.0.2.1"
+    :ipv4 => "A 192.0.2.1"
+    :ipv6 => "AAAA 2001:db8::1"
     :note => "TXT note"
     :cname(target) => "CNAME {target.text}"
     :dname(target) => "DNAME {target.text}"
@@ -178,7 +180,9 @@ fn Zone.source_of(self, name: Str) -> Text {
   "*.{encloser}"
 }
 
-pub type Wanted = address | mx | txt | srv | ns | ptr
+pub type Wanted = address | a | aaaa | mx | txt | srv | ns | ptr
+
+fn Wanted.is_address(self) -> Bool { self is :address | :a | :aaaa }
 
 pub type Outcome = found(Text) | no_records(Text) | no_name | circle | endless | unknown
 
@@ -203,7 +207,7 @@ fn World.step(self, name: Str, wanted: Wanted) -> Step {
 
   if own.any(data => answers(data, wanted)) { return :done(:found(source)) }
   if own.has(:garbled) { return :done(:unknown) }
-  if wanted == :address and own.first_where(data => data is :alias(_)) is some(:alias(target)) {
+  if wanted.is_address() and own.first_where(data => data is :alias(_)) is some(:alias(target)) {
     return :go_to(target.text)
   }
 
@@ -212,7 +216,9 @@ fn World.step(self, name: Str, wanted: Wanted) -> Step {
 
 fn answers(data: Data, wanted: Wanted) -> Bool {
   match wanted {
-    :address => data == :address
+    :address => data is :ipv4 | :ipv6
+    :a => data == :ipv4
+    :aaaa => data == :ipv6
     :txt => data is :note | :senders(_)
     :mx => data is :mail(_)
     :ns => data == :delegation
@@ -457,6 +463,18 @@ pub fn World.signed(self, seed: u64) -> World {
   World { ..self, rows }
 }
 
+// The same zones, with an ALIAS record and addresses of either family at some of their names.
+pub fn World.dual_stack(self, seed: u64) -> World {
+  var rng = random.new(seed), rows = @rows
+  for row in @rows {
+    for data in [Data.ipv4, :ipv6, :alias(one_of(edit rng, @rows).owner)] {
+      if rng.chance(0.3) { rows.push(Row { ..row, data }) }
+    }
+  }
+
+  World { ..self, rows }
+}
+
 // Every delegation has the same server, so a lookup that leaves is known by its last name.
 type Answer = values(Set<Data>) | nothing | leaves(Text) | unread
 
@@ -499,6 +517,14 @@ fn World.points_at_top(self, name: Str) -> Bool {
     and @files().any(file => file.0 == target.text)
 }
 
+// Whether the name's address lookup ends where an ALIAS sits beside just one of A and AAAA.
+fn World.is_split(self, name: Str) -> Bool {
+  lookup = @look_up(name, :address)
+  :found(source) = lookup.outcome else return false
+  own = @last_zone(lookup).data_at(source)
+  own.any(data => data is :alias(_)) and own.has(:ipv4) != own.has(:ipv6)
+}
+
 // What `compare` says of each name and question, in order.
 pub fn changes_between(before: World, after: World) -> List<Text> {
   var found = List<Text>()
@@ -508,9 +534,13 @@ pub fn changes_between(before: World, after: World) -> List<Text> {
 
     is_alias_of_top = before.points_at_top(name) or after.points_at_top(name)
     own = before.own_data(name) + after.own_data(name)
+    is_split = before.is_split(name) or after.is_split(name)
     var unverified = 0
     for wanted in Wanted.all {
-      if is_alias_of_top and wanted != :address and not own.any(data => answers(data, wanted)) {
+      if wanted.is_address() and is_split == (wanted == :address) { continue }
+      if is_alias_of_top
+          and not wanted.is_address()
+          and not own.any(data => answers(data, wanted)) {
         continue
       }
 
