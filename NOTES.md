@@ -14,8 +14,8 @@ None.
    Nothing else is called a loop.
 5. Every finding gives me the line, and the symptom that the customer would notice.
 6. A line that the checker can't read is reported, and never passed over in silence.
-7. `compare` tells me of every compared name whose answers are known to differ, and never calls an
-   answer changed when it's only written differently.
+7. `compare` tells me of every compared name whose answers are known to differ, for IPv4 or IPv6,
+   and never calls an answer changed when it's only written differently.
 8. Hiding unverified findings never hides an error or a warning, and never changes the totals or the
    exit code.
 
@@ -93,13 +93,15 @@ None.
   and PTR. Both hold wherever the name's CNAME points.
 - Two lookups leave the supplied zones at the same name if their aliases end at it. Two names below
   one delegation aren't the same.
-- Two lookups that both depend on unread lines aren't compared.
+- Two lookups that both depend on unread lines aren't compared. But if both sides have an A or AAAA
+  record that wasn't read, and the other family is known to differ, the name is asked for A and AAAA.
+- An A or AAAA record counts as being beside an ALIAS or ANAME even if one of them wasn't read.
 - If only some of an answer's records, or of a delegation's, could be read, it depends on unread
   lines. But values that were read still show a loss, a gain or a value that the other side lacks.
   As in `trace`, an `$INCLUDE` line or a record of an unknown type isn't taken to add to an answer.
 - A name's unverified questions share one finding, about the first that differs. It's `lost-answer`
-  if that lookup left the supplied zones before, and now the name's address is nothing (or every
-  answer, if it isn't asked for an address).
+  if that lookup left the supplied zones before, and now the name has no address of either family (or
+  no answer at all, if it isn't asked for an address).
 - A change is on the line of the first record that `trace` lists only after it, or else only before
   it, or else on line 1 of NEW. Records match by name, type and value, however they're spelled.
 - Before and After give the values, sorted as text, and the wildcard that holds them, if one does.

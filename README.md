@@ -99,6 +99,10 @@ does, for address, MX, TXT, SRV, NS and PTR. An answer that's lost is an error, 
 or gained is a warning. If a lookup leaves the supplied zones or depends on an unread line, a change
 is unverified, unless the name led outside before and has now stopped working.
 
+An ALIAS or ANAME beside just one of A and AAAA supplies the other. If a name's address lookup ends at
+such a place on either side, it's asked for A and then AAAA in place of its address, and the symptoms
+speak of IPv4 or IPv6 visitors.
+
 It also prints the errors and warnings of `check` that are new with NEW, and lists every file's
 unread lines on standard error. To see the problems that OLD had too, run `check`.
 

@@ -162,17 +162,44 @@ fn compare_name(before: Zones, after: Zones, name: Name) -> List<Change> {
   found
 }
 
-const all_questions: List<Question> = [:address, :mx, :txt, :srv, :ns, :ptr]
+const other_questions: List<Question> = [:mx, :txt, :srv, :ns, :ptr]
 
 fn questions_for(before: Zones, after: Zones, name: Name) -> List<Question> {
   if name.is_reverse() { return [:ptr, :txt, :srv, :ns] }
   if name.is_for_a_service() { return [:txt, :srv, :ns, :ptr] }
-  if not points_at_top(before, name) and not points_at_top(after, name) { return all_questions }
+
+  addresses: List<Question> = if needs_each_family(before, after, name) {
+    resolver.families
+  } else {
+    [:address]
+  }
+
+  if not points_at_top(before, name) and not points_at_top(after, name) {
+    return addresses + other_questions
+  }
 
   // Such a name is there for the website, and only gets the top's other records by the way.
-  all_questions.filter(question => {
-    question == :address or has_own(before, name, question) or has_own(after, name, question)
+  addresses + other_questions.filter(question => {
+    has_own(before, name, question) or has_own(after, name, question)
   })
+}
+
+// Whether one lookup for both IPv4 and IPv6 could miss what happens to one of them.
+fn needs_each_family(before: Zones, after: Zones, name: Name) -> Bool {
+  had = resolver.resolve(before, name, :address).answering_node(before)
+  has = resolver.resolve(after, name, :address).answering_node(after)
+  if had?.is_split() == true or has?.is_split() == true { return true }
+
+  // Two answers that both depend on unread lines aren't compared, but one family's may be known.
+  had?.has_unread_address() == true
+    and has?.has_unread_address() == true
+    and resolver.families.any(family => is_known_to_differ(before, after, name, family))
+}
+
+fn is_known_to_differ(before: Zones, after: Zones, name: Name, question: Question) -> Bool {
+  had = answers.look_up(before, name, question)
+  answers.difference(had, answers.look_up(after, name, question))
+    is some(:lost | :gained | :changed)
 }
 
 fn own_node(supplied: Zones, name: Name) -> read Node? {
@@ -196,7 +223,7 @@ fn has_own(supplied: Zones, name: Name, question: Question) -> Bool {
 // Whether a name whose lookup used to leave the supplied zones has stopped working. If any lookup
 // left them then the one for an address did, so that's the first to differ if it's now nothing.
 fn is_gone(after: Zones, name: Name, question: Question, asked: [Question]) -> Bool {
-  if question == :address { return answers.look_up(after, name, :address) == :nothing }
+  if question.is_address() { return answers.look_up(after, name, :address) == :nothing }
 
   asked.all(each => answers.look_up(after, name, each) == :nothing)
 }

@@ -91,16 +91,22 @@ fn symptom(change: Change) -> Text {
   (name, question) = (change.name, change.question)
   match change.difference {
     :lost => symptom_of_loss(name, question)
-    :gained if question == :address => "Visitors to {name} now reach a server."
+    :gained if question.is_address() => "{visitors(question)} to {name} now reach a server."
     :gained | :changed => symptom_of_change(name, question)
     :unverified =>
       "None if the answers are the same. If they aren't: {symptom_of_change(name, question)}"
   }
 }
 
+table visitors(question: Question) -> Str {
+  :a    => "IPv4 visitors"
+  :aaaa => "IPv6 visitors"
+  else  => "Visitors"
+}
+
 fn symptom_of_loss(name: Name, question: Question) -> Text {
   match question {
-    :address | :a | :aaaa => "Visitors to {name} get \"server not found\"."
+    :address | :a | :aaaa => "{visitors(question)} to {name} get \"server not found\"."
     :mx => "Mail to {name} bounces, or goes to the wrong server."
     :txt => "Mail checks or ownership checks that read {name} fail."
     :srv => "Apps that look for the service {name} can't connect."
@@ -112,7 +118,7 @@ fn symptom_of_loss(name: Name, question: Question) -> Text {
 
 fn symptom_of_change(name: Name, question: Question) -> Text {
   match question {
-    :address | :a | :aaaa => "Visitors to {name} may reach a different server."
+    :address | :a | :aaaa => "{visitors(question)} to {name} may reach a different server."
     :mx => "Mail to {name} may go to a different server."
     :txt => "Mail checks or ownership checks that read {name} may give a different result."
     :srv => "Apps that look for the service {name} may reach a different server."

@@ -82,3 +82,17 @@ test "every question is worded alike" {
   ]
   expect found.all(finding => finding.symptom.contains(" example.com "))
 }
+
+test "a change to one family of addresses speaks of its visitors" {
+  (own, other, who) = each(("AAAA ::1", "A 192.0.2.1", "IPv4"), ("A 192.0.2.1", "AAAA ::1", "IPv6"))
+  without = "@ {own}\nweb {other}\nns {other + "0"}\n"
+  (one, another) = (without + "@ ALIAS web", without + "@ ALIAS ns")
+  expect [(one, without), (without, one), (one, another)].map(((before, after)) => {
+    first_change(before, after).symptom
+  })
+    == [
+      "{who} visitors to example.com get \"server not found\".",
+      "{who} visitors to example.com now reach a server.",
+      "{who} visitors to example.com may reach a different server.",
+    ]
+}

@@ -12,6 +12,10 @@ pub const max_aliases = 32
 // `address` asks for A and AAAA together, as a browser or a mail server does.
 pub type Question = address | a | aaaa | mx | txt | ns | srv | ptr | caa
 
+pub const families: List<Question> = [:a, :aaaa]
+
+pub fn Question.is_address(self) -> Bool { self is :address | :a | :aaaa }
+
 pub table is_answer(question: Question, kind: Kind) -> Bool {
   :address or :a    | :a    => true
   :address or :aaaa | :aaaa => true
@@ -308,6 +312,21 @@ pub fn Trace.node(self, supplied: Zones) -> read Node? {
 
   match @end {
     :answered(source) | :no_such_records(source) => (try supplied.holder(@name)).nodes.get(source)
+    else => none
+  }
+}
+
+// The node whose records answered, or might have if they had all been read.
+pub fn Trace.answering_node(self, supplied: Zones) -> read Node? {
+  from supplied
+
+  if @end is :answered(_) { return @node(supplied) }
+  if @end is not :unverified(:unread) { return none }
+
+  zone = try supplied.holder(@name)
+  match zone.find(@name) {
+    :exact(source) => zone.nodes.get(source)
+    :wildcard(source) if zone.is_complete => zone.nodes.get(source)
     else => none
   }
 }
