@@ -92,3 +92,7 @@ test "two lists or policies are one record just if they have the same strings" (
     expect problems_in("{owner} TXT {first}\n TXT {second}") == expected
   }
 }
+
+test "a mail server's ALIAS may give it the public address that its own record doesn't" {
+  expect problems_in("@ MX 10 mail\nmail AAAA fd00::1\n ALIAS ns").is_empty()
+}

@@ -995,3 +995,34 @@ test "an ALIAS beside an AAAA record is compared by the A records that it gives"
     }
   })
 }
+
+fn check_bare(lines: Str) -> CommandResult {
+  write_file("acme.zone", bare_zone(lines))
+  run_command("check acme.zone")
+}
+
+test "a loop that only IPv4 visitors meet is reported" with scenarios {
+  with_tool(() => {
+    lines = """
+      @ AAAA 2001:db8::1
+      @ ALIAS www
+      www CNAME @
+      """
+    expect check_bare(lines) == CommandResult {
+      exit_code: 1,
+      stdout: """
+        acme.zone:6: error: acme.com is an alias of www.acme.com, but the aliases go round in a loop (www.acme.com -> acme.com -> www.acme.com) [alias-loop]
+          Symptom: Visitors to acme.com get "server not found".
+          To do:   Point one of these aliases at a name that has an address.
+
+        acme.zone:7: error: www.acme.com is an alias of acme.com, but the aliases go round in a loop (acme.com -> www.acme.com -> acme.com) [alias-loop]
+          Symptom: Visitors to www.acme.com get "server not found".
+          To do:   Point one of these aliases at a name that has an address.
+
+        Checked acme.com (6 records in acme.zone).
+        2 errors, 0 warnings, 0 unverified.
+
+        """,
+    }
+  })
+}
