@@ -179,6 +179,14 @@ fn check_record(supplied: Zones, record: Record) -> List<Finding> {
     result.any(finding => finding.problem == :endless_aliases)
   }
 
+  // That goes for aliases that only IPv4 visitors meet, or only IPv6 visitors.
+  claim if targets.is_followed(record)
+      and record.kind != :dname
+      and record.value is :target(target)
+      and resolver.goes_round(supplied, target.name) {
+    result.any(finding => finding.problem is :alias_loop | :endless_aliases)
+  }
+
   claim every finding in result {
     blame.points_to(finding, record)
       and blame.fits_lookup(supplied, record, finding.problem)

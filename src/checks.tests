@@ -36,7 +36,7 @@ test "a mail server is judged as in the model" (drawn: World, server: Host) {
     .filter(finding => (finding.place.file, finding.place.line) == world.place_of(0))
     .filter(finding => finding.problem.severity != :warning)
     .map(finding => finding.problem.name)
-  expected: List<Str> = match world.look_up(server.text, :address).outcome {
+  expected: List<Str> = match world.look_up_host(server.text).outcome {
     :found(_) => []
     :no_records(_) => ["missing_address"]
     :no_name => ["missing_target"]
@@ -49,7 +49,14 @@ test "a mail server is judged as in the model" (drawn: World, server: Host) {
 }
 
 test "every target is judged as in the model, on its own line" (seed: u64) {
-  world = model.crowded_world(seed)
+  expect_targets(model.crowded_world(seed))
+}
+
+test "so is every target in a zone with IPv4 and IPv6" (seed: u64) {
+  expect_targets(model.crowded_world(seed).dual_stack(~seed))
+}
+
+fn expect_targets(world: World) {
   found = every_finding(world.texts()).filter(finding => {
     finding.problem is :missing_target | :missing_address | :alias_loop | :endless_aliases
       | :unverified_target

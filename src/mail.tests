@@ -96,3 +96,27 @@ test "two lists or policies are one record just if they have the same strings" (
 test "a mail server's ALIAS may give it the public address that its own record doesn't" {
   expect problems_in("@ MX 10 mail\nmail AAAA fd00::1\n ALIAS ns").is_empty()
 }
+
+table Reach | v4: Str        | v6: Str {
+  absent    | ""             | ""
+  private   | "A 10.0.0.5"   | "AAAA fd00::1"
+  public    | "A 192.0.2.25" | "AAAA 2001:db8::1"
+}
+
+test "a mail server is called unreachable just if it has addresses, and none is public" {
+  (own_v4, own_v6) = (each(Reach.all), each(Reach.all))
+  (far_v4, far_v6) = (each(Reach.all), each(Reach.all))
+  lines = [
+    ("mail", own_v4.v4),
+    ("mail", own_v6.v6),
+    ("far", far_v4.v4),
+    ("far", far_v6.v6),
+  ].filter_map(((owner, value)) => if value == "" { none } else { "{owner} {value}" })
+  given = [
+    if own_v4 == :absent { far_v4 } else { own_v4 },
+    if own_v6 == :absent { far_v6 } else { own_v6 },
+  ]
+  expect problems_in("@ MX 10 mail\nmail ALIAS far\n{lines.join("\n")}")
+      .has("1 private_mail_server")
+    == (given.has(:private) and not given.has(:public))
+}

@@ -245,6 +245,12 @@ pub fn World.look_up(self, start: Str, wanted: Wanted) -> Lookup {
   Lookup { path: path[..33], outcome: :endless }
 }
 
+// The lookup of an address, unless that of IPv4 or IPv6 alone never ends.
+pub fn World.look_up_host(self, start: Str) -> Lookup {
+  alone = [Wanted.a, :aaaa].map(family => @look_up(start, family))
+  alone.first_where(lookup => lookup.outcome is :circle | :endless) else @look_up(start, :address)
+}
+
 // Whether the world sees the records that this row's file has for its name.
 pub fn World.serves(self, row: Row) -> Bool {
   zone = @zone_for(row.owner.text) else return false
@@ -392,14 +398,14 @@ pub fn World.target_problems(self, row: Row) -> List<Text> {
   (:cname(target) | :dname(target) | :alias(target) | :mail(target)) = row.data else return []
   if not @serves(row) { return [] }
 
-  lookup = @look_up(target.text, :address)
+  lookup = @look_up_host(target.text)
   var outcome = lookup.outcome
   if row.data is :dname(_) and outcome != :unknown and @stands_by_itself(lookup) {
     outcome = :found(target.text)
   }
 
   if row.data is :dname(_) and outcome is not (:circle | :endless) {
-    below = @look_up("*.{target.text}", :address).outcome
+    below = @look_up_host("*.{target.text}").outcome
     if below is :circle | :endless { outcome = below }
   }
 

@@ -105,6 +105,12 @@ pub fn resolve(supplied: Zones, start: Name, question: Question) -> Trace {
   }
 }
 
+// Whether the name's aliases go on for ever, for IPv4 or for IPv6.
+pub spec fn goes_round(supplied: Zones, name: Name) -> Bool {
+  resolve(supplied, name, :a).end is :circular | :too_many_aliases
+    or resolve(supplied, name, :aaaa).end is :circular | :too_many_aliases
+}
+
 spec fn is_justified(supplied: Zones, name: Name, end: End) -> Bool {
   match end {
     // Another name's records are used only if this one doesn't exist.
