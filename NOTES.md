@@ -54,6 +54,8 @@ None.
 - ALIAS and ANAME are followed for addresses only, and may sit beside other records. Each whose
   target differs from that of the name's first, of either type, is an error. Lookups use the first
   ALIAS record, or if there's none, the first ANAME.
+- A target's loop or endless chain is reported even if only IPv4 or only IPv6 meets it. A mail server
+  isn't called private if its ALIAS or ANAME may give it a public address of the other family.
 - A DNAME record isn't blamed if its target's own alias is broken, since the names below don't use it.
 - A chain of more than 10 aliases gets a warning. One that hasn't ended after 32 is an error
   wherever it leads, and a loop that long is reported as such a chain.

@@ -146,9 +146,9 @@ The numbers follow the rules in NOTES.md. These gaps apply to all of them:
      delegated zone that wasn't supplied. The only other causes are unread lines in the zone where it
      ends, and a wildcard that's delegated.
    - A served record whose target's lookup ends so gets an unverified finding on its line, and no
-     error about that target. That leaves out two cases that may be faults of the supplied files: a
-     target in a supplied zone that has no final dot and no records, and DNAME records that never end.
-     Missing glue is a separate check (see NOTES.md).
+     error about that target. That leaves out three cases that may be faults of the supplied files: a
+     target in a supplied zone that has no final dot and no records, DNAME records that never end, and
+     aliases that never end for one of IPv4 and IPv6. Missing glue is a separate check (see NOTES.md).
    - When a sender list's term is followed and its lookup ends so, or it has a macro, it's
      unverified. It gives no error, and doesn't lead to another list. `ptr` isn't followed.
    - A list's own count of empty lookups is that of its `a`, `mx` and `exists` terms that end at a
@@ -164,8 +164,9 @@ The numbers follow the rules in NOTES.md. These gaps apply to all of them:
      above it, and goes where that record says.
    - Aliases that come back to a name within 32 steps are called a loop, and longer rings are called
      endless. No other aliases are called a loop.
-   - Each served record whose target leads into a loop is reported. A DNAME record is tried with one
-     name below its target, and with the target itself unless that has an alias of its own.
+   - Each served record whose target leads into a loop is reported, even if only IPv4 or only IPv6
+     meets it. A DNAME record is tried with one name below its target, and with the target itself
+     unless that has an alias of its own.
 
    Only tested: finding loops among sender lists.
 5. **Lines.** Proved:

@@ -223,7 +223,8 @@ fn has_own(supplied: Zones, name: Name, question: Question) -> Bool {
 // Whether a name whose lookup used to leave the supplied zones has stopped working. If any lookup
 // left them then the one for an address did, so that's the first to differ if it's now nothing.
 fn is_gone(after: Zones, name: Name, question: Question, asked: [Question]) -> Bool {
-  if question.is_address() { return answers.look_up(after, name, :address) == :nothing }
-
-  asked.all(each => answers.look_up(after, name, each) == :nothing)
+  asked.all(each => {
+    (question.is_address() and not each.is_address())
+      or answers.look_up(after, name, each) == :nothing
+  })
 }

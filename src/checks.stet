@@ -133,12 +133,13 @@ fn check_records(supplied: Zones, zone: Zone, node: Node, standing: Standing) ->
   found
 }
 
-// Whether the target's lookup can't be finished. That leaves out two faults of the supplied files:
-// a dot that was forgotten, so that the name doesn't exist, and DNAME records that loop.
+// Whether the target's lookup can't be finished. That leaves out faults of the supplied files: a
+// dot that was forgotten, so that the name doesn't exist, DNAME records that loop, and aliases that
+// loop for one family while the other's address wasn't read.
 spec fn is_unverifiable(supplied: Zones, kind: Kind, target: Mention) -> Bool {
   if resolver.is_out_of_reach(supplied, target.name) { return true }
 
-  resolver.resolve(supplied, target.name, :address).end is :unverified(_)
+  resolver.resolve_host(supplied, target.name).end is :unverified(_)
     and not dots.is_unknown_relative(supplied, target)
     and not (kind == :dname and targets.end_below(supplied, target.name).is_endless())
 }
@@ -179,11 +180,11 @@ fn check_record(supplied: Zones, record: Record) -> List<Finding> {
     result.any(finding => finding.problem == :endless_aliases)
   }
 
-  // That goes for aliases that only IPv4 visitors meet, or only IPv6 visitors.
+  // By the claims of `resolve_host`, this covers a loop that only IPv4 or only IPv6 meets.
   claim if targets.is_followed(record)
       and record.kind != :dname
       and record.value is :target(target)
-      and resolver.goes_round(supplied, target.name) {
+      and resolver.resolve_host(supplied, target.name).end.is_endless() {
     result.any(finding => finding.problem is :alias_loop | :endless_aliases)
   }
 
@@ -208,6 +209,13 @@ fn check_record(supplied: Zones, record: Record) -> List<Finding> {
       and targets.end_of(supplied, record) is some(:unverified(_))
       and followed.all(finding => finding.problem.severity != :error)
       and followed[0].problem == :unverified_target
+  }
+
+  prove if targets.is_followed(record)
+      and record.kind != :dname
+      and record.value is :target(target)
+      and resolver.resolve_host(supplied, target.name).end.is_endless() {
+    followed.size > 0 and followed[0].problem is :alias_loop | :endless_aliases
   }
 
   if forgotten.is_empty() {

@@ -86,9 +86,8 @@ test "what a DNAME record is blamed for happens to the names below it" (seed: u6
   drawn = model.crowded_world(seed)
   world = World { ..drawn, rows: [Row { owner: :b, data: :dname(target) }] + drawn.rows }
   problems = problems_at(every_finding(world.texts()), world, 0)
-  outcomes = ["*", "a", "b", "a.b"].map(label => {
-    world.look_up("{label}.{Host.b.text}", :address).outcome
-  })
+  outcomes =
+    ["*", "a", "b", "a.b"].map(label => { world.look_up_host("{label}.{Host.b.text}").outcome })
 
   if problems.has("alias_loop") or problems.has("endless_aliases") {
     expect outcomes.any(outcome => outcome is :circle | :endless)

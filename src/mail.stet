@@ -3,7 +3,7 @@ import ./blame
 import ./findings { Finding }
 import ./names { Name }
 import ./records { Record }
-import ./resolver
+import ./resolver { Question }
 import ./spf
 import ./targets
 import ./zones { Node, Zone, Zones }
@@ -62,6 +62,10 @@ fn private_server(supplied: Zones, record: Record) -> Finding? {
     return none
   }
 
+  if node.is_split() and resolver.families.any(family => may_reach(supplied, server, family)) {
+    return none
+  }
+
   Finding {
     place: record.place,
     problem: :private_mail_server,
@@ -69,6 +73,12 @@ fn private_server(supplied: Zones, record: Record) -> Finding? {
     symptom: targets.symptom(record),
     advice: "Give {trace.name} a public address, unless this zone is only for internal use.",
   }
+}
+
+fn may_reach(supplied: Zones, server: Name, family: Question) -> Bool {
+  trace = resolver.resolve(supplied, server, family)
+  node = trace.node(supplied) else return not trace.end.is_broken()
+  node.of_kind(if family == :a { :a } else { :aaaa }).any(may_be_reachable)
 }
 
 fn may_be_reachable(record: Record) -> Bool {

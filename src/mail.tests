@@ -95,6 +95,8 @@ test "two lists or policies are one record just if they have the same strings" (
 
 test "a mail server's ALIAS may give it the public address that its own record doesn't" {
   expect problems_in("@ MX 10 mail\nmail AAAA fd00::1\n ALIAS ns").is_empty()
+  expect problems_in("@ MX 10 mail\nmail AAAA fd00::1\n ALIAS example.net.")
+    == ["3 unverified_target"]
 }
 
 table Reach | v4: Str        | v6: Str {

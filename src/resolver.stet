@@ -105,10 +105,34 @@ pub fn resolve(supplied: Zones, start: Name, question: Question) -> Trace {
   }
 }
 
-// Whether the name's aliases go on for ever, for IPv4 or for IPv6.
-pub spec fn goes_round(supplied: Zones, name: Name) -> Bool {
-  resolve(supplied, name, :a).end is :circular | :too_many_aliases
-    or resolve(supplied, name, :aaaa).end is :circular | :too_many_aliases
+// Looks up an address, but gives the lookup of IPv4 or IPv6 alone if that one never ends.
+pub fn resolve_host(supplied: Zones, start: Name) -> Trace {
+  claim if resolve(supplied, start, :a) returns v4 {
+    if v4.end is :circular | :too_many_aliases { result.end.is_endless() }
+  }
+
+  claim if resolve(supplied, start, :aaaa) returns v6 {
+    if v6.end is :circular | :too_many_aliases { result.end.is_endless() }
+  }
+
+  claim result == resolve(supplied, start, :address)
+    or (result.end.is_endless()
+      and (result == resolve(supplied, start, :a) or result == resolve(supplied, start, :aaaa)))
+  claim if is_out_of_reach(supplied, start) { result == resolve(supplied, start, :address) }
+
+  both = resolve(supplied, start, :address)
+  if both.answering_node(supplied)?.is_split() != true {
+    prove if not both.end.is_endless() {
+      next_name(supplied, :a, both.name) is none and next_name(supplied, :aaaa, both.name) is none
+    }
+
+    proof families_end_together(supplied, start, :a)
+    proof families_end_together(supplied, start, :aaaa)
+    return both
+  }
+
+  (v4, v6) = (resolve(supplied, start, :a), resolve(supplied, start, :aaaa))
+  if v4.end.is_endless() { v4 } else if v6.end.is_endless() { v6 } else { both }
 }
 
 spec fn is_justified(supplied: Zones, name: Name, end: End) -> Bool {

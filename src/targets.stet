@@ -15,7 +15,7 @@ pub spec fn is_followed(record: Record) -> Bool {
 }
 
 pub spec fn end_below(supplied: Zones, name: Name) -> End {
-  resolver.resolve(supplied, name.child("*"), :address).end
+  resolver.resolve_host(supplied, name.child("*")).end
 }
 
 // Whether the name has an alias of its own, once any DNAME records above it have renamed it.
@@ -34,7 +34,7 @@ pub spec fn end_of(supplied: Zones, record: Record) -> End? {
   :target(target) = record.value else return none
   if not is_followed(record) { return none }
 
-  own = resolver.resolve(supplied, target.name, :address)
+  own = resolver.resolve_host(supplied, target.name)
   leaves_at_once = own.aliases.is_empty() and own.end is :unverified(:outside | :delegated(_))
   if record.kind != :dname or leaves_at_once { return own.end }
 
@@ -107,7 +107,7 @@ pub fn is_dead_end(supplied: Zones, record: Record) -> Bool {
 }
 
 fn trace_target(supplied: Zones, kind: Kind, target: Name) -> Trace? {
-  trace = resolver.resolve(supplied, target, :address)
+  trace = resolver.resolve_host(supplied, target)
   is_out_of_reach = trace.aliases.is_empty() and trace.end is :unverified(:outside | :delegated(_))
   if kind != :dname or is_out_of_reach { return trace }
 
@@ -115,7 +115,7 @@ fn trace_target(supplied: Zones, kind: Kind, target: Name) -> Trace? {
   if trace.end.is_endless() and not is_beside_the_point { return trace }
 
   // A DNAME record renames the names below its own, so only one of those can show a loop.
-  below = resolver.resolve(supplied, target.child("*"), :address)
+  below = resolver.resolve_host(supplied, target.child("*"))
   if below.end.is_endless() { below } else if is_beside_the_point { none } else { trace }
 }
 

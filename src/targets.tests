@@ -45,6 +45,22 @@ test "each alias in a loop, or that leads into one, is reported" {
   expect problems_in("old DNAME new\na.new A 192.0.2.1").is_empty()
 }
 
+test "a loop is reported if the lookup of either family meets it" {
+  own = each("A 192.0.2.2", "AAAA 2001:db8::1", "AAAA bad")
+  expect problems_in("a {each("ALIAS", "ANAME")} b\nb CNAME a\n@ MX 10 a\na {own}")
+    == ["1 alias_loop", "2 alias_loop", "3 alias_loop"]
+}
+
+test "aliases aren't a loop if each family is answered on the way round" {
+  expect problems_in("a ALIAS b\n AAAA ::1\nb ALIAS a\n A 192.0.2.2").is_empty()
+  expect problems_in("a ALIAS b\n AAAA ::1\n A 192.0.2.2\nb CNAME a").is_empty()
+}
+
+test "a ring that's too long for one family is called endless" {
+  ring = List.filled_by(40, at => "n{at} ALIAS n{(at + 1) % 40}\n AAAA ::1")
+  expect problems_in(ring.join("\n")) == List.filled_by(40, at => "{2 * at + 1} endless_aliases")
+}
+
 test "DNAME records that loop are reported, whatever their own names lead to" {
   zone = "old DNAME new\nnew DNAME old\n"
   own = each(

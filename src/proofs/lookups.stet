@@ -35,6 +35,25 @@ pub proof fn every_way_out_is_unverified(supplied: Zones, question: Question, pa
   }
 }
 
+// The lookup of one family takes the same steps as that of an address, so it ends where that does,
+// unless it has an alias of its own there.
+proof fn families_end_together(supplied: Zones, start: Name, family: Question) {
+  require family is :a | :aaaa
+
+  spec both = resolve(supplied, start, :address)
+  claim if next_name(supplied, family, both.name) is none {
+    resolve(supplied, start, family).end is not (:circular | :too_many_aliases)
+  }
+
+  path = both.aliases.map(alias => alias.name) + [both.name]
+  prove is_path(supplied, family, path)
+  trace = resolve(supplied, start, family)
+  stays_on_path(supplied, family, path, trace, min(path.size - 1, trace.aliases.size))
+  if trace.end is :circular {
+    never_leaves_loop(supplied, family, path, trace, path.size - 1)
+  }
+}
+
 spec fn name_after(trace: Trace, steps: Int) -> Name {
   if 0 <= steps < trace.aliases.size { trace.aliases[steps].name } else { trace.name }
 }
