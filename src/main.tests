@@ -1026,3 +1026,48 @@ test "a loop that only IPv4 visitors meet is reported" with scenarios {
     }
   })
 }
+
+test "an old error about one target doesn't hide a new one about another" with scenarios {
+  with_tool(() => {
+    before = """
+      @ MX 10 mail
+      @ MX 20 gone
+      mail A 192.0.2.25
+      @ TXT "v=spf1 include:a.acme.com -all"
+      """
+    after = """
+      @ MX 10 mial
+      @ MX 30 GONE.acme.com.
+      mail A 192.0.2.25
+      @ TXT "v=spf1 include:A.acme.com include:b.acme.com -all"
+      """
+    expect compare_bare(before, after) == CommandResult {
+      exit_code: 1,
+      stdout: """
+        new.zone:5: error: mail for acme.com goes to mial.acme.com, but mial.acme.com doesn't exist [missing-target]
+          Symptom: Mail to acme.com is delayed or bounces.
+          To do:   Add the record that mial.acme.com needs, or correct the name.
+
+        new.zone:8: error: the sender list of acme.com has include:b.acme.com, but b.acme.com doesn't exist [missing-sender-list]
+          Symptom: Mail from acme.com fails its SPF check, and lands in spam or bounces.
+          To do:   Publish a sender list at b.acme.com, or correct or remove the term.
+
+        new.zone:5: warning: the MX records of acme.com changed [changed-answer]
+          Before:  10 mail.acme.com, 20 gone.acme.com
+          After:   10 mial.acme.com, 30 gone.acme.com
+          Symptom: Mail to acme.com may go to a different server.
+          To do:   Make sure that this was meant.
+
+        new.zone:8: warning: the TXT records of acme.com changed [changed-answer]
+          Before:  "v=spf1 include:a.acme.com -all"
+          After:   "v=spf1 include:a.acme.com include:b.acme.com -all"
+          Symptom: Mail checks or ownership checks that read acme.com may give a different result.
+          To do:   Make sure that this was meant.
+
+        Compared acme.com (7 records in old.zone, 7 in new.zone).
+        2 errors, 2 warnings, 0 unverified.
+
+        """,
+    }
+  })
+}
