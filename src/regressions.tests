@@ -40,3 +40,43 @@ test "another zone's findings are new only if the change causes them" {
   other = "$ORIGIN example.net.\na CNAME a.example.com.\nb CNAME gone\nc A 1"
   expect new_problems(["a A 192.0.2.1", "b A 192.0.2.1", other]) == ["2:2 missing_target"]
 }
+
+// Each way that a record or a sender list's term can have a problem with the name #, and the lines
+// that cause it.
+const faults: List<(Text, Text, Problem)> = [
+  ("a MX 10 #", "", :missing_target),
+  ("a SRV 0 0 1 #", "# TXT x", :missing_address),
+  ("a PTR #", "# TXT x", :alias_without_address),
+  ("a MX 10 #", "# CNAME #", :alias_loop),
+  ("a MX 10 y.#", "# DNAME x.#", :endless_aliases),
+  ("a MX 10 #", "# CNAME ns", :server_is_alias),
+  ("a PTR #", "# CNAME c0", :long_alias_chain),
+  ("a MX 10 #", "* A 192.0.2.1", :wildcard_target),
+  ("a MX 10 #.example.com", "", :missing_dot),
+  ("a MX 10 #.net", "* A 192.0.2.1", :likely_missing_dot),
+  ("a MX 10 #", "# A 10.0.0.1", :private_mail_server),
+  ("a NS #.a", "", :unreachable_zone),
+  ("a NS #.a", "a NS ns", :missing_glue),
+  ("include:#.example.com", "", :missing_sender_list),
+  ("include:#.example.com", `# TXT "v=spf1 bad"`, :includes_broken_list),
+  ("include:#.example.com", `# TXT "v=spf1 include:a.example.com"`, :sender_list_loop),
+  ("a:#.example.com", "", :unused_sender_term),
+  ("exists:#.example.com", "# CNAME #", :unused_sender_term),
+  ("a:#.example.com", "* A 192.0.2.1", :wildcard_target),
+  ("mx:#.example.com", List.filled_by(11, at => "# MX 10 c{at}").join("\n"), :too_many_lookups),
+]
+
+// A zone whose first line points from the name a to `target`. Both p and q have the problem.
+fn pointing_to(target: Str, pointer: Str, cause: Str) -> Text {
+  first = if pointer.contains(":") { "a TXT \"v=spf1 {pointer}\"" } else { "{pointer}" }
+  chain = List.filled_by(11, at => "c{at} CNAME c{at + 1}\n").join("")
+  causes = "{cause.replace("#", "p")}\n{cause.replace("#", "q")}"
+  "{first.replace("#", target)}\n{causes}\n{chain}c11 A 192.0.2.1\nns A 192.0.2.53"
+}
+
+test "a problem with a target is new just if the old zone had it with another target" {
+  (pointer, cause, problem) = each(faults)
+  before = pointing_to("p", pointer, cause)
+  expect new_problems([before, pointing_to("q", pointer, cause)]).has("1:1 {problem.name}")
+  expect new_problems([before, pointing_to("P", pointer.replace("10", "20"), cause)]) == []
+}
