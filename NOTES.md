@@ -112,5 +112,9 @@ None.
 - An error or warning of `check` is left out if OLD has that code for the same name. That's the name
   of the record on its line, or the name or zone that the finding is about. A line with no name, such
   as a bad directive, is left out if OLD has a finding in the same words.
+- If it's about a record's target, or a name that a sender list looks up, OLD's has to have the same
+  target too. That's the name that the line gives, however it's spelled, and not where its aliases
+  lead. Priorities, and the type of the record or term, don't count. The names in an SOA record aren't
+  targets, and nor is a value that can't be read.
 - OLD counts as the first file. On one line, the findings of `check` come first, and the rest go by
   name as text, then in the order that the name's questions are asked.

@@ -104,7 +104,8 @@ such a place on either side, it's asked for A and then AAAA in place of its addr
 speak of IPv4 or IPv6 visitors.
 
 It also prints the errors and warnings of `check` that are new with NEW, and lists every file's
-unread lines on standard error. To see the problems that OLD had too, run `check`.
+unread lines on standard error. A finding is new unless OLD has its code for the same name and, if
+it's about a target, the same target. To see the problems that OLD had too, run `check`.
 
 These aren't compared:
 - Other types of record, such as SOA, CAA, HTTPS, TLSA, DS and the rest of DNSSEC.

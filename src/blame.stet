@@ -11,19 +11,21 @@ pub spec fn points_to(finding: Finding, record: Record) -> Bool {
   finding.place == record.place and match finding.problem {
     :missing_dot | :likely_missing_dot => has_relative_name(record)
     :alias_loop | :endless_aliases | :missing_target | :missing_address | :alias_without_address
-      | :server_is_alias | :long_alias_chain => record.value is :target(_)
-    :unverified_target | :wildcard_target => record.value is :target(_) or is_sender_list(record)
+      | :server_is_alias | :long_alias_chain => names_target(finding, record)
+    :unverified_target | :wildcard_target => names_target(finding, record) or is_sender_list(record)
     :mixed_alias => record.kind == :cname
     :rival_aliases => record.kind is :cname | :dname | :alias | :aname
     :extra_soa => record.kind == :soa
-    :unreachable_zone | :missing_glue | :not_delegated | :servers_differ => record.kind == :ns
+    :unreachable_zone | :missing_glue => record.kind == :ns and names_target(finding, record)
+    :not_delegated | :servers_differ => record.kind == :ns
     :stale_glue => record.value is :address(_)
     :hidden_record | :false_wildcard => true
     :bad_sender_list | :rival_sender_lists | :missing_sender_list | :sender_list_loop
       | :includes_broken_list | :too_many_lookups | :too_many_empty_lookups | :anyone_may_send
       | :unused_sender_term => is_sender_list(record)
     :ignored_sender_list => record.kind is :txt | :spf
-    :mail_refused | :private_mail_server => record.kind == :mx and record.value is :target(_)
+    :mail_refused => record.kind == :mx and record.value is :target(_)
+    :private_mail_server => record.kind == :mx and names_target(finding, record)
     :bad_signing_key | :bad_mail_policy | :misplaced_mail_policy => record.kind == :txt
     // These aren't about one of a zone's records.
     :outside_zone | :incomplete_zone | :wildcard_gap | :bare_name_without_address | :unreadable_line
@@ -31,6 +33,11 @@ pub spec fn points_to(finding: Finding, record: Record) -> Bool {
     // No check gives these, since they're about two versions of a zone.
     :lost_answer | :changed_answer | :unverified_change => false
   }
+}
+
+// `compare` tells one name's findings apart by their targets.
+pub spec fn names_target(finding: Finding, record: Record) -> Bool {
+  record.value is :target(target) and finding.target == target.name
 }
 
 spec fn has_relative_name(record: Record) -> Bool {

@@ -83,6 +83,7 @@ fn missing_glue(zone: Zone, cut: Name, set: [Record]) -> List<Finding> {
       finding.place == record.place
         and record.value is :target(server)
         and server.name.is_within(cut)
+        and finding.target == server.name
     }
   }
 
@@ -99,6 +100,7 @@ fn missing_glue(zone: Zone, cut: Name, set: [Record]) -> List<Finding> {
     Finding {
       place: record.place,
       problem: if unglued.size == set.size { :unreachable_zone } else { :missing_glue },
+      target: server,
       cause: "{server} is inside the zone that it serves, and {zone.apex} doesn't give its address",
       symptom: targets.symptom(record),
       advice: "Add an A or AAAA record for {server} to this file.",

@@ -106,6 +106,7 @@ fn finding(
   Finding {
     place: record.place,
     problem,
+    target: record.target(),
     cause: "{doubt.meant} has no final dot, so it means {mention.name}",
     symptom,
     advice: "Write \"{doubt.meant}.\" with its final dot, or add the longer name if it was meant.",

@@ -64,7 +64,8 @@ pub data Contrast { before: Sentence, after: Sentence }
 pub data Finding {
   place: Place,
   problem: Problem,
-  about: Name? = none,  // Set by a check of a whole name or zone, in place of one record.
+  about: Name? = none,   // Set by a check of a whole name or zone, in place of one record.
+  target: Name? = none,  // Set if it's about a record's target, or a name that a list looks up.
   cause: Sentence,
   contrast: Contrast? = none,
   symptom: Sentence,  // What the customer would notice.

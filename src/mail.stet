@@ -50,7 +50,7 @@ fn private_server(supplied: Zones, record: Record) -> Finding? {
   claim if result is some(finding) {
     finding.place == record.place
       and finding.problem == :private_mail_server
-      and record.value is :target(_)
+      and blame.names_target(finding, record)
   }
 
   server = try record.target()
@@ -69,6 +69,7 @@ fn private_server(supplied: Zones, record: Record) -> Finding? {
   Finding {
     place: record.place,
     problem: :private_mail_server,
+    target: server,
     cause: "{targets.link(record, server)}, whose addresses can't be reached from the internet",
     symptom: targets.symptom(record),
     advice: "Give {trace.name} a public address, unless this zone is only for internal use.",

@@ -11,9 +11,17 @@ pub fn find(before: Zones, after: Zones, from_reading: [Finding]) -> List<Findin
   had = from_reading.filter(finding => finding.place.file != new_file) + checks.run_all(before)
   has = from_reading.filter(finding => finding.place.file != old_file) + checks.run_all(after)
   (old_owners, new_owners) = (owners_of(before, had), owners_of(after, has))
-  known = Set.of(had.map(finding => identity(finding, old_owners)))
+  var known = Map<(Problem, Subject), Set<Name>>()  // The targets that OLD has each problem with.
+  for finding in had {
+    edit targets = known.get_or_insert(identity(finding, old_owners), Set())
+    if finding.target is some(target) { _ = targets.add(target) }
+  }
+
   has.filter(finding => {
-    finding.problem.severity != :unverified and not known.has(identity(finding, new_owners))
+    if finding.problem.severity == :unverified { return false }
+
+    targets = known.get(identity(finding, new_owners)) else return true
+    finding.target is some(target) and not targets.has(target)
   })
 }
 

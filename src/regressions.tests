@@ -8,9 +8,10 @@ fn new_problems(texts: [Text]) -> List<Text> {
   })
 }
 
-test "a finding is new unless the old zone has its code for the same name" {
+test "a finding is new unless the old zone has its code for the same name and target" {
   before = "a CNAME gone"
-  expect new_problems([before, "\nA.example.com. CNAME lost"]) == []
+  expect new_problems([before, "\nA.example.com. CNAME GONE.example.com."]) == []
+  expect new_problems([before, "a CNAME lost"]) == ["1:1 missing_target"]
   expect new_problems([before, "b CNAME gone"]) == ["1:1 missing_target"]
   expect new_problems([before, "a CNAME a"]) == ["1:1 alias_loop"]
   expect new_problems([before, "a CNAME example.net."]) == []
@@ -79,4 +80,20 @@ test "a problem with a target is new just if the old zone had it with another ta
   before = pointing_to("p", pointer, cause)
   expect new_problems([before, pointing_to("q", pointer, cause)]).has("1:1 {problem.name}")
   expect new_problems([before, pointing_to("P", pointer.replace("10", "20"), cause)]) == []
+}
+
+test "a term with no name of its own looks up the list's" {
+  expect new_problems([`a TXT "v=spf1 a"`, `a TXT "v=spf1 a:A.example.com/24 mx"`]) == []
+}
+
+test "a finding that isn't about a target is left out whatever the old one was about" {
+  (before, after) = each(
+    ("a CAA x\n CNAME ns", "a CAA x\n CNAME @"),
+    ("a NS ns\nb.a MX 10 p", "a NS ns\nb.a MX 10 q"),
+    ("a.example.com MX 10 ns", "a.example.com MX 10 @"),
+    ("@ SOA p.net q 1 2 3 4 5", "@ SOA q.net q 1 2 3 4 5"),
+    (`a TXT "v=spf1 a:p.example.com"`, `a TXT "v=spf1 -all a:q.example.com"`),
+  )
+  rest = "\n@ A 192.0.2.1\nns A 192.0.2.53"
+  expect new_problems([before + rest, after + rest]) == []
 }

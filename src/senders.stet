@@ -27,7 +27,7 @@ type Published {
   claim @includes.is_empty() or not @list.lookups.is_empty()
 
 // An include or a redirect that leads to the list at this position.
-data Include { written: Text, position: Size }
+data Include { written: Text, target: Name, position: Size }
 
 // What a term finds at the name that answers it. Many terms may ask for the same one.
 data Index {
@@ -154,7 +154,7 @@ fn doubts_about(record: Record, list: SenderList) -> List<Finding> {
 }
 
 // What comes of one term of a list.
-type Outcome = fine | leads_to(position: Size) | empty(Finding) | reported(Finding)
+type Outcome = fine | leads_to(Include) | empty(Finding) | reported(Finding)
 
 // How the term's lookup ends. One with a macro, or `ptr`, depends on the message.
 spec fn end_of(supplied: Zones, record: Record, lookup: Lookup) -> End? {
@@ -212,7 +212,7 @@ fn Published.follow_lookups(edit self, supplied: Zones, index: Index) -> List<Fi
 
     match follow(supplied, index, @record, lookup) {
       :fine => {}
-      :leads_to(position) => @includes.push(Include { written: lookup.written, position })
+      :leads_to(include) => @includes.push(include)
       :empty(finding) => {
         @empty_lookups += 1
         found.push(finding)
@@ -260,19 +260,20 @@ fn follow(supplied: Zones, index: Index, record: Record, lookup: Lookup) -> Outc
   } else if question != :txt {
     match trace.end {
       :answered(source) if question == :mx and index.crowded.has(source) =>
-        :reported(too_many_servers(record, lookup, trace.name))
+        :reported(too_many_servers(record, lookup, target, trace.name))
       :answered(_) => :fine
-      :no_such_name | :no_such_records(_) => :empty(matches_nothing(record, lookup, ending))
-      else => :reported(matches_nothing(record, lookup, ending))
+      :no_such_name | :no_such_records(_) => :empty(matches_nothing(record, lookup, target, ending))
+      else => :reported(matches_nothing(record, lookup, target, ending))
     }
   } else if trace.end is :answered(source) and index.positions.get(source) is some(position) {
-    :leads_to(position)
+    :leads_to(Include { written: lookup.written, target, position })
   } else if trace.end is :answered(_) and may_have_unread_text(supplied, trace) {
     :reported(unverified(record, lookup, "its list may be on a line that wasn't read"))
   } else {
     reason = if trace.end is :answered(_) { "{trace.name} has no sender list" } else { ending }
     advice = "Publish a sender list at {target}, or correct or remove the term."
-    :reported(fatal(record, :missing_sender_list, uses(record, lookup.written, reason), advice))
+    cause = uses(record, lookup.written, reason)
+    :reported(fatal(record, :missing_sender_list, cause, advice, target))
   }
 }
 
@@ -296,6 +297,7 @@ fn Published.caught_terms(self, supplied: Zones, index: Index) -> List<Finding> 
     Finding {
       place: @record.place,
       problem: :wildcard_target,
+      target: name,
       cause: uses(@record, lookup.written, "{name} doesn't exist, so {star} answers for it"),
       symptom: "Mail from the servers that this was meant to allow may land in spam or bounce.",
       advice: "Check the spelling. If it's right, give {name} records of its own.",
@@ -366,10 +368,13 @@ fn check_includes(lists: [Published], edit found: List<Finding>) {
       other = lists[include.position].record.owner.name
       if loops[at] is not none and loops[at] == loops[include.position] {
         cause = uses(record, include.written, "that leads back to {record.owner.name}")
-        found.push(fatal(record, :sender_list_loop, cause, "Remove one of the terms in the loop."))
+        advice = "Remove one of the terms in the loop."
+        found.push(fatal(record, :sender_list_loop, cause, advice, include.target))
       } else if leads_to_fault[include.position] {
         cause = uses(record, include.written, "the list of {other} is broken")
-        found.push(fatal(record, :includes_broken_list, cause, "Mend that list first."))
+        found.push(
+          fatal(record, :includes_broken_list, cause, "Mend that list first.", include.target)
+        )
       }
     }
 
@@ -415,9 +420,15 @@ fn uses(record: Record, term: Str, trouble: Str) -> Text {
 }
 
 // A finding about something that makes receivers give up on the list.
-fn fatal(record: Record, problem: Problem, cause: Str, advice: Str) -> Finding {
+fn fatal(
+  record: Record,
+  problem: Problem,
+  cause: Str,
+  advice: Str,
+  target: Name? = none,
+) -> Finding {
   symptom = "Mail from {record.owner.name} fails its SPF check, and lands in spam or bounces."
-  Finding { place: record.place, problem, cause, symptom, advice }
+  Finding { place: record.place, problem, target, cause, symptom, advice }
 }
 
 fn open_to_all(record: Record, cause: Str, advice: Str) -> Finding {
@@ -426,15 +437,16 @@ fn open_to_all(record: Record, cause: Str, advice: Str) -> Finding {
   Finding { place: record.place, problem: :anyone_may_send, cause, symptom, advice }
 }
 
-fn too_many_servers(record: Record, lookup: Lookup, name: Name) -> Finding {
+fn too_many_servers(record: Record, lookup: Lookup, target: Name, name: Name) -> Finding {
   cause = uses(record, lookup.written, "{name} has more than {max_mail_servers} mail servers")
-  fatal(record, :too_many_lookups, cause, "List their addresses with ip4: and ip6:.")
+  fatal(record, :too_many_lookups, cause, "List their addresses with ip4: and ip6:.", target)
 }
 
-fn matches_nothing(record: Record, lookup: Lookup, ending: Str) -> Finding {
+fn matches_nothing(record: Record, lookup: Lookup, target: Name, ending: Str) -> Finding {
   Finding {
     place: record.place,
     problem: :unused_sender_term,
+    target,
     cause: uses(record, lookup.written, ending),
     symptom: "Mail from the server that this was meant to allow lands in spam or bounces.",
     advice: "Add the missing record, or correct or remove the term.",

@@ -1,4 +1,5 @@
 // Follows each record that points to another name, and reports where that goes wrong.
+import ./blame
 import ./explain
 import ./findings { Finding, Problem }
 import ./names { Name }
@@ -70,6 +71,7 @@ pub spec fn describes(problem: Problem, end: End) -> Bool {
 pub fn check(supplied: Zones, record: Record) -> List<Finding> {
   claim every finding in result {
     finding.place == record.place
+      and blame.names_target(finding, record)
       and end_of(supplied, record) is some(end)
       and describes(finding.problem, end)
   }
@@ -157,6 +159,7 @@ fn end_finding(record: Record, target: Name, trace: Trace, problem: Problem) -> 
   Finding {
     place: record.place,
     problem,
+    target,
     cause: "{link(record, target)}, {conjunction} {explain.ending(trace, :address)}{route}",
     symptom: if problem == :unverified_target {
       "None if {trace.name} works. If it doesn't: {symptom(record)}"
@@ -182,6 +185,7 @@ fn detour(record: Record, target: Name, trace: Trace) -> Finding? {
     return Finding {
       place: record.place,
       problem: :server_is_alias,
+      target,
       cause: "{link(record, target)}, which is an alias, and {record.kind} records mustn't name one",
       symptom: "With software that keeps to that rule: {symptom(record)}",
       advice: "Name the server itself, {trace.name}.",
@@ -194,6 +198,7 @@ fn detour(record: Record, target: Name, trace: Trace) -> Finding? {
   Finding {
     place: record.place,
     problem: :long_alias_chain,
+    target,
     cause: "{link(record, target)}, and it takes {count} aliases to reach {trace.name}",
     symptom: "On networks whose resolver gives up first: {symptom(record)}",
     advice: "Point it straight at {trace.name}.",

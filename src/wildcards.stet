@@ -1,4 +1,5 @@
 // Finds wildcards that answer for more, or for less, than people expect.
+import ./blame
 import ./findings { Finding }
 import ./names { Name }
 import ./records { Record }
@@ -120,7 +121,7 @@ pub fn check_target(supplied: Zones, record: Record, followed: [Finding]) -> Fin
   claim if result is some(finding) {
     finding.place == record.place
       and finding.problem == :wildcard_target
-      and record.value is :target(_)
+      and blame.names_target(finding, record)
   }
 
   claim if record.value is :target(target) and source_for(supplied, target.name) is not none {
@@ -134,6 +135,7 @@ pub fn check_target(supplied: Zones, record: Record, followed: [Finding]) -> Fin
   Finding {
     place: record.place,
     problem: :wildcard_target,
+    target,
     cause: "{targets.link(record, target)}, which doesn't exist, so {star} answers for it",
     symptom: targets.wildcard_symptom(record),
     advice: "Check the spelling. If it's right, give {target} records of its own.",
