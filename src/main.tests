@@ -1071,3 +1071,33 @@ test "an old error about one target doesn't hide a new one about another" with s
     }
   })
 }
+
+test "a DKIM record with no key is an error, even with no version tag" with scenarios {
+  with_tool(() => {
+    lines = """
+      s1._domainkey TXT k=rsa; p=MIGf
+      s2._domainkey.shop TXT "k=rsa; MIGf"
+      s3._domainkey TXT "k=rsa; " "p=MIGf"
+      s4._domainkey TXT "p="
+      _domainkey TXT "t=y; o=~"
+      _adsp._domainkey TXT "dkim=all"
+      note TXT "k=rsa"
+      """
+    expect check_bare(lines) == CommandResult {
+      exit_code: 1,
+      stdout: """
+        acme.zone:5: error: this DKIM record has no key in a p= tag [bad-signing-key]
+          Symptom: Signed mail fails its DKIM check, and lands in spam or bounces.
+          To do:   Add the key. Put the whole text in quotes, since a ; outside them begins a comment.
+
+        acme.zone:6: error: this DKIM record has no key in a p= tag [bad-signing-key]
+          Symptom: Signed mail fails its DKIM check, and lands in spam or bounces.
+          To do:   Add the key. Put the whole text in quotes, since a ; outside them begins a comment.
+
+        Checked acme.com (10 records in acme.zone).
+        2 errors, 0 warnings, 0 unverified.
+
+        """,
+    }
+  })
+}
