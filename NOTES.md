@@ -79,7 +79,9 @@ None.
   `all`, and isn't followed. Other modifiers get no finding.
 - Each `ip4` or `ip6` term that ends in `/0` gets a warning, if it has no qualifier but `+` and comes
   before any `all`.
-- A DKIM record with an empty `p=` is a key that was withdrawn, and gets no finding.
+- A TXT record is taken for a DKIM record if it begins with `v=DKIM1`, or if its name is below
+  `_domainkey` and doesn't begin with `_`. It needs a `p=` tag. An empty one is a key that was
+  withdrawn, and gets no finding.
 - Shared (100.64.0.0/10), documentation and reserved addresses don't count as private.
 - Findings are listed by severity, then by file and line. One about a whole zone is on line 1.
   One about a name is on its first record's line, or if it has none, on that of the first below it.

@@ -153,13 +153,21 @@ fn tag_value(text: [u8], tag: Str) -> [u8]? {
 
 const quoting_advice = "Put the whole text in quotes, since a ; outside them begins a comment."
 
+// A name that begins with _, such as _adsp._domainkey or _domainkey itself, holds other settings.
+fn holds_signing_keys(name: Name) -> Bool {
+  name.labels.any(label => label[..] == "_domainkey")
+    and name.labels.last() is some(own)
+    and not own.starts_with("_")
+}
+
 fn key_without_value(record: Record) -> Finding? {
   claim if result is some(finding) {
     finding.place == record.place and finding.problem == :bad_signing_key
   }
 
   text = try text_of(record)
-  if not seems_to_begin(text, "v=dkim1") or tag_value(text, "p") is not none { return none }
+  is_for_dkim = holds_signing_keys(record.owner.name) or seems_to_begin(text, "v=dkim1")
+  if not is_for_dkim or tag_value(text, "p") is not none { return none }
 
   Finding {
     place: record.place,
