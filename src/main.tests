@@ -1101,3 +1101,41 @@ test "a DKIM record with no key is an error, even with no version tag" with scen
     }
   })
 }
+
+test "a text at _dmarc that was meant as a policy is judged as one" with scenarios {
+  with_tool(() => {
+    lines = """
+      _dmarc TXT "p=reject; v=DMARC1"
+      _dmarc.a TXT "v=DMRAC1; p=reject"
+      _dmarc.b TXT DMARC1; p=reject
+      _dmarc.c TXT "v=DMARC1; p=reject; sp=rejct"
+      _dmarc.d TXT "v=DMARC1; p=none; SP = Reject; pct=200"
+      _dmarc.d TXT "verify=4f1c"
+      @ TXT "p=reject"
+      """
+    expect check_bare(lines) == CommandResult {
+      exit_code: 1,
+      stdout: """
+        acme.zone:5: error: this DMARC policy doesn't begin with exactly v=DMARC1; [bad-mail-policy]
+          Symptom: The policy isn't applied, so forged mail gets through and bulk mail may be refused.
+          To do:   Correct its first tag.
+
+        acme.zone:6: error: this DMARC policy doesn't begin with exactly v=DMARC1; [bad-mail-policy]
+          Symptom: The policy isn't applied, so forged mail gets through and bulk mail may be refused.
+          To do:   Correct its first tag.
+
+        acme.zone:7: error: this DMARC policy doesn't begin with exactly v=DMARC1; [bad-mail-policy]
+          Symptom: The policy isn't applied, so forged mail gets through and bulk mail may be refused.
+          To do:   Correct its first tag.
+
+        acme.zone:8: error: this DMARC policy has an sp= that isn't none, quarantine or reject [bad-mail-policy]
+          Symptom: The policy isn't applied, so forged mail gets through and bulk mail may be refused.
+          To do:   Correct or remove that tag.
+
+        Checked acme.com (10 records in acme.zone).
+        4 errors, 0 warnings, 0 unverified.
+
+        """,
+    }
+  })
+}
