@@ -155,3 +155,43 @@ test "a text where a verifier looks for a key is blamed just if it has none" (
   expected: List<Text> = if is_bad { ["1 bad_signing_key"] } else { [] }
   expect problems_in("{selector.owner} TXT \"{text}\"") == expected
 }
+
+table PolicyTag | text: Str     | marks_a_policy: Bool {
+  version       | "v=DMARC1"    | true
+  no_tag_name   | "dmarc1"      | true
+  transposed    | "v=DMRAC1"    | false
+  good_p        | " P = Reject" | true
+  bad_p         | "p=rejct"     | true
+  good_sp       | "sp=None"     | false
+  bad_sp        | " SP=rejct"   | false
+  empty_sp      | "sp="         | false
+  unchecked     | "pct=200"     | false
+}
+
+type PolicyTags = List<PolicyTag> where it.size <= 4
+
+test "a text at _dmarc is blamed once, for its first fault, if it's a policy that isn't applied" (
+  drawn: PolicyTags,
+  begins_well: Bool,
+) {
+  tags: List<PolicyTag> = if begins_well { [PolicyTag.version] + drawn } else { drawn }
+  expected: List<Text> = if not tags.any(tag => tag.marks_a_policy) {
+    []
+  } else if tags[0] != :version {
+    ["doesn't begin with exactly v=DMARC1;"]
+  } else if tags.first_where(tag => tag is :good_p | :bad_p) != :good_p {
+    ["has no p=none, p=quarantine or p=reject"]
+  } else if tags.any(tag => tag is :bad_sp | :empty_sp) {
+    ["has an sp= that isn't none, quarantine or reject"]
+  } else {
+    []
+  }
+
+  record = "TXT \"{tags.map(tag => tag.text).join(";")}\""
+  expect findings_of("_dmarc.shop {record}").map(finding => finding.cause)
+    == expected.map(trouble => "this DMARC policy {trouble}")
+
+  // Anywhere else, only the version tag makes a text a policy.
+  expect problems_in("shop._dmarc {record}").is_empty()
+  expect problems_in("@ {record}").is_empty() == (tags.first() != :version)
+}
