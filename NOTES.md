@@ -82,6 +82,9 @@ None.
 - A TXT record is taken for a DKIM record if it begins with `v=DKIM1`, or if its name is below
   `_domainkey` and doesn't begin with `_`. It needs a `p=` tag. An empty one is a key that was
   withdrawn, and gets no finding.
+- At a name whose first part is `_dmarc`, a text is judged as a policy if it begins with `v=DMARC`, or
+  contains `DMARC1` or a `p=` tag, in any case. It gets one error at most, for the first of these: its
+  first tag, its `p=`, any `sp=` whose value `p=` couldn't have, or a different policy before it.
 - Shared (100.64.0.0/10), documentation and reserved addresses don't count as private.
 - Findings are listed by severity, then by file and line. One about a whole zone is on line 1.
   One about a name is on its first record's line, or if it has none, on that of the first below it.

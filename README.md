@@ -85,6 +85,8 @@ An **error** can't work, a **warning** probably isn't what the customer meant, a
 | The file | unreadable lines, records outside the zone, a second SOA | no SOA or NS record |
 
 It has these limits:
+- A DMARC policy is judged by its first tag, `p=` and `sp=`. Other tags, such as `rua=` and `pct=`,
+  aren't checked.
 - The targets of HTTPS and SVCB records aren't followed, even into a loop.
 - Rare types that some servers know, such as RESINFO, are errors.
 - Most types' values aren't read (NOTES.md lists those that are). So a name that's indented by mistake

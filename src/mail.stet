@@ -182,6 +182,16 @@ fn is_policy(record: Record) -> Bool {
   text_of(record) is some(text) and seems_to_begin(text, "v=dmarc")
 }
 
+// At _dmarc, less is needed to show that a text was meant as a policy.
+fn has_signs_of_policy(record: Record) -> Bool {
+  text = text_of(record) else return false
+  is_policy(record) or text.lower_ascii().contains("dmarc1") or tag_value(text, "p") is not none
+}
+
+fn is_action(value: [u8]) -> Bool {
+  value.lower_ascii().utf8_lossy() is "none" | "quarantine" | "reject"
+}
+
 // Receivers discard the other policies before they count how many there are.
 fn has_exact_version(record: Record) -> Bool {
   text_of(record) is some(text) and tag_value(text.cut(';').0, "v") == "DMARC1".bytes
@@ -193,15 +203,17 @@ fn check_policies(texts: [Record]) -> List<Finding> {
     finding.problem == :bad_mail_policy and any record in texts { finding.place == record.place }
   }
 
-  policies = texts.filter(is_policy)
+  policies = texts.filter(has_signs_of_policy)
   counted = policies.filter(has_exact_version)
   policies.filter_map(record => {
     text = try text_of(record)
-    action = (tag_value(text, "p") else "").lower_ascii().utf8_lossy()
     if not has_exact_version(record) {
       ignored_policy(record, "doesn't begin with exactly v=DMARC1;", "Correct its first tag.")
-    } else if action is not ("none" | "quarantine" | "reject") {
+    } else if not is_action(tag_value(text, "p") else "") {
       ignored_policy(record, "has no p=none, p=quarantine or p=reject", "Add one. {quoting_advice}")
+    } else if text.split(';').any(tag => tag_value(tag, "sp") is some(sp) and not is_action(sp)) {
+      trouble = "has an sp= that isn't none, quarantine or reject"
+      ignored_policy(record, trouble, "Correct or remove that tag.")
     } else if record.value != counted[0].value {
       ignored_policy(
         record,

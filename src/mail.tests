@@ -43,12 +43,14 @@ test "a policy that receivers discard doesn't compete with a good one" {
     == ["1 bad_mail_policy"]
 }
 
-table Policy   | text: Str            | is_counted: Bool | is_valid: Bool {
-  strict       | "v=DMARC1; p=reject" | true             | true
-  lax          | "v=DMARC1; p=none"   | true             | true
-  undecided    | "v=DMARC1; pct=50"   | true             | false
-  lower_case   | "v=dmarc1; p=none"   | false            | false
-  run_together | "v=DMARC1 p=none"    | false            | false
+table Policy   | text: Str                | is_counted: Bool | is_valid: Bool {
+  strict       | "v=DMARC1; p=reject"     | true             | true
+  lax          | "v=DMARC1; p=none"       | true             | true
+  undecided    | "v=DMARC1; pct=50"       | true             | false
+  lower_case   | "v=dmarc1; p=none"       | false            | false
+  run_together | "v=DMARC1 p=none"        | false            | false
+  out_of_order | "p=none; v=DMARC1"       | false            | false
+  bad_sp       | "v=DMARC1; p=none; sp=x" | true             | false
 }
 
 test "a policy that receivers count is blamed just if they can't apply one" (
