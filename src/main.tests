@@ -1139,3 +1139,34 @@ test "a text at _dmarc that was meant as a policy is judged as one" with scenari
     }
   })
 }
+
+test "one forgotten dot doesn't hide the others" with scenarios {
+  with_tool(() => {
+    lines = """
+      @ A 192.0.2.1
+      mail.acme.com A 192.0.2.25
+      @ MX 10 mail.acme.com
+      www CNAME acme.com
+      """
+    expect check_bare(lines) == CommandResult {
+      exit_code: 1,
+      stdout: """
+        acme.zone:6: error: mail.acme.com has no final dot, so this record is for mail.acme.com.acme.com [missing-dot]
+          Symptom: This A record seems to be ignored: mail.acme.com behaves as if it weren't there.
+          To do:   Write "mail.acme.com." with its final dot.
+
+        acme.zone:8: error: acme.com has no final dot, so it means acme.com.acme.com [missing-dot]
+          Symptom: Visitors to www.acme.com get "server not found".
+          To do:   Write "acme.com." with its final dot, or add the longer name if it was meant.
+
+        acme.zone:7: warning: mail.acme.com has no final dot, so it means mail.acme.com.acme.com [likely-missing-dot]
+          Symptom: None yet. Once the other dots are added: Mail to acme.com is delayed or bounces.
+          To do:   Write "mail.acme.com." with its final dot.
+
+        Checked acme.com (7 records in acme.zone).
+        2 errors, 1 warning, 0 unverified.
+
+        """,
+    }
+  })
+}
