@@ -1,4 +1,4 @@
-import ./samples { findings_of, problems_in }
+import ./samples { findings_of, name_of, problems_in, zones_of }
 
 test "a target that looks complete, and doesn't exist below the origin, lost its dot" {
   record = each("www CNAME", "@ MX 10", "@ NS", "_a._tcp SRV 0 0 1", "1 PTR")
@@ -53,4 +53,75 @@ test "an owner that repeats the zone's name is reported on the line that has it"
 test "a forgotten dot in the SOA record's names is a warning" {
   expect problems_in("@ SOA ns.example.com admin.example.com 1 2 3 4 5")
     == ["1 likely_missing_dot", "1 likely_missing_dot"]
+}
+
+table Host | text: Str {
+  top      | "example.com"
+  a        | "a.example.com"
+  b_a      | "b.a.example.com"
+  star     | "*.example.com"
+  star_a   | "*.a.example.com"
+}
+
+data Written { host: Host, has_dot: Bool }
+
+fn Written.text(self) -> Text {
+  @host.text + if @has_dot { "." } else { "" }
+}
+
+table Type   | text: Str            | has_target: Bool {
+  address    | "A 192.0.2.2"        | false
+  note       | "TXT x"              | false
+  outside    | "CNAME example.net." | false
+  delegation | "NS example.net."    | false
+  renaming   | "DNAME example.net." | false
+  cname      | "CNAME"              | true
+  alias      | "ALIAS"              | true
+  mail       | "MX 10"              | true
+}
+
+data Line { owner: Written, is_indented: Bool, kind: Type, target: Written }
+type Lines = List<Line> where it.size <= 6
+
+// A DNAME record at the zone's top would rename every longer name, so these begin below it.
+fn zone_of(lines: [Line]) -> Text {
+  var text = "ns A 192.0.2.53\n"
+  for line in lines {
+    is_top = line.owner == Written { host: :top, has_dot: true }
+    if line.kind == :renaming and (is_top or line.is_indented) {
+      text.add("old")
+    } else if not line.is_indented {
+      text.add(line.owner.text())
+    }
+
+    text.add(" {line.kind.text} {if line.kind.has_target { line.target.text() } else { "" }}\n")
+  }
+
+  text
+}
+
+test "each target that lost its dot is named, whichever other dots were lost" (lines: Lines) {
+  zone = zone_of(lines)
+  (supplied, found) = (zones_of([zone]), findings_of(zone))
+  for at, line in lines {
+    own = found.filter(finding => finding.place.line == at + 2)
+    if not line.kind.has_target or own.any(finding => finding.problem == :hidden_record) {
+      continue
+    }
+
+    named = own.filter(finding => {
+      finding.problem is :missing_dot | :likely_missing_dot and finding.target is not none
+    })
+
+    expect named.size == if line.target.has_dot { 0 } else { 1 }
+    if line.target.has_dot { continue }
+
+    // It's an error if the target fails now. If lost dots make it work, it's only a warning.
+    trace = resolver.resolve_host(supplied, name_of(line.target.text()))
+    source = trace.aliases.first()?.record.owner.name
+      else if trace.end is :answered(own_source) { own_source } else { trace.name }
+    is_caught_by_real_wildcard = source == name_of("*")
+    expect (named[0].problem == :missing_dot)
+      == (trace.end.is_broken() or is_caught_by_real_wildcard)
+  }
 }
