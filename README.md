@@ -75,7 +75,7 @@ An **error** can't work, a **warning** probably isn't what the customer meant, a
 
 | About | Errors | Warnings |
 |-|-|-|
-| Final dots | forgotten in a target, a record's name or `$ORIGIN` | probably forgotten |
+| Final dots | forgotten in a target, a record's name or `$ORIGIN` | probably forgotten, or in a target that only works because others were forgotten too |
 | Aliases | loops, an alias beside other records, two aliases for one name (ALIAS and ANAME too) | long chains, a server whose name is an alias |
 | Addresses | a target that doesn't exist, a server with no address, an IP address or URL in place of a name | an alias of a name that only has other records, www works but the bare name doesn't |
 | Wildcards | | a name that a wildcard skips, a target or a sender list's term that only a wildcard answers for, a `*` that isn't a wildcard |

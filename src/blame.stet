@@ -41,7 +41,7 @@ pub spec fn names_target(finding: Finding, record: Record) -> Bool {
 }
 
 spec fn has_relative_name(record: Record) -> Bool {
-  record.owner.appended > 0 or match record.value {
+  (record.owner.appended > 0 and not record.is_indented) or match record.value {
     :target(target) => target.appended > 0
     :authority(soa) => soa.server.appended > 0 or soa.contact.appended > 0
     else => false

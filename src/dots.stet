@@ -8,12 +8,15 @@ import ./zones { Zones }
 
 pub fn check_owner(apex: Name, record: Record) -> Finding? {
   claim if result is some(finding) {
-    finding.place == record.place and finding.problem == :missing_dot and record.owner.appended > 0
+    finding.place == record.place
+      and finding.problem == :missing_dot
+      and record.owner.appended > 0
+      and not record.is_indented
   }
 
-  meant = try record.owner.with_final_dot()
-  if apex.depth() == 0 or not meant.is_within(apex) { return none }
+  if record.is_indented or not record.owner.repeats(apex) { return none }
 
+  meant = try record.owner.with_final_dot()
   Finding {
     place: record.place,
     problem: :missing_dot,
@@ -28,6 +31,23 @@ pub spec fn is_unknown_relative(supplied: Zones, mention: Mention) -> Bool {
   mention.appended > 0 and supplied.holder(mention.name) is some(zone) and zone.lacks(mention.name)
 }
 
+// Whether the name only exists, or is only answered for, through records whose own names lost their
+// dots.
+pub fn rests_on_lost_dots(supplied: Zones, name: Name) -> Bool {
+  zone = supplied.holder(name) else return false
+  if zone.nodes.get(name) is some(node) { return node.is_accidental }
+
+  zone.find(name) is :wildcard(source) | :delegated(source) | :redirected(source)
+    and zone.nodes[source].is_accidental
+}
+
+// Whether the name has no final dot, and nothing that's known was meant for the longer one.
+spec fn is_doubtful(supplied: Zones, mention: Mention) -> Bool {
+  (mention.appended > 0 and rests_on_lost_dots(supplied, mention.name))
+    or (is_unknown_relative(supplied, mention)
+      and not resolver.is_out_of_reach(supplied, mention.name))
+}
+
 pub fn check_value(supplied: Zones, record: Record) -> List<Finding> {
   claim every finding in result {
     finding.place == record.place and finding.problem is :missing_dot | :likely_missing_dot
@@ -35,12 +55,17 @@ pub fn check_value(supplied: Zones, record: Record) -> List<Finding> {
 
   claim if not result.is_empty() {
     match record.value {
-      :target(target) => is_unknown_relative(supplied, target)
-        and not resolver.is_out_of_reach(supplied, target.name)
-      :authority(soa) =>
-        is_unknown_relative(supplied, soa.server) or is_unknown_relative(supplied, soa.contact)
+      :target(target) => is_doubtful(supplied, target)
+      :authority(soa) => is_doubtful(supplied, soa.server) or is_doubtful(supplied, soa.contact)
       else => false
     }
+  }
+
+  // Other lost dots never make an error of a target that can't be verified.
+  claim if record.value is :target(target)
+      and rests_on_lost_dots(supplied, target.name)
+      and targets.end_of(supplied, record) is some(:unverified(_)) {
+    every finding in result { finding.problem == :likely_missing_dot }
   }
 
   claim if targets.cannot_work(supplied, record) {
@@ -52,6 +77,12 @@ pub fn check_value(supplied: Zones, record: Record) -> List<Finding> {
       doubt = doubt_about(supplied, mention) else return []
       if targets.is_dead_end(supplied, record) {
         return [finding(record, mention, doubt, :missing_dot, targets.symptom(record))]
+      }
+
+      if rests_on_lost_dots(supplied, mention.name) {
+        symptom = "None yet. Once the other dots are added: {targets.symptom(record)}"
+        advice = "Write \"{doubt.meant}.\" with its final dot."
+        return [Finding { ..finding(record, mention, doubt, :likely_missing_dot, symptom), advice }]
       }
 
       // A wildcard or an unread line may answer for the longer name.
@@ -78,13 +109,15 @@ data Doubt { meant: Name, is_supplied: Bool, is_caught_by_wildcard: Bool }
 
 // A name is in doubt if it looks complete by itself, and nothing was set up for the longer one.
 fn doubt_about(supplied: Zones, mention: Mention) -> Doubt? {
-  claim if result is not none {
-    is_unknown_relative(supplied, mention) and not resolver.is_out_of_reach(supplied, mention.name)
-  }
+  claim if result is not none { is_doubtful(supplied, mention) }
 
   meant = try mention.with_final_dot()
   is_supplied = supplied.holder(meant) is some(holder) and holder.apex.depth() > 0
   if not is_supplied and not meant.looks_complete() { return none }
+
+  if rests_on_lost_dots(supplied, mention.name) {
+    return Doubt { meant, is_supplied, is_caught_by_wildcard: false }
+  }
 
   zone = try supplied.holder(mention.name)
   is_caught_by_wildcard = match zone.find(mention.name) {

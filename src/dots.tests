@@ -1,4 +1,5 @@
 import ./samples { findings_of, name_of, problems_in, zones_of }
+import ./wildcards
 
 test "a target that looks complete, and doesn't exist below the origin, lost its dot" {
   record = each("www CNAME", "@ MX 10", "@ NS", "_a._tcp SRV 0 0 1", "1 PTR")
@@ -97,12 +98,13 @@ fn zone_of(lines: [Line]) -> Text {
     text.add(" {line.kind.text} {if line.kind.has_target { line.target.text() } else { "" }}\n")
   }
 
-  text
+  text + "@ A 192.0.2.1"
 }
 
 test "each target that lost its dot is named, whichever other dots were lost" (lines: Lines) {
   zone = zone_of(lines)
-  (supplied, found) = (zones_of([zone]), findings_of(zone))
+  supplied = zones_of([zone])
+  found = findings_of(zone)
   for at, line in lines {
     own = found.filter(finding => finding.place.line == at + 2)
     if not line.kind.has_target or own.any(finding => finding.problem == :hidden_record) {
@@ -116,12 +118,36 @@ test "each target that lost its dot is named, whichever other dots were lost" (l
     expect named.size == if line.target.has_dot { 0 } else { 1 }
     if line.target.has_dot { continue }
 
-    // It's an error if the target fails now. If lost dots make it work, it's only a warning.
-    trace = resolver.resolve_host(supplied, name_of(line.target.text()))
-    source = trace.aliases.first()?.record.owner.name
-      else if trace.end is :answered(own_source) { own_source } else { trace.name }
-    is_caught_by_real_wildcard = source == name_of("*")
+    // It's an error if the target fails now, or the zone's own wildcard catches it.
+    longer = name_of(line.target.text())
+    trace = resolver.resolve_host(supplied, longer)
+    is_caught_by_real_wildcard = wildcards.source_for(supplied, longer) == name_of("*")
     expect (named[0].problem == :missing_dot)
       == (trace.end.is_broken() or is_caught_by_real_wildcard)
   }
+}
+
+test "the longer name is left alone if any record was meant for it" {
+  lost = "@ MX 10 mail.example.com\nmail.example.com A 192.0.2.25\n"
+  expect problems_in(lost + " AAAA 2001:db8::1") == ["1 likely_missing_dot", "2 missing_dot"]
+
+  meant = each("mail.example.com.example.com. TXT x", "a.mail.example.com.example.com. TXT x")
+  expect problems_in(lost + meant) == ["2 missing_dot"]
+  expect problems_in("{meant}\n{lost}") == ["3 missing_dot"]
+}
+
+test "a target that lost dots lead outside is still unverified, and isn't an error" {
+  leaves = each("CNAME example.net.", "NS example.net.")
+  expect problems_in("www CNAME web.example.com\nweb.example.com {leaves}")
+    == ["1 likely_missing_dot", "1 unverified_target", "2 missing_dot", "2 unverified_target"]
+}
+
+test "a loop among names that lost their dots is still reported" {
+  expect problems_in("a.example.com CNAME a.example.com")
+    == ["1 missing_dot", "1 missing_dot", "1 alias_loop"]
+}
+
+test "a lost dot doesn't hide one in the SOA record's names" {
+  expect problems_in("@ SOA a.example.com admin 1 2 3 4 5\na.example.com A 192.0.2.2")
+    == ["1 likely_missing_dot", "2 missing_dot"]
 }

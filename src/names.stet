@@ -171,3 +171,9 @@ pub fn parse_mention(written: [u8], origin: Name) -> Mention {
 pub fn Mention.with_final_dot(self) -> Name? {
   if @appended == 0 { none } else { Name { labels: @name.labels[@appended..] } }
 }
+
+// Whether it has no final dot, and spells out the zone's name, which is then added again.
+pub fn Mention.repeats(self, apex: Name) -> Bool {
+  written = @name.labels[@appended..]
+  @appended > 0 and 0 < apex.depth() <= written.size and written[..apex.depth()] == apex.labels[..]
+}

@@ -95,6 +95,7 @@ pub data Numbers { priority: u16 = 0, weight: u16 = 0, port: u16 = 0 }
 pub data Record {
   place: Place,
   owner: Mention,
+  is_indented: Bool,  // Then its name is the one that a line above it gives.
   kind: Kind,
   value: Value,
   numbers: Numbers,

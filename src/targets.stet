@@ -102,6 +102,7 @@ pub fn check(supplied: Zones, record: Record) -> List<Finding> {
 // Whether the target is known to let down whoever uses the record.
 pub fn is_dead_end(supplied: Zones, record: Record) -> Bool {
   claim if cannot_work(supplied, record) { result }
+  claim if end_of(supplied, record) is some(:unverified(_)) { not result }
 
   check(supplied, record).any(finding => {
     finding.problem.severity == :error or finding.problem == :alias_without_address

@@ -21,7 +21,7 @@ type Reader {
   file: ZoneFile,
   is_apex_settled: Bool,
   origin: Name,
-  owner: Name? = none,  // The name that an indented record belongs to.
+  owner: Mention? = none,  // The name that an indented record belongs to.
 }
 
 // The zone's name is `given`, or else what the file says, or else what its file name suggests.
@@ -244,8 +244,8 @@ fn Reader.read_record(edit self, entry: Entry, place: Place) {
   }
 
   if kind == :soa {
-    owner = @repair_dot(owner, "SOA record", place)
-    @owner = owner.name
+    if not entry.is_indented { owner = @repair_dot(owner, "SOA record", place) }
+    @owner = owner
     if not @is_apex_settled { @file.apex = owner.name }
     @is_apex_settled = true
   }
@@ -259,7 +259,8 @@ fn Reader.read_record(edit self, entry: Entry, place: Place) {
   written = fields.last_items(max(fields.size - 1, 0))
   numbers = records.parse_numbers(kind, written) else records.Numbers {}
   written_value = records.show(written)
-  @file.records.push(Record { place, owner, kind, value, numbers, written_value })
+  is_indented = entry.is_indented
+  @file.records.push(Record { place, owner, is_indented, kind, value, numbers, written_value })
 }
 
 // Whether a line such as " cert IN A 192.0.2.2" only passes for a record because its name is
@@ -279,13 +280,12 @@ fn has_indented_name(entry: Entry, origin: Name) -> Bool {
 
 fn Reader.read_owner(edit self, entry: Entry) -> Mention {
   if entry.is_indented {
-    name = @owner else fail BadValue.malformed("it's indented, and has no valid name above it")
-    return Mention { name }
+    return @owner else fail BadValue.malformed("it's indented, and has no valid name above it")
   }
 
   @owner = none  // If this name is invalid, the lines below it mustn't go to the one before.
   mention = records.parse_name(entry.tokens[0], @origin)
-  @owner = mention.name
+  @owner = mention
   mention
 }
 
@@ -322,7 +322,7 @@ fn Reader.read_value(
 // rest of the file is read as it was meant.
 fn Reader.repair_dot(edit self, mention: Mention, what: Str, place: Place) -> Mention {
   meant = mention.with_final_dot() else return mention
-  if @file.apex.depth() == 0 or not meant.is_within(@file.apex) { return mention }
+  if not mention.repeats(@file.apex) { return mention }
 
   @file.findings.push(Finding {
     place,

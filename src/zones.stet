@@ -4,7 +4,8 @@ import ./records { Kind, Place, Record }
 
 // The records of one name, by type. A name that only has names below it has an empty node.
 pub data Node {
-  place: Place,  // Its first record's, or if it has none, that of the first record below it.
+  place: Place,         // Its first record's, or if it has none, that of the first record below it.
+  is_accidental: Bool,  // It only exists through records whose names lost their final dots.
   sets: Map<Kind, List<Record>> = Map(),
 }
 
@@ -75,7 +76,7 @@ pub fn Zone.new(apex: Name, file: Size, take all: List<Record>, is_complete: Boo
   claim result.strays == (old all).filter(record => not record.owner.name.is_within(apex))
 
   var nodes = Map<Name, Node>(), strays = List<Record>()
-  nodes[apex] = Node { place: Place { file, line: 1 } }
+  nodes[apex] = Node { place: Place { file, line: 1 }, is_accidental: false }
   for at, record in take all {
     invariant every other: Record {
       is_filed(nodes, other) == ((old all)[..at].has(other) and other.owner.name.is_within(apex))
@@ -106,16 +107,19 @@ fn add_record(edit nodes: Map<Name, Node>, apex: Name, take record: Record) {
 
   owner = record.owner.name
   place = record.place
+  is_accidental = record.owner.repeats(apex)
   for depth in apex.depth()..owner.depth() {
     invariant if has_ancestors(old nodes, apex) { has_ancestors(nodes, apex) }
     invariant every done in apex.depth()..depth { nodes.has(owner.ancestor(done)) }
     invariant every name, node in nodes { name.is_within(apex) and node.is_for(name) }
     invariant every other: Record { is_filed(nodes, other) == is_filed(old nodes, other) }
 
-    _ = nodes.get_or_insert(owner.ancestor(depth), Node { place })
+    edit above = nodes.get_or_insert(owner.ancestor(depth), Node { place, is_accidental })
+    if not is_accidental { above.is_accidental = false }
   }
 
-  edit node = nodes.get_or_insert(owner, Node { place })
+  edit node = nodes.get_or_insert(owner, Node { place, is_accidental })
+  if not is_accidental { node.is_accidental = false }
   if node.sets.is_empty() { node.place = place }
   node.sets.get_or_insert(record.kind, []).push(record)
 }
