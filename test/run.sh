@@ -72,3 +72,22 @@ make_zone 5000 'printf "h%d CNAME %s\n", i, i == n - 1 ? "ns" : "h" i + 1'
 mv big.example.zone db.big.example
 make_zone 5000 'printf "h%d CNAME h%d\n", i, (i + 1) % n'
 expect_last_line 1 '65 errors, 0 warnings, 0 unverified.' compare db.big.example big.example.zone
+
+# 100,000 names lose the ALIAS beside their AAAA record, and then each ALIAS leads into a loop.
+make_zone 100000 'printf "h%d AAAA 2001:db8::1\n ALIAS ns\n", i'
+mv big.example.zone db.big.example
+make_zone 100000 'printf "h%d AAAA 2001:db8::1\n", i'
+expect_last_line 1 '100,000 errors, 0 warnings, 0 unverified.' \
+  compare db.big.example big.example.zone
+make_zone 100000 'printf "h%d AAAA 2001:db8::1\n ALIAS h%d\n", i, i - i % 2'
+expect_last_line 1 '100,000 errors, 0 warnings, 0 unverified.' check big.example.zone
+
+# One name has 50,000 dead mail servers, and half of them are replaced.
+make_zone 50000 'printf "@ MX 10 h%d\n", i'
+mv big.example.zone db.big.example
+make_zone 50000 'printf "@ MX 10 h%d\n", 2 * i'
+expect_last_line 1 '25,000 errors, 1 warning, 0 unverified.' compare db.big.example big.example.zone
+
+# Every name and every target has lost its dot.
+make_zone 50000 'printf "h%d.big.example A 192.0.2.1\n MX 10 h%d.big.example\n", i, i'
+expect_last_line 1 '50,000 errors, 50,000 warnings, 0 unverified.' check big.example.zone
