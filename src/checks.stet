@@ -46,7 +46,7 @@ spec fn owed(supplied: Zones, record: Record) -> Problem? {
 
   end = try targets.end_of(supplied, record)
   if end is :circular { return :alias_loop }
-  if end is :too_many_aliases { return :endless_aliases }
+  if end.is_endless() { return :endless_aliases }
   if record.value is :target(target) and is_unverifiable(supplied, record.kind, target) {
     :unverified_target
   } else {

@@ -118,7 +118,9 @@ pub fn resolve_host(supplied: Zones, start: Name) -> Trace {
   claim result == resolve(supplied, start, :address)
     or (result.end.is_endless()
       and (result == resolve(supplied, start, :a) or result == resolve(supplied, start, :aaaa)))
-  claim if is_out_of_reach(supplied, start) { result == resolve(supplied, start, :address) }
+  claim if is_out_of_reach(supplied, start) or resolve(supplied, start, :address).end.is_broken() {
+    result == resolve(supplied, start, :address)
+  }
 
   both = resolve(supplied, start, :address)
   if both.answering_node(supplied)?.is_split() != true {
