@@ -129,7 +129,7 @@ pub fn resolve_host(supplied: Zones, start: Name) -> Trace {
     }
 
     proof families_end_together(supplied, start, :a)
-    proof families_end_together(supplied, start, :aaaa)
+    proof families_end_together(supplied, start, :aaaa)  // The same goes for IPv6.
     return both
   }
 
