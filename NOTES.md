@@ -2,7 +2,11 @@
 
 ## Open questions
 
-None.
+- Is an IP address or a URL in place of a name a record's "target" for `compare`? It's taken as a line
+  that can't be read, so it goes by its code and name alone. If OLD has `@ MX 20 192.0.2.9`, a new
+  `@ MX 10 192.0.2.25` is only listed on standard error.
+- What should a target get if other forgotten dots lead it outside the supplied zones? It isn't known
+  to fail or to work, so it gets `likely-missing-dot` and keeps its unverified finding, by rule 3.
 
 ## Rules that must always hold
 
@@ -63,11 +67,11 @@ None.
   supplied zone or end in a common or two-letter top-level domain. In the second case it's only a
   warning if a wildcard or an unread line may give the longer name what the record needs. It isn't
   also called missing, but a loop or an endless chain that it leads into is reported.
-- A target that looks complete in that way is also blamed if the longer name exists only through
-  records whose own names get `missing-dot`, or only such a wildcard, DNAME record or delegation
-  answers for it. An indented record counts with the name above it. If the target fails now, that's an
-  error in place of its other findings, but for a loop. If it works or is unverified, it's a warning
-  beside them, in place of `wildcard-target`. The names in an SOA record get a warning.
+- The dot is also blamed if the longer name exists only through records whose own names get
+  `missing-dot`, or only such a wildcard, DNAME record or delegation answers for it. An indented record
+  counts with the name above it. If the target fails now, that's an error in place of its other
+  findings, though a loop is still reported. If it works or is unverified, it's a warning, and only
+  replaces `wildcard-target`. The names in an SOA record get a warning.
 - After a forgotten dot in `$ORIGIN` or the SOA record's own name, the file is read as it was meant.
 - The targets of records that are never served, and the names in an SOA record, aren't followed.
 - Names with a part that begins with `_` aren't expected to have an address. Nor are the hashed

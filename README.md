@@ -121,7 +121,8 @@ These aren't compared:
   it exists, it has an NSEC3 record and no other records but RRSIG.
 - Names that exist on neither side. A wildcard is compared under its own name, but a DNAME record
   only through the names that exist below it or lead there.
-- What's outside the supplied zones, and two answers that both depend on unread lines.
+- What's outside the supplied zones, and two answers that both depend on unread lines. An unread A
+  record doesn't hide a known change to the AAAA records, or the other way round.
 - Glue, and a parent's NS records for a zone that you supplied. Only `check`'s findings cover those.
 
 ## What's proved, and what's tested
@@ -197,7 +198,9 @@ The numbers follow the rules in NOTES.md. These gaps apply to all of them:
    - Finding the changes always ends. Rule 2 holds on each side.
 
    Only tested:
-   - Which questions a name is asked, and which of `check`'s findings are new.
+   - Which questions a name is asked. So it's only tested that a change to just IPv4 or just IPv6 is
+     noticed.
+   - Which of `check`'s findings are new.
    - What counts as the same value: that two spellings do, and that another priority or port doesn't.
    - When two lookups that leave the zones are the same, and when such a name has stopped working.
    - That each change reaches the report, with the right severity, line and order, and the exit code.
@@ -219,8 +222,8 @@ is only tested.
 
 Whether the other checks find what they should is only tested. Lookups, the errors about targets,
 the findings about sender lists and the changes that `compare` lists are compared with a plain model,
-on generated zones with a child and a sibling zone, wildcards, DNAME, ALIAS, NSEC3 and unread lines.
-The results haven't been compared with a real name server's.
+on generated zones with a child and a sibling zone, IPv4 and IPv6, wildcards, DNAME, ALIAS, NSEC3 and
+unread lines. The results haven't been compared with a real name server's.
 
 A zone of a million records takes about 4 seconds and 750 MB. Long names cost far more: an IPv6
 reverse zone of 50,000 scattered addresses takes about 20 seconds and 1.3 GB. `compare` takes

@@ -1,5 +1,8 @@
 # Reviews
 
+Since these reviews, bugs 11, 12 and 13, the third input of bug 15, and "An old error hides a new one"
+have been fixed.
+
 ## 2027-01-09, at fbeb27c
 
 I ran the built program on hand-written zones: mail settings, reverse zones, delegations, DNAME,
