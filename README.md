@@ -107,7 +107,9 @@ speak of IPv4 or IPv6 visitors.
 
 It also prints the errors and warnings of `check` that are new with NEW, and lists every file's
 unread lines on standard error. A finding is new unless OLD has its code for the same name and, if
-it's about a target, the same target. To see the problems that OLD had too, run `check`.
+it's about a target, the same target. To see the problems that OLD had too, run `check`. An address
+or URL in place of a name isn't a target, so an old one hides a new one at the same name. Run `check`
+on NEW too.
 
 These aren't compared:
 - Other types of record, such as SOA, CAA, HTTPS, TLSA, DS and the rest of DNSSEC.
