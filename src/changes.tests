@@ -3,8 +3,8 @@ import ./model { World }
 import ./samples { name_of, zones_of }
 
 // Lists the changes between two versions of example.com's zone, perhaps with another `beside` it.
-fn changes_of(before: Str, after: Str, beside: Str? = none) -> List<Text> {
-  others: List<Str> = if beside is some(other) { [other] } else { [] }
+fn changes_of(before: Text, after: Text, beside: Str? = none) -> List<Text> {
+  others: List<Text> = if beside is some(other) { [other] } else { [] }
   find(zones_of([before] + others), zones_of([after] + others)).map(change => {
     "{"{change.name}".trim_suffix(".example.com")} {change.question.name} {change.difference.name}"
   })
@@ -136,8 +136,7 @@ test "the changes to a zone with IPv4 and IPv6 are those of the model" (seed: u6
 }
 
 fn expect_model(before: World, after: World) {
-  had = zones_of(before.texts().map(text => text[..]))
-  has = zones_of(after.texts().map(text => text[..]))
+  (had, has) = (zones_of(before.texts()), zones_of(after.texts()))
   expect find(had, has).map(each => "{each.name}. {each.question.name} {each.difference.name}")
     == model.changes_between(before, after)
 }

@@ -11,7 +11,7 @@ fn problems_at(found: [Finding], world: World, index: Size) -> List<Text> {
 }
 
 test "names resolve as in the model" (world: World, wanted: Wanted) {
-  supplied = zones_of(world.texts().map(text => text[..]))
+  supplied = zones_of(world.texts())
   question = Question.from_name(wanted.name) else panic("they have the same names")
   for host in Host.all {
     trace = resolver.resolve(supplied, name_of(host.text), question)

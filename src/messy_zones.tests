@@ -107,8 +107,7 @@ test "letter case changes no finding and no lookup, on any kind of line" (seed: 
   mixed = files.map(lines => lines.map(line => recased(edit rng, seed, line)).join("\n"))
   expect with_plain_quotes(every_finding(mixed)) == with_plain_quotes(every_finding(plain))
 
-  (plain_zones, mixed_zones) =
-    (zones_of(plain.map(text => text[..])), zones_of(mixed.map(text => text[..])))
+  (plain_zones, mixed_zones) = (zones_of(plain), zones_of(mixed))
   for domain in domains {
     question = Question.all[rng.below(Question.all.size)]
     expected = resolver.resolve(plain_zones, name_of("{domain}."), question)

@@ -1,6 +1,6 @@
 import ./samples { name_of, zones_of }
 
-fn end_of(texts: [Str], start: Str, question: Question = :address) -> End {
+fn end_of(texts: [Text], start: Str, question: Question = :address) -> End {
   resolve(zones_of(texts), name_of(start), question).end
 }
 

@@ -5,42 +5,45 @@ import ./names
 import ./zone_files
 import ./zones { Zone, Zones }
 
+// `unread` is what reading the files finds.
+data Files { zones: List<Zone> = [], unread: List<Finding> = [] }
+
 // Each text is example.com's zone, unless it begins with an $ORIGIN line.
-pub fn zones_of(texts: [Str]) -> Zones {
-  var supplied = Zones()
+fn read_all(texts: [Text]) -> Files {
+  var files = Files {}
   for position, text in texts {
     file = zone_files.read(text, position, "example.com", none)
-    supplied.add(Zone(file.apex, position, file.records, file.is_complete))
+    files.zones.push(Zone(file.apex, position, file.records, file.is_complete))
+    files.unread.extend(file.findings)
   }
 
+  files
+}
+
+fn together(all: [Zone]) -> Zones {
+  var supplied = Zones()
+  for zone in all { supplied.add(zone) }
   supplied
 }
 
+pub fn zones_of(texts: [Text]) -> Zones { together(read_all(texts).zones) }
+
 // What reading the files finds, and then what the checks do.
 pub fn every_finding(texts: [Text]) -> List<Finding> {
-  var found = List<Finding>()
-  for position, text in texts {
-    found.extend(zone_files.read(text, position, "example.com", none).findings)
-  }
-
-  found + checks.run_all(zones_of(texts.map(text => text[..])))
+  files = read_all(texts)
+  files.unread + checks.run_all(together(files.zones))
 }
 
-// `unread` is what reading the files finds.
 pub data Versions { before: Zones, after: Zones, unread: List<Finding> }
 
 // The first two texts are the versions of one zone, and the rest apply on both sides.
 pub fn versions_of(texts: [Text]) -> Versions {
-  var versions = Versions { before: Zones(), after: Zones(), unread: [] }
-  for position, text in texts {
-    file = zone_files.read(text, position, "example.com", none)
-    zone = Zone(file.apex, position, file.records, file.is_complete)
-    versions.unread.extend(file.findings)
-    if position != 1 { versions.before.add(zone) }
-    if position != 0 { versions.after.add(zone) }
+  files = read_all(texts)
+  Versions {
+    before: together(files.zones.filter(zone => zone.file != 1)),
+    after: together(files.zones.filter(zone => zone.file != 0)),
+    unread: files.unread,
   }
-
-  versions
 }
 
 // A name with no final dot is in example.com.
@@ -58,8 +61,7 @@ fn with_basics(lines: Str) -> Text {
 pub fn findings_of(lines: Str, beside: Str? = none) -> List<Finding> {
   var texts: List<Text> = [with_basics(lines)]
   if beside is some(other) { texts.push(with_basics(other)) }
-  checks.run_all(zones_of(texts.map(text => text[..])))
-    .sorted_by(each => (each.place.file, each.place.line))
+  checks.run_all(zones_of(texts)).sorted_by(each => (each.place.file, each.place.line))
 }
 
 // Lists each finding's line and problem, with a + before a line of the other zone.
