@@ -1,6 +1,8 @@
 import random
+import ./drawing { one_of }
 import ./model { World }
 import ./samples { name_of, zones_of }
+import ./worlds
 
 // Lists the changes between two versions of example.com's zone, perhaps with another `beside` it.
 fn changes_of(before: Text, after: Text, beside: Str? = none) -> List<Text> {
@@ -121,18 +123,19 @@ test "the change to a reverse name whose lookup left the zones is about PTR" {
 }
 
 test "the changes are those of the model" (seed: u64, edit_seed: u64) {
-  drawn = model.crowded_world(seed)
-  expect_model(drawn, drawn.edited(edit_seed))
+  drawn = worlds.crowded(seed)
+  expect_model(drawn, worlds.edited(drawn, edit_seed))
 }
 
 test "the changes to a signed zone are those of the model" (seed: u64, edit_seed: u64) {
-  drawn = model.crowded_world(seed)
-  expect_model(drawn.signed(~seed), drawn.edited(edit_seed).signed(~edit_seed))
+  drawn = worlds.crowded(seed)
+  edited = worlds.edited(drawn, edit_seed)
+  expect_model(worlds.signed(drawn, ~seed), worlds.signed(edited, ~edit_seed))
 }
 
 test "the changes to a zone with IPv4 and IPv6 are those of the model" (seed: u64, edit_seed: u64) {
-  drawn = model.crowded_world(seed).dual_stack(~seed)
-  expect_model(drawn, drawn.edited(edit_seed))
+  drawn = worlds.dual_stack(worlds.crowded(seed), ~seed)
+  expect_model(drawn, worlds.edited(drawn, edit_seed))
 }
 
 fn expect_model(before: World, after: World) {
@@ -150,7 +153,7 @@ const address_values: List<Text> = [
 ]
 
 fn draw_address(edit rng: random.Rng) -> Text {
-  "{hosts[rng.below(hosts.size)]} {address_values[rng.below(address_values.size)]}"
+  "{one_of(edit rng, hosts)} {one_of(edit rng, address_values)}"
 }
 
 test "an address is said to differ just if it does, for IPv4 or for IPv6" (seed: u64) {

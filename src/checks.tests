@@ -1,8 +1,10 @@
 // Compares the checker with slow, plain models, on small generated zones.
+import ./drawing { with_capitals }
 import ./findings { Finding }
 import ./model { Host, Outcome, Row, Wanted, World }
 import ./resolver { Question }
 import ./samples { every_finding, name_of, problems_in, zones_of }
+import ./worlds
 
 fn problems_at(found: [Finding], world: World, index: Size) -> List<Text> {
   found
@@ -49,11 +51,11 @@ test "a mail server is judged as in the model" (drawn: World, server: Host) {
 }
 
 test "every target is judged as in the model, on its own line" (seed: u64) {
-  expect_targets(model.crowded_world(seed))
+  expect_targets(worlds.crowded(seed))
 }
 
 test "so is every target in a zone with IPv4 and IPv6" (seed: u64) {
-  expect_targets(model.crowded_world(seed).dual_stack(~seed))
+  expect_targets(worlds.dual_stack(worlds.crowded(seed), ~seed))
 }
 
 fn expect_targets(world: World) {
@@ -70,7 +72,7 @@ fn expect_targets(world: World) {
 }
 
 test "a name that doesn't exist is never used in silence" (seed: u64, wildcard: model.Data) {
-  drawn = model.crowded_world(seed)
+  drawn = worlds.crowded(seed)
   world = World { ..drawn, rows: drawn.rows + [Row { owner: :star, data: wildcard }] }
   found = every_finding(world.texts())
     .filter(finding => finding.problem is not (:wildcard_gap | :bare_name_without_address))
@@ -83,7 +85,7 @@ test "a name that doesn't exist is never used in silence" (seed: u64, wildcard: 
 }
 
 test "what a DNAME record is blamed for happens to the names below it" (seed: u64, target: Host) {
-  drawn = model.crowded_world(seed)
+  drawn = worlds.crowded(seed)
   world = World { ..drawn, rows: [Row { owner: :b, data: :dname(target) }] + drawn.rows }
   problems = problems_at(every_finding(world.texts()), world, 0)
   outcomes =
@@ -104,20 +106,8 @@ test "letter case changes no finding" (drawn: World, capitals: List<Bool>) {
   expect every_finding(mixed) == every_finding(plain)
 }
 
-fn with_capitals(plain: Str, capitals: [Bool]) -> Text {
-  var mixed = ""
-  for at, byte in plain.bytes {
-    is_capital = capitals.is_empty() or capitals[at % capitals.size]
-    mixed.add(
-      if is_capital { plain[at..at + 1].upper_ascii() } else { "{Char(byte.lower_ascii())}" }
-    )
-  }
-
-  mixed
-}
-
 test "sender lists are judged as in the model, wherever they are" (seed: u64) {
-  world = model.crowded_world(seed)
+  world = worlds.crowded(seed)
 
   // A wildcard's gap is about a name, and is on the line of its first record of any type.
   found = every_finding(world.texts())

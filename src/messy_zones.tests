@@ -1,5 +1,6 @@
 // Tests the rules that hold of any file, on drawn files with every kind of line and of mistake.
 import random { Rng }
+import ./drawing { coin_flips, one_of, with_capitals }
 import ./findings { Finding, Problem }
 import ./report { Source }
 import ./resolver { Question }
@@ -44,16 +45,14 @@ const patterns: List<Text> = [
   "$include more",
 ]
 
-fn pick(edit rng: Rng, choices: [Text]) -> Text { choices[rng.below(choices.size)] }
-
-fn draw_line(edit rng: Rng) -> Text { fill_in(edit rng, pick(edit rng, patterns)) }
+fn draw_line(edit rng: Rng) -> Text { fill_in(edit rng, one_of(edit rng, patterns)) }
 
 fn fill_in(edit rng: Rng, pattern: Str) -> Text {
   var line = ""
   for letter in pattern.char_list() {
     match letter {
-      'N' => line.add(pick(edit rng, spellings))
-      'D' => line.add(pick(edit rng, domains))
+      'N' => line.add(one_of(edit rng, spellings))
+      'D' => line.add(one_of(edit rng, domains))
       else => line.push_char(letter)
     }
   }
@@ -66,7 +65,7 @@ fn draw_files(edit rng: Rng) -> List<List<Text>> {
   ["example.com.", "a.example.com.", "example.net."].first_items(1 + rng.below(3)).map(apex => {
     var lines: List<Text> = ["$origin {apex}", "@ soa ns admin 1 2h 15m 2w 5m"]
     for _ in 0..rng.below(12) {
-      line = if rng.chance(0.2) { pick(edit rng, lines) } else { draw_line(edit rng) }
+      line = if rng.chance(0.2) { one_of(edit rng, lines) } else { draw_line(edit rng) }
       lines.push(line)
     }
 
@@ -74,25 +73,14 @@ fn draw_files(edit rng: Rng) -> List<List<Text>> {
   })
 }
 
-fn with_capitals(edit rng: Rng, text: Str) -> Text {
-  var mixed = ""
-  for at in 0..text.size {
-    if rng.chance(0.5) {
-      mixed.add(text[at..at + 1].upper_ascii())
-    } else {
-      mixed.add(text[at..at + 1])
-    }
-  }
-
-  mixed
-}
-
 // To DNS, texts that differ in case are different records (see NOTES.md). So each copy of a text
 // gets the same capitals, which depend on `salt`.
 fn recased(edit rng: Rng, salt: u64, line: Str) -> Text {
-  (start, some(text)) = line.cut('"') else return with_capitals(edit rng, line)
+  capitals = coin_flips(edit rng, line.size)
+  (start, some(text)) = line.cut('"') else return with_capitals(line, capitals)
   var same_each_time = random.new(salt)
-  "{with_capitals(edit rng, start)}\"{with_capitals(edit same_each_time, text)}"
+  salted = coin_flips(edit same_each_time, text.size)
+  "{with_capitals(start, capitals)}\"{with_capitals(text, salted)}"
 }
 
 // A cause may quote the file, as it was written.
@@ -109,9 +97,10 @@ test "letter case changes no finding and no lookup, on any kind of line" (seed: 
 
   (plain_zones, mixed_zones) = (zones_of(plain), zones_of(mixed))
   for domain in domains {
-    question = Question.all[rng.below(Question.all.size)]
+    question = one_of(edit rng, Question.all)
     expected = resolver.resolve(plain_zones, name_of("{domain}."), question)
-    trace = resolver.resolve(mixed_zones, name_of(with_capitals(edit rng, "{domain}.")), question)
+    typed = with_capitals("{domain}.", coin_flips(edit rng, domain.size))
+    trace = resolver.resolve(mixed_zones, name_of(typed), question)
     expect trace.name == expected.name and trace.end == expected.end
   }
 }
@@ -120,9 +109,9 @@ test "letter case changes no finding and no lookup, on any kind of line" (seed: 
 fn spread_out(edit rng: Rng, lines: [Text]) -> (Text, List<Int>) {
   var text = "", starts = List<Int>()
   for line in lines {
-    text.add(pick(edit rng, ["", "", "\n", " \t\r\n", "; a \"note (\n\n"]))
+    text.add(one_of(edit rng, ["", "", "\n", " \t\r\n", "; a \"note (\n\n"]))
     starts.push(text.count("\n") + 1)
-    text.add(line + pick(edit rng, ["\n", "\r\n", " ; note\n", " (\n; note )\n)\n"]))
+    text.add(line + one_of(edit rng, ["\n", "\r\n", " ; note\n", " (\n; note )\n)\n"]))
   }
 
   (text, starts)
@@ -151,7 +140,9 @@ test "how the lines end changes no finding" (seed: u64) {
   var rng = random.new(seed)
   files = draw_files(edit rng)
   mixed = files.map(lines => {
-    lines.map(line => line + pick(edit rng, ["", " ; note"]) + pick(edit rng, line_ends)).join("")
+    lines
+      .map(line => line + one_of(edit rng, ["", " ; note"]) + one_of(edit rng, line_ends))
+      .join("")
   })
 
   expect every_finding(mixed) == every_finding(files.map(lines => lines.join("\n")))
@@ -160,7 +151,7 @@ test "how the lines end changes no finding" (seed: u64) {
 test "what's wrong with a record's name is reported whatever its value is" (seed: u64) {
   var rng = random.new(seed)
   for (owner, problem) in [("*x", Problem.false_wildcard), ("x.example.com", Problem.missing_dot)] {
-    pattern = pick(edit rng, patterns.filter(each => each.starts_with("N ")))
+    pattern = one_of(edit rng, patterns.filter(each => each.starts_with("N ")))
     found = every_finding(["@ soa ns admin 1 2 3 4 5\n{fill_in(edit rng, owner + pattern[1..])}"])
     expect found.any(finding => finding.place.line == 2 and finding.problem == problem)
   }

@@ -1,6 +1,5 @@
 // A slow, plain model of DNS, on small generated zones. It works on the text of names, and calls
-// none of the program's code.
-import random
+// none of the program's code. worlds.tests draws the zones.
 
 // There are few names, so that records often meet.
 pub table Host | text: Str {
@@ -42,45 +41,6 @@ pub data Row { owner: Host, data: Data, is_left_in_parent: Bool = false }
 pub type Supply = absent | whole | partial
 
 pub data World { rows: List<Row>, is_parent_partial: Bool, child: Supply, sibling: Supply }
-
-// Draws a world from just a few of the names, since some faults need three or four records to meet.
-pub fn crowded_world(seed: u64) -> World {
-  var rng = random.new(seed), rows = List<Row>()
-  hosts = rng.sample(Host.all, 2 + rng.below(4))
-  for _ in 0..rng.below(10) {
-    terms = List.filled_by(rng.below(4), _ => {
-      host = one_of(edit rng, hosts)
-      one_of(edit rng, [Term.include(host), :include(host), :include(host), :a(host), :mx(host)])
-    })
-
-    target = one_of(edit rng, hosts)
-    others: List<Data> = [
-      :ipv4,
-      :note,
-      :cname(target),
-      :cname(target),
-      :dname(target),
-      :alias(target),
-      :delegation,
-      :mail(target),
-      :garbled,
-    ]
-    data: Data = if rng.chance(0.35) { :senders(terms) } else { one_of(edit rng, others) }
-    rows.push(Row { owner: one_of(edit rng, hosts), data, is_left_in_parent: rng.chance(0.15) })
-  }
-
-  supplies = [Supply.absent, :absent, :whole, :whole, :partial]
-  World {
-    rows,
-    is_parent_partial: rng.chance(0.15),
-    child: one_of(edit rng, supplies),
-    sibling: one_of(edit rng, supplies),
-  }
-}
-
-fn one_of<T: Copy>(edit rng: random.Rng, choices: [T]) -> T {
-  rng.choice(choices) else panic("there are choices")
-}
 
 const parent = "example.com."
 
@@ -437,48 +397,6 @@ fn World.has_records(self, start: Str, source: Str) -> Bool {
 
 fn World.last_zone(self, lookup: Lookup) -> Zone {
   @zone_for(lookup.path[lookup.path.size - 1]) else panic("a zone answered")
-}
-
-// The same zones, after some rows were dropped, and others were added or took a row's value.
-pub fn World.edited(self, seed: u64) -> World {
-  var rng = random.new(seed), rows = @rows.filter(_ => rng.chance(0.8))
-  for drawn in crowded_world(seed).rows.first_items(3) {
-    owner = if @rows.is_empty() or rng.chance(0.3) {
-      drawn.owner
-    } else {
-      one_of(edit rng, @rows).owner
-    }
-
-    rows.insert(rng.below(rows.size + 1), Row { ..drawn, owner })
-  }
-
-  World { ..self, rows, is_parent_partial: rng.chance(0.1) }
-}
-
-// The same zones, with NSEC3 and RRSIG records at some names.
-pub fn World.signed(self, seed: u64) -> World {
-  var rng = random.new(seed), rows = @rows
-  for owner in Host.all {
-    for data in [Data.nsec3, :rrsig] {
-      if rng.chance(0.25) {
-        rows.push(Row { owner, data, is_left_in_parent: rng.chance(0.15) })
-      }
-    }
-  }
-
-  World { ..self, rows }
-}
-
-// The same zones, with an ALIAS record and addresses of either family at some of their names.
-pub fn World.dual_stack(self, seed: u64) -> World {
-  var rng = random.new(seed), rows = @rows
-  for row in @rows {
-    for data in [Data.ipv4, :ipv6, :alias(one_of(edit rng, @rows).owner)] {
-      if rng.chance(0.3) { rows.push(Row { ..row, data }) }
-    }
-  }
-
-  World { ..self, rows }
 }
 
 // Every delegation has the same server, so a lookup that leaves is known by its last name.
