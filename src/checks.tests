@@ -34,20 +34,8 @@ test "names resolve as in the model" (world: World, wanted: Wanted) {
 
 test "a mail server is judged as in the model" (drawn: World, server: Host) {
   world = World { ..drawn, rows: [Row { owner: :top, data: :mail(server) }] + drawn.rows }
-  problems = every_finding(world.texts())
-    .filter(finding => (finding.place.file, finding.place.line) == world.place_of(0))
-    .filter(finding => finding.problem.severity != :warning)
-    .map(finding => finding.problem.name)
-  expected: List<Str> = match world.look_up_host(server.text).outcome {
-    :found(_) => []
-    :no_records(_) => ["missing_address"]
-    :no_name => ["missing_target"]
-    :circle => ["alias_loop"]
-    :endless => ["endless_aliases"]
-    :unknown => ["unverified_target"]
-  }
-
-  expect problems == expected
+  found = every_finding(world.texts()).filter(finding => finding.problem.severity != :warning)
+  expect problems_at(found, world, 0) == world.target_problems(world.rows[0])
 }
 
 test "every target is judged as in the model, on its own line" (seed: u64) {
