@@ -1,17 +1,28 @@
 // These tests run the real main on a simulated machine.
 import server/scenarios { CommandResult, run_command, start_command, write_file }
 
-const healthy = """
-  $TTL 1h
-  @    SOA ns admin ( 1 2h 15m 2w 5m ) ; serial and timers
-       NS  ns
-       A   192.0.2.1
-  ns   A   192.0.2.53
-  www  CNAME @
+// The three lines that a zone needs if it's to have no findings. They don't name the zone.
+const basics = """
+  @ SOA ns1 admin 1 2 3 4 5
+  @ NS ns1
+  ns1 A 192.0.2.53
+
   """
 
-fn with_tool(scene: fn()) {
-  scenarios.run(main, autostart: false, files: [("example.com.zone", healthy)], scene)
+// The zone acme.com, in which these lines count from 5.
+fn acme_zone(lines: Str) -> Text { "$ORIGIN acme.com.\n{basics}{lines}\n" }
+
+fn with_tool(scene: fn()) { scenarios.run(main, autostart: false, scene) }
+
+fn check_acme(lines: Str) -> CommandResult {
+  write_file("acme.zone", acme_zone(lines))
+  run_command("check acme.zone")
+}
+
+fn compare_zones(before: Str, after: Str, more_arguments: Str = "") -> CommandResult {
+  write_file("old.zone", before)
+  write_file("new.zone", after)
+  run_command("compare old.zone new.zone {more_arguments}")
 }
 
 fn refusal(message: Str) -> CommandResult {
@@ -20,6 +31,15 @@ fn refusal(message: Str) -> CommandResult {
 
 test "a healthy zone has no findings" with scenarios {
   with_tool(() => {
+    zone = """
+      $TTL 1h
+      @    SOA ns admin ( 1 2h 15m 2w 5m ) ; serial and timers
+           NS  ns
+           A   192.0.2.1
+      ns   A   192.0.2.53
+      www  CNAME @
+      """
+    write_file("example.com.zone", zone)
     expect run_command("check example.com.zone") == CommandResult {
       stdout: """
         Checked example.com (5 records in example.com.zone).
@@ -32,19 +52,19 @@ test "a healthy zone has no findings" with scenarios {
 
 test "each finding gives its line and symptom, and errors come first" with scenarios {
   with_tool(() => {
-    write_file("ticket", "{healthy}\n$INCLUDE more\nshop A 192.0.2")
+    write_file("ticket", "{basics}$INCLUDE more\nshop A 192.0.2")
     expect run_command("check --origin Example.NET ticket") == CommandResult {
       exit_code: 1,
       stdout: """
-        ticket:8: error: the A record needs one IPv4 address [unreadable-line]
+        ticket:5: error: the A record needs one IPv4 address [unreadable-line]
           Symptom: The server rejects this record or the whole zone, so changes don't take effect.
           To do:   Correct the line, and check the zone again.
 
-        ticket:7: unverified: the checker doesn't read $INCLUDE lines [skipped-line]
+        ticket:4: unverified: the checker doesn't read $INCLUDE lines [skipped-line]
           Symptom: Unknown. A name that this line might define is never called missing.
           To do:   To have its records checked, write them out in this file.
 
-        Checked example.net (6 records in ticket).
+        Checked example.net (4 records in ticket).
         1 error, 0 warnings, 1 unverified.
 
         """,
@@ -54,7 +74,8 @@ test "each finding gives its line and symptom, and errors come first" with scena
 
 test "input that can't be checked exits with 2" with scenarios {
   with_tool(() => {
-    write_file("ticket", healthy)
+    write_file("ticket", basics)
+    write_file("example.com.zone", basics)
     expect run_command("check gone") == refusal("gone: no such file or folder")
     expect run_command("check ticket") == refusal(
       "ticket: it has no $ORIGIN line or SOA record that names its zone, so pass --origin"
@@ -73,14 +94,14 @@ test "input that can't be checked exits with 2" with scenarios {
 
 test "trace shows each alias, delegation and wildcard on the way" with scenarios {
   with_tool(() => {
-    write_file("example.com.zone", "{healthy}\nshop NS ns\nbuy CNAME cart.shop")
-    write_file("shop.example.com.zone", "@ NS ns.example.com.\n* A 192.0.2.9")
+    write_file("example.com.zone", "{basics}shop NS ns1\nbuy CNAME cart.shop")
+    write_file("shop.example.com.zone", "@ NS ns1.example.com.\n* A 192.0.2.9")
     expect run_command("trace BUY.example.com example.com.zone shop.example.com.zone")
       == CommandResult {
         stdout: """
           buy.example.com -> cart.shop.example.com
-            example.com.zone:8: buy.example.com CNAME cart.shop
-            example.com.zone:7: shop.example.com NS ns
+            example.com.zone:5: buy.example.com CNAME cart.shop
+            example.com.zone:4: shop.example.com NS ns1
             shop.example.com.zone:2: *.shop.example.com A 192.0.2.9
           Found: cart.shop.example.com is answered by the wildcard *.shop.example.com.
 
@@ -91,6 +112,7 @@ test "trace shows each alias, delegation and wildcard on the way" with scenarios
 
 test "trace exits with 1 only if the name is broken" with scenarios {
   with_tool(() => {
+    write_file("example.com.zone", basics)
     expect run_command("trace example.com example.com.zone --type MX") == CommandResult {
       exit_code: 1,
       stdout: "example.com\nBroken: example.com has no MX record.\n",
@@ -126,19 +148,10 @@ test "trace says when its answer rests on a dot that it added" with scenarios {
   })
 }
 
-// The four lines that a zone needs if it's to have no findings.
-const basics = """
-  @ SOA ns1 admin 1 2 3 4 5
-  @ NS ns1
-  ns1 A 192.0.2.53
-  @ A 192.0.2.1
-
-  """
-
 test "the endings of a file's name aren't part of its zone's" with scenarios {
   with_tool(() => {
-    write_file("acme.com.zone.txt", basics + "www CNAME gone.acme.com.")
-    write_file("db.Acme.co.uk.bak", basics + "www CNAME acme.com.")
+    write_file("acme.com.zone.txt", basics + "@ A 192.0.2.1\nwww CNAME gone.acme.com.")
+    write_file("db.Acme.co.uk.bak", basics + "@ A 192.0.2.1\nwww CNAME acme.com.")
     expect run_command("check acme.com.zone.txt db.Acme.co.uk.bak") == CommandResult {
       exit_code: 1,
       stdout: """
@@ -158,39 +171,32 @@ test "the endings of a file's name aren't part of its zone's" with scenarios {
 test "a file is refused if its name has to name the zone, and doesn't" with scenarios {
   with_tool(() => {
     file = each("acme.com (1).txt", "acme.com.backup")
-    write_file(file, basics + "www CNAME gone.acme.com.")
+    write_file(file, basics + "@ A 192.0.2.1\nwww CNAME gone.acme.com.")
     expect run_command("{each("check", "trace www.acme.com")} '{file}'") == refusal(
       "{file}: it has no $ORIGIN line or SOA record that names its zone, so pass --origin"
     )
   })
 }
 
-// The zone acme.com, in which these lines count from 6.
-fn acme_zone(lines: Str) -> Text { "$ORIGIN acme.com.\n{basics}{lines}\n" }
-
-fn check_acme(lines: Str) -> CommandResult {
-  write_file("z", acme_zone(lines))
-  run_command("check z")
-}
-
 test "slips in a sender list get warnings" with scenarios {
   with_tool(() => {
     lines = """
+      @ A 192.0.2.1
       @ TXT "v=spf1 include=_spf.google.com ra=postmaster -all"
       news TXT "v=spf1 ip4:0.0.0.0/0 -all"
       shop TXT "v=spf1 -ip4:0.0.0.0/0 ~ip6:::/0 -all"
       """
     expect check_acme(lines) == CommandResult {
       stdout: """
-        z:6: warning: the sender list of acme.com has include=_spf.google.com, but receivers ignore it [unused-sender-term]
+        acme.zone:6: warning: the sender list of acme.com has include=_spf.google.com, but receivers ignore it [unused-sender-term]
           Symptom: Mail from the servers that it lists lands in spam or bounces.
           To do:   Write ":" in place of "=".
 
-        z:7: warning: the sender list of news.acme.com has ip4:0.0.0.0/0, which allows every server in the world [anyone-may-send]
+        acme.zone:7: warning: the sender list of news.acme.com has ip4:0.0.0.0/0, which allows every server in the world [anyone-may-send]
           Symptom: Spammers can send mail as news.acme.com, and its real mail comes to be distrusted.
           To do:   List only the networks that send its mail.
 
-        Checked acme.com (7 records in z).
+        Checked acme.com (7 records in acme.zone).
         0 errors, 2 warnings, 0 unverified.
 
         """,
@@ -201,33 +207,34 @@ test "slips in a sender list get warnings" with scenarios {
 test "a third lookup that finds nothing is an error" with scenarios {
   with_tool(() => {
     lines = """
+      @ A 192.0.2.1
       @ TXT "v=spf1 a:old.acme.com include:_spf.acme.com -all"
       _spf TXT "v=spf1 mx:acme.com a:gone.acme.com a:out.example.net -all"
       """
     expect check_acme(lines) == CommandResult {
       exit_code: 1,
       stdout: """
-        z:6: error: the sender list of acme.com makes more than 2 lookups that find nothing [too-many-empty-lookups]
+        acme.zone:6: error: the sender list of acme.com makes more than 2 lookups that find nothing [too-many-empty-lookups]
           Symptom: Mail from acme.com fails its SPF check, and lands in spam or bounces.
           To do:   Correct or remove the terms that find nothing.
 
-        z:6: warning: the sender list of acme.com has a:old.acme.com, but old.acme.com doesn't exist [unused-sender-term]
+        acme.zone:6: warning: the sender list of acme.com has a:old.acme.com, but old.acme.com doesn't exist [unused-sender-term]
           Symptom: Mail from the server that this was meant to allow lands in spam or bounces.
           To do:   Add the missing record, or correct or remove the term.
 
-        z:7: warning: the sender list of _spf.acme.com has mx:acme.com, but acme.com has no MX record [unused-sender-term]
+        acme.zone:7: warning: the sender list of _spf.acme.com has mx:acme.com, but acme.com has no MX record [unused-sender-term]
           Symptom: Mail from the server that this was meant to allow lands in spam or bounces.
           To do:   Add the missing record, or correct or remove the term.
 
-        z:7: warning: the sender list of _spf.acme.com has a:gone.acme.com, but gone.acme.com doesn't exist [unused-sender-term]
+        acme.zone:7: warning: the sender list of _spf.acme.com has a:gone.acme.com, but gone.acme.com doesn't exist [unused-sender-term]
           Symptom: Mail from the server that this was meant to allow lands in spam or bounces.
           To do:   Add the missing record, or correct or remove the term.
 
-        z:7: unverified: the sender list of _spf.acme.com has a:out.example.net, but out.example.net is outside the supplied zones [unverified-target]
+        acme.zone:7: unverified: the sender list of _spf.acme.com has a:out.example.net, but out.example.net is outside the supplied zones [unverified-target]
           Symptom: None if it works. If it doesn't: Mail from _spf.acme.com may land in spam.
           To do:   Test this sender list against live DNS.
 
-        Checked acme.com (6 records in z).
+        Checked acme.com (6 records in acme.zone).
         1 error, 3 warnings, 1 unverified.
 
         """,
@@ -238,6 +245,7 @@ test "a third lookup that finds nothing is an error" with scenarios {
 test "an mx term may find ten different servers, and no more" with scenarios {
   with_tool(() => {
     var lines = """
+      @ A 192.0.2.1
       @ TXT "v=spf1 mx -all"
       news TXT "v=spf1 include:acme.com -all"
       ten TXT "v=spf1 mx -all"
@@ -248,15 +256,15 @@ test "an mx term may find ten different servers, and no more" with scenarios {
     expect check_acme(lines + "ten MX 20 M1") == CommandResult {
       exit_code: 1,
       stdout: """
-        z:6: error: the sender list of acme.com has mx, but acme.com has more than 10 mail servers [too-many-lookups]
+        acme.zone:6: error: the sender list of acme.com has mx, but acme.com has more than 10 mail servers [too-many-lookups]
           Symptom: Mail from acme.com fails its SPF check, and lands in spam or bounces.
           To do:   List their addresses with ip4: and ip6:.
 
-        z:7: error: the sender list of news.acme.com has include:acme.com, but the list of acme.com is broken [includes-broken-list]
+        acme.zone:7: error: the sender list of news.acme.com has include:acme.com, but the list of acme.com is broken [includes-broken-list]
           Symptom: Mail from news.acme.com fails its SPF check, and lands in spam or bounces.
           To do:   Mend that list first.
 
-        Checked acme.com (40 records in z).
+        Checked acme.com (40 records in acme.zone).
         2 errors, 0 warnings, 0 unverified.
 
         """,
@@ -266,15 +274,15 @@ test "an mx term may find ten different servers, and no more" with scenarios {
 
 test "a second ALIAS record with another target is an error" with scenarios {
   with_tool(() => {
-    lines = "x ALIAS @\nx ALIAS y\ny CNAME x\nshop ALIAS @\nshop ANAME ACME.com."
+    lines = "@ A 192.0.2.1\nx ALIAS @\nx ALIAS y\ny CNAME x\nshop ALIAS @\nshop ANAME ACME.com."
     expect check_acme(lines) == CommandResult {
       exit_code: 1,
       stdout: """
-        z:7: error: x.acme.com already has a different ALIAS record, on line 6 [rival-aliases]
+        acme.zone:7: error: x.acme.com already has a different ALIAS record, on line 6 [rival-aliases]
           Symptom: The server refuses the zone, or visitors to x.acme.com reach one target or the other.
           To do:   Keep just one of them.
 
-        Checked acme.com (9 records in z).
+        Checked acme.com (9 records in acme.zone).
         1 error, 0 warnings, 0 unverified.
 
         """,
@@ -285,6 +293,7 @@ test "a second ALIAS record with another target is an error" with scenarios {
 test "an indented name is reported even if it's spelled like a type" with scenarios {
   with_tool(() => {
     lines = """
+      @ A 192.0.2.1
       www A 192.0.2.1
        cert IN A 192.0.2.2
        uri CNAME www
@@ -294,15 +303,15 @@ test "an indented name is reported even if it's spelled like a type" with scenar
     expect check_acme(lines) == CommandResult {
       exit_code: 1,
       stdout: """
-        z:7: error: cert looks like a name (a name has to begin its line, with no indent) [unreadable-line]
+        acme.zone:7: error: cert looks like a name (a name has to begin its line, with no indent) [unreadable-line]
           Symptom: The server rejects this record or the whole zone, so changes don't take effect.
           To do:   Correct the line, and check the zone again.
 
-        z:8: error: uri looks like a name (a name has to begin its line, with no indent) [unreadable-line]
+        acme.zone:8: error: uri looks like a name (a name has to begin its line, with no indent) [unreadable-line]
           Symptom: The server rejects this record or the whole zone, so changes don't take effect.
           To do:   Correct the line, and check the zone again.
 
-        Checked acme.com (9 records in z).
+        Checked acme.com (9 records in acme.zone).
         2 errors, 0 warnings, 0 unverified.
 
         """,
@@ -346,6 +355,7 @@ test "control characters in a zone don't reach the terminal" with scenarios {
 
 test "a reader that goes away ends the program quietly" with scenarios {
   with_tool(() => {
+    write_file("example.com.zone", basics)
     process = start_command("check example.com.zone")
     process.close_output()
     expect process.wait_for_exit(1m) == 141
@@ -355,6 +365,7 @@ test "a reader that goes away ends the program quietly" with scenarios {
 test "hidden findings are still counted" with scenarios {
   with_tool(() => {
     lines = """
+      @ A 192.0.2.1
       @ MX 10 mx1.mailer.net.
       @ MX 20 mx2.mailer.net.
       @ TXT "v=spf1 include:_spf.mailer.net -all"
@@ -375,6 +386,7 @@ test "hidden findings are still counted" with scenarios {
 test "errors and warnings aren't hidden, and the option may follow the files" with scenarios {
   with_tool(() => {
     lines = """
+      @ A 192.0.2.1
       blog CNAME pages.blogs.net.
       @ TXT "v=spf1 +all"
       www CNAME web
@@ -402,7 +414,7 @@ test "errors and warnings aren't hidden, and the option may follow the files" wi
 
 test "nothing is said of hiding if nothing was hidden" with scenarios {
   with_tool(() => {
-    lines = "@ MX 10 mail"
+    lines = "@ A 192.0.2.1\n@ MX 10 mail"
     write_file("acme.zone", acme_zone(lines))
     expect run_command("check --hide-unverified acme.zone") == CommandResult {
       exit_code: 1,
@@ -422,6 +434,7 @@ test "nothing is said of hiding if nothing was hidden" with scenarios {
 test "the hidden findings of every zone are counted together" with scenarios {
   with_tool(() => {
     lines = """
+      @ A 192.0.2.1
       @ TXT "v=spf1 exists:%\{i}.ok.acme.com include:_spf.acme.net include:_spf.mailer.net -all"
       shop NS ns1.stores.net.
       order CNAME cart.shop
@@ -454,20 +467,20 @@ test "the hidden findings of every zone are counted together" with scenarios {
 
 test "a line that wasn't read is listed even if its finding is hidden" with scenarios {
   with_tool(() => {
-    write_file("z", acme_zone("$INCLUDE more\nshop A 192.0.2"))
-    expect run_command("check --hide-unverified z") == CommandResult {
+    write_file("acme.zone", acme_zone("@ A 192.0.2.1\n$INCLUDE more\nshop A 192.0.2"))
+    expect run_command("check --hide-unverified acme.zone") == CommandResult {
       exit_code: 1,
       stdout: """
-        z:7: error: the A record needs one IPv4 address [unreadable-line]
+        acme.zone:7: error: the A record needs one IPv4 address [unreadable-line]
           Symptom: The server rejects this record or the whole zone, so changes don't take effect.
           To do:   Correct the line, and check the zone again.
 
-        Checked acme.com (5 records in z).
+        Checked acme.com (5 records in acme.zone).
         1 unverified finding not shown.
         1 error, 0 warnings, 1 unverified.
 
         """,
-      stderr: "whydns: z:6 wasn't read: the checker doesn't read $INCLUDE lines\n",
+      stderr: "whydns: acme.zone:6 wasn't read: the checker doesn't read $INCLUDE lines\n",
     }
   })
 }
@@ -476,6 +489,7 @@ test "only check takes --hide-unverified" with scenarios {
   with_tool(() => {
     expect run_command("check --help").stdout.contains("--hide-unverified")
 
+    write_file("example.com.zone", basics)
     command = each("trace example.com", "compare example.com.zone")
     refused = run_command("{command} --hide-unverified example.com.zone")
     expect refused.exit_code == 2 and refused.stdout == ""
@@ -483,15 +497,10 @@ test "only check takes --hide-unverified" with scenarios {
   })
 }
 
-fn compare_acme(before: Str, after: Str, more_arguments: Str = "") -> CommandResult {
-  write_file("old.zone", acme_zone(before))
-  write_file("new.zone", acme_zone(after))
-  run_command("compare old.zone new.zone {more_arguments}")
-}
-
 test "another provider's export of the same zone has no changes" with scenarios {
   with_tool(() => {
     before = """
+      @ A 192.0.2.1
       @ AAAA 2001:db8::1
       @ MX 10 mail
       @ MX 20 backup.mailer.net.
@@ -519,9 +528,7 @@ test "another provider's export of the same zone has no changes" with scenarios 
       www.acme.com. 300 IN A 192.0.2.1
       www.acme.com. 300 IN AAAA 2001:db8::1
       """
-    write_file("old.zone", acme_zone(before))
-    write_file("new.zone", after)
-    expect run_command("compare old.zone new.zone") == CommandResult {
+    expect compare_zones(acme_zone(before), after) == CommandResult {
       stdout: """
         Compared acme.com (13 records in old.zone, 15 in new.zone).
         0 errors, 0 warnings, 0 unverified.
@@ -534,6 +541,7 @@ test "another provider's export of the same zone has no changes" with scenarios 
 test "answers that changed or were gained get warnings" with scenarios {
   with_tool(() => {
     before = """
+      @ A 192.0.2.1
       @ MX 10 mx1.mailer.net.
       @ MX 20 mx2.mailer.net.
       www CNAME web
@@ -544,6 +552,7 @@ test "answers that changed or were gained get warnings" with scenarios {
       ftp CNAME @
       """
     after = """
+      @ A 192.0.2.1
       @ MX 30 mx1.mailer.net.
       @ MX 20 mx2.mailer.net.
       www CNAME web
@@ -553,7 +562,7 @@ test "answers that changed or were gained get warnings" with scenarios {
       shop A 192.0.2.30
       ftp CNAME @
       """
-    expect compare_acme(before, after) == CommandResult {
+    expect compare_zones(acme_zone(before), acme_zone(after)) == CommandResult {
       stdout: """
         old.zone:10: warning: the address of web.acme.com changed [changed-answer]
           Before:  192.0.2.10, 192.0.2.9
@@ -596,17 +605,19 @@ test "answers that changed or were gained get warnings" with scenarios {
 test "a change that involves an outside name is unverified" with scenarios {
   with_tool(() => {
     before = """
+      @ A 192.0.2.1
       www A 192.0.2.1
       shop NS ns1.stores.net.
       blog CNAME pages.blogs.net.
       """
     after = """
+      @ A 192.0.2.1
       www CNAME sites.builder.net.
       shop NS ns1.stores.net.
       shop NS ns2.stores.net.
       blog CNAME pages.blogs.net.
       """
-    expect compare_acme(before, after) == CommandResult {
+    expect compare_zones(acme_zone(before), acme_zone(after)) == CommandResult {
       stdout: """
         new.zone:6: unverified: the address of www.acme.com may have changed [unverified-change]
           Before:  192.0.2.1
@@ -630,9 +641,7 @@ test "a change that involves an outside name is unverified" with scenarios {
 
 test "compare refuses two different zones, and what check would refuse" with scenarios {
   with_tool(() => {
-    write_file("old.zone", acme_zone(""))
-    write_file("new.zone", "$ORIGIN acme.net.\n{basics}")
-    expect run_command("compare old.zone new.zone")
+    expect compare_zones(acme_zone(""), "$ORIGIN acme.net.\n{basics}")
       == refusal("old.zone is the zone acme.com, but new.zone is acme.net")
     expect run_command("compare old.zone old.zone old.zone")
       == refusal("old.zone: an earlier file is also the zone acme.com")
@@ -651,7 +660,7 @@ test "compare takes an origin for each file, in order" with scenarios {
     expect run_command("compare {origins} one one two") == CommandResult {
       stdout: """
         Compared a.test (1 record in one, 1 in one).
-        Checked b.test (4 records in two).
+        Checked b.test (3 records in two).
         0 errors, 0 warnings, 0 unverified.
 
         """,
@@ -662,16 +671,18 @@ test "compare takes an origin for each file, in order" with scenarios {
 test "lost answers are errors, beside what check newly finds" with scenarios {
   with_tool(() => {
     before = """
+      @ A 192.0.2.1
       @ MX 10 mail
       mail A 192.0.2.25
       s1._domainkey CNAME s1.mailer.net.
       www CNAME shops.stores.net.
       """
     after = """
+      @ A 192.0.2.1
       @ MX 10 mail
       www TXT "verify=4f1c"
       """
-    expect compare_acme(before, after) == CommandResult {
+    expect compare_zones(acme_zone(before), acme_zone(after)) == CommandResult {
       exit_code: 1,
       stdout: """
         old.zone:7: error: mail.acme.com lost its address [lost-answer]
@@ -707,17 +718,19 @@ test "lost answers are errors, beside what check newly finds" with scenarios {
 test "a wildcard answers on each side just for the names that don't exist there" with scenarios {
   with_tool(() => {
     before = """
+      @ A 192.0.2.1
       * A 192.0.2.80
       * MX 10 mx.mailer.net.
       shop A 192.0.2.30
       shop MX 10 mx.mailer.net.
       """
     after = """
+      @ A 192.0.2.1
       * A 192.0.2.80
       * MX 10 mx.mailer.net.
       _acme-challenge.cakes TXT "mQ3x"
       """
-    expect compare_acme(before, after) == CommandResult {
+    expect compare_zones(acme_zone(before), acme_zone(after)) == CommandResult {
       exit_code: 1,
       stdout: """
         old.zone:6: error: cakes.acme.com lost its address [lost-answer]
@@ -758,8 +771,8 @@ test "a wildcard answers on each side just for the names that don't exist there"
 
 test "a change reaches the names of the other zones" with scenarios {
   with_tool(() => {
-    before = "www A 192.0.2.1"
-    after = "www CNAME www.acme.net."
+    before = "@ A 192.0.2.1\nwww A 192.0.2.1"
+    after = "@ A 192.0.2.1\nwww CNAME www.acme.net."
     other = """
       $ORIGIN acme.net.
       @ SOA ns1.acme.com. admin 1 2 3 4 5
@@ -768,7 +781,7 @@ test "a change reaches the names of the other zones" with scenarios {
       www CNAME www.acme.com.
       """
     write_file("net.zone", other)
-    expect compare_acme(before, after, "net.zone") == CommandResult {
+    expect compare_zones(acme_zone(before), acme_zone(after), "net.zone") == CommandResult {
       exit_code: 1,
       stdout: """
         new.zone:6: error: www.acme.com is an alias of www.acme.net, but the aliases go round in a loop (www.acme.net -> www.acme.com -> www.acme.net) [alias-loop]
@@ -802,9 +815,9 @@ test "a change reaches the names of the other zones" with scenarios {
 
 test "an answer that depends on an unread line is unverified" with scenarios {
   with_tool(() => {
-    before = "www A 192.0.2.30"
-    after = "www A 192.0.2.300"
-    expect compare_acme(before, after) == CommandResult {
+    before = "@ A 192.0.2.1\nwww A 192.0.2.30"
+    after = "@ A 192.0.2.1\nwww A 192.0.2.300"
+    expect compare_zones(acme_zone(before), acme_zone(after)) == CommandResult {
       exit_code: 1,
       stdout: """
         new.zone:6: error: the A record needs one IPv4 address [unreadable-line]
@@ -828,59 +841,60 @@ test "an answer that depends on an unread line is unverified" with scenarios {
 
 test "compare lists each file's unread lines once, even if they aren't new" with scenarios {
   with_tool(() => {
+    (before, after) = (acme_zone("www A 1"), acme_zone("\nwww A 2"))
     write_file("a.test", "{basics}$INCLUDE more")
-    expect compare_acme("www A 1", "\nwww A 2", "a.test") == CommandResult {
+    expect compare_zones(before, after, "a.test") == CommandResult {
       stdout: """
-        Compared acme.com (5 records in old.zone, 5 in new.zone).
-        Checked a.test (4 records in a.test).
+        Compared acme.com (4 records in old.zone, 4 in new.zone).
+        Checked a.test (3 records in a.test).
         0 errors, 0 warnings, 0 unverified.
 
         """,
       stderr: """
-        whydns: old.zone:6 wasn't read: the A record needs one IPv4 address
-        whydns: new.zone:7 wasn't read: the A record needs one IPv4 address
-        whydns: a.test:5 wasn't read: the checker doesn't read $INCLUDE lines
+        whydns: old.zone:5 wasn't read: the A record needs one IPv4 address
+        whydns: new.zone:6 wasn't read: the A record needs one IPv4 address
+        whydns: a.test:4 wasn't read: the checker doesn't read $INCLUDE lines
 
         """,
     }
   })
 }
 
-// Compares two versions of a reverse zone, in which these lines count from 4.
-fn compare_reverse(before: Str, after: Str) -> CommandResult {
-  top = """
+// In this zone, the lines count from 4.
+fn reverse_zone(lines: Str) -> Text {
+  """
     $ORIGIN 2.0.192.in-addr.arpa.
     @ SOA ns1.acme.com. admin.acme.com. 1 2 3 4 5
     @ NS ns1.acme.com.
+    {lines}
+
     """
-  write_file("old.zone", "{top}\n{before}\n")
-  write_file("new.zone", "{top}\n{after}\n")
-  run_command("compare old.zone new.zone")
 }
 
 test "a reverse name whose outside alias is removed has lost its PTR records" with scenarios {
   with_tool(() => {
-    expect compare_reverse("25 CNAME 25.rev.isp.net.", "") == CommandResult {
-      exit_code: 1,
-      stdout: """
-        old.zone:4: error: 25.2.0.192.in-addr.arpa lost its PTR records [lost-answer]
-          Before:  25.rev.isp.net is outside the supplied zones
-          After:   25.2.0.192.in-addr.arpa doesn't exist
-          Symptom: The reverse lookup of 25.2.0.192.in-addr.arpa fails, so mail from that address may be refused as spam.
-          To do:   Restore what it had, unless this was meant.
+    expect compare_zones(reverse_zone("25 CNAME 25.rev.isp.net."), reverse_zone(""))
+      == CommandResult {
+        exit_code: 1,
+        stdout: """
+          old.zone:4: error: 25.2.0.192.in-addr.arpa lost its PTR records [lost-answer]
+            Before:  25.rev.isp.net is outside the supplied zones
+            After:   25.2.0.192.in-addr.arpa doesn't exist
+            Symptom: The reverse lookup of 25.2.0.192.in-addr.arpa fails, so mail from that address may be refused as spam.
+            To do:   Restore what it had, unless this was meant.
 
-        Compared 2.0.192.in-addr.arpa (3 records in old.zone, 2 in new.zone).
-        1 error, 0 warnings, 0 unverified.
+          Compared 2.0.192.in-addr.arpa (3 records in old.zone, 2 in new.zone).
+          1 error, 0 warnings, 0 unverified.
 
-        """,
-    }
+          """,
+      }
   })
 }
 
 test "a reverse name's findings on one line begin with PTR" with scenarios {
   with_tool(() => {
     kept = "26 TXT x\n26 PTR mail.acme.com."
-    printed = compare_reverse("25 CNAME 26\n{kept}", kept).stdout
+    printed = compare_zones(reverse_zone("25 CNAME 26\n{kept}"), reverse_zone(kept)).stdout
     expect printed.lines().filter(line => line.starts_with("old.zone")) == [
       "old.zone:4: error: 25.2.0.192.in-addr.arpa lost its PTR records [lost-answer]",
       "old.zone:4: error: 25.2.0.192.in-addr.arpa lost its TXT records [lost-answer]",
@@ -891,18 +905,20 @@ test "a reverse name's findings on one line begin with PTR" with scenarios {
 test "compare leaves out the hashed names of NSEC3 records" with scenarios {
   with_tool(() => {
     before = """
+      @ A 192.0.2.1
       * A 192.0.2.80
       shop A 192.0.2.30
       2t7b4g4vsa5smi47k61mv5bv1a22bojr NSEC3 1 0 0 - 2t7b4g4vsa5smi47k61mv5bv1a22bojr A RRSIG
       2t7b4g4vsa5smi47k61mv5bv1a22bojr RRSIG NSEC3 13 3 3600 20270201000000 20270101000000 12345 acme.com. AAAA
       """
     after = """
+      @ A 192.0.2.1
       * A 192.0.2.80
       shop A 192.0.2.31
       35mthgpgcu1qg68fab165klnsnk3dpvl NSEC3 1 0 0 - 35mthgpgcu1qg68fab165klnsnk3dpvl A RRSIG
       35mthgpgcu1qg68fab165klnsnk3dpvl RRSIG NSEC3 13 3 3600 20270201000000 20270101000000 12345 acme.com. AAAA
       """
-    expect compare_acme(before, after) == CommandResult {
+    expect compare_zones(acme_zone(before), acme_zone(after)) == CommandResult {
       stdout: """
         new.zone:7: warning: the address of shop.acme.com changed [changed-answer]
           Before:  192.0.2.30
@@ -918,17 +934,6 @@ test "compare leaves out the hashed names of NSEC3 records" with scenarios {
   })
 }
 
-// The zone acme.com with no address at its top. These lines count from 5.
-fn bare_zone(lines: Str) -> Text {
-  "$ORIGIN acme.com.\n@ SOA ns1 admin 1 2 3 4 5\n@ NS ns1\nns1 A 192.0.2.53\n{lines}\n"
-}
-
-fn compare_bare(before: Str, after: Str) -> CommandResult {
-  write_file("old.zone", bare_zone(before))
-  write_file("new.zone", bare_zone(after))
-  run_command("compare old.zone new.zone")
-}
-
 test "deleting the ALIAS beside an AAAA record cuts off the IPv4 visitors" with scenarios {
   with_tool(() => {
     before = """
@@ -942,7 +947,7 @@ test "deleting the ALIAS beside an AAAA record cuts off the IPv4 visitors" with 
       web A 192.0.2.1
       www CNAME @
       """
-    expect compare_bare(before, after) == CommandResult {
+    expect compare_zones(acme_zone(before), acme_zone(after)) == CommandResult {
       exit_code: 1,
       stdout: """
         old.zone:6: error: acme.com lost its A records [lost-answer]
@@ -980,7 +985,7 @@ test "an ALIAS beside an AAAA record is compared by the A records that it gives"
       web A 192.0.2.1
       shop AAAA 2001:db8::2
       """
-    expect compare_bare(before, after) == CommandResult {
+    expect compare_zones(acme_zone(before), acme_zone(after)) == CommandResult {
       stdout: """
         old.zone:9: unverified: the A records of shop.acme.com may have changed [unverified-change]
           Before:  site.host.net is outside the supplied zones
@@ -996,11 +1001,6 @@ test "an ALIAS beside an AAAA record is compared by the A records that it gives"
   })
 }
 
-fn check_bare(lines: Str) -> CommandResult {
-  write_file("acme.zone", bare_zone(lines))
-  run_command("check acme.zone")
-}
-
 test "a loop that only IPv4 visitors meet is reported" with scenarios {
   with_tool(() => {
     lines = """
@@ -1008,7 +1008,7 @@ test "a loop that only IPv4 visitors meet is reported" with scenarios {
       @ ALIAS www
       www CNAME @
       """
-    expect check_bare(lines) == CommandResult {
+    expect check_acme(lines) == CommandResult {
       exit_code: 1,
       stdout: """
         acme.zone:6: error: acme.com is an alias of www.acme.com, but the aliases go round in a loop (www.acme.com -> acme.com -> www.acme.com) [alias-loop]
@@ -1041,7 +1041,7 @@ test "an old error about one target doesn't hide a new one about another" with s
       mail A 192.0.2.25
       @ TXT "v=spf1 include:A.acme.com include:b.acme.com -all"
       """
-    expect compare_bare(before, after) == CommandResult {
+    expect compare_zones(acme_zone(before), acme_zone(after)) == CommandResult {
       exit_code: 1,
       stdout: """
         new.zone:5: error: mail for acme.com goes to mial.acme.com, but mial.acme.com doesn't exist [missing-target]
@@ -1083,7 +1083,7 @@ test "a DKIM record with no key is an error, even with no version tag" with scen
       _adsp._domainkey TXT "dkim=all"
       note TXT "k=rsa"
       """
-    expect check_bare(lines) == CommandResult {
+    expect check_acme(lines) == CommandResult {
       exit_code: 1,
       stdout: """
         acme.zone:5: error: this DKIM record has no key in a p= tag [bad-signing-key]
@@ -1113,7 +1113,7 @@ test "a text at _dmarc that was meant as a policy is judged as one" with scenari
       _dmarc.d TXT "verify=4f1c"
       @ TXT "p=reject"
       """
-    expect check_bare(lines) == CommandResult {
+    expect check_acme(lines) == CommandResult {
       exit_code: 1,
       stdout: """
         acme.zone:5: error: this DMARC policy doesn't begin with exactly v=DMARC1; [bad-mail-policy]
@@ -1148,7 +1148,7 @@ test "one forgotten dot doesn't hide the others" with scenarios {
       @ MX 10 mail.acme.com
       www CNAME acme.com
       """
-    expect check_bare(lines) == CommandResult {
+    expect check_acme(lines) == CommandResult {
       exit_code: 1,
       stdout: """
         acme.zone:6: error: mail.acme.com has no final dot, so this record is for mail.acme.com.acme.com [missing-dot]
