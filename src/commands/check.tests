@@ -136,6 +136,108 @@ test "one forgotten dot doesn't hide the others" with scenarios {
   })
 }
 
+test "a target that other forgotten dots lead outside keeps its unverified finding" with scenarios {
+  with_tool(() => {
+    zone = """
+      $ORIGIN acme.com.
+      @ SOA web.acme.com admin 1 2 3 4 5
+      @ NS ns1
+      ns1 A 192.0.2.53
+      @ A 192.0.2.1
+      web.acme.com CNAME sites.builder.net.
+      www CNAME web.acme.com
+      mail.acme.com TXT x
+       TXT y
+      @ MX 10 mail.acme.com
+      """
+    write_file("acme.zone", zone)
+    expect run_command("check acme.zone") == CommandResult {
+      exit_code: 1,
+      stdout: """
+        acme.zone:6: error: web.acme.com has no final dot, so this record is for web.acme.com.acme.com [missing-dot]
+          Symptom: This CNAME record seems to be ignored: web.acme.com behaves as if it weren't there.
+          To do:   Write "web.acme.com." with its final dot.
+
+        acme.zone:8: error: mail.acme.com has no final dot, so this record is for mail.acme.com.acme.com [missing-dot]
+          Symptom: This TXT record seems to be ignored: mail.acme.com behaves as if it weren't there.
+          To do:   Write "mail.acme.com." with its final dot.
+
+        acme.zone:10: error: mail.acme.com has no final dot, so it means mail.acme.com.acme.com [missing-dot]
+          Symptom: Mail to acme.com is delayed or bounces.
+          To do:   Write "mail.acme.com." with its final dot, or add the longer name if it was meant.
+
+        acme.zone:2: warning: web.acme.com has no final dot, so it means web.acme.com.acme.com [likely-missing-dot]
+          Symptom: Updates or mail meant for the zone's administrator get lost.
+          To do:   Write "web.acme.com." with its final dot, or add the longer name if it was meant.
+
+        acme.zone:7: warning: web.acme.com has no final dot, so it means web.acme.com.acme.com [likely-missing-dot]
+          Symptom: None yet. Once the other dots are added: Visitors to www.acme.com get "server not found".
+          To do:   Write "web.acme.com." with its final dot.
+
+        acme.zone:6: unverified: web.acme.com.acme.com is an alias of sites.builder.net, and sites.builder.net is outside the supplied zones [unverified-target]
+          Symptom: None if sites.builder.net works. If it doesn't: Visitors to web.acme.com.acme.com get "server not found".
+          To do:   Look up sites.builder.net in live DNS, or supply its zone too.
+
+        acme.zone:7: unverified: www.acme.com is an alias of web.acme.com.acme.com, and sites.builder.net is outside the supplied zones (web.acme.com.acme.com -> sites.builder.net) [unverified-target]
+          Symptom: None if sites.builder.net works. If it doesn't: Visitors to www.acme.com get "server not found".
+          To do:   Look up sites.builder.net in live DNS, or supply its zone too.
+
+        Checked acme.com (9 records in acme.zone).
+        3 errors, 2 warnings, 2 unverified.
+
+        """,
+    }
+  })
+}
+
+test "a target is judged by what its record needs" with scenarios {
+  with_tool(() => {
+    lines = """
+      @ MX 10 mail
+      mail CNAME ns1
+      note TXT x
+      blog CNAME note
+      _sip._tcp SRV 0 0 5060 note
+      v4 A 192.0.2.1
+      v4 ANAME v4
+      @ TXT "v=spf1 include:_spf.acme.com -all"
+      _spf TXT "v=spf1 redirect=ACME.com"
+      """
+    expect check_acme(lines) == CommandResult {
+      exit_code: 1,
+      stdout: """
+        acme.zone:9: error: _sip._tcp.acme.com points to note.acme.com, but note.acme.com has no address [missing-address]
+          Symptom: Apps that look for the service _sip._tcp.acme.com can't connect.
+          To do:   Add the record that note.acme.com needs, or correct the name.
+
+        acme.zone:11: error: v4.acme.com is an alias of v4.acme.com, but the aliases go round in a loop (v4.acme.com -> v4.acme.com) [alias-loop]
+          Symptom: Visitors to v4.acme.com get "server not found".
+          To do:   Point one of these aliases at a name that has an address.
+
+        acme.zone:12: error: the sender list of acme.com has include:_spf.acme.com, but that leads back to acme.com [sender-list-loop]
+          Symptom: Mail from acme.com fails its SPF check, and lands in spam or bounces.
+          To do:   Remove one of the terms in the loop.
+
+        acme.zone:13: error: the sender list of _spf.acme.com has redirect=ACME.com, but that leads back to _spf.acme.com [sender-list-loop]
+          Symptom: Mail from _spf.acme.com fails its SPF check, and lands in spam or bounces.
+          To do:   Remove one of the terms in the loop.
+
+        acme.zone:5: warning: mail for acme.com goes to mail.acme.com, which is an alias, and MX records mustn't name one [server-is-alias]
+          Symptom: With software that keeps to that rule: Mail to acme.com is delayed or bounces.
+          To do:   Name the server itself, ns1.acme.com.
+
+        acme.zone:8: warning: blog.acme.com is an alias of note.acme.com, but note.acme.com has no address [alias-without-address]
+          Symptom: Visitors to blog.acme.com get "server not found".
+          To do:   Add the record that note.acme.com needs, or correct the name.
+
+        Checked acme.com (12 records in acme.zone).
+        4 errors, 2 warnings, 0 unverified.
+
+        """,
+    }
+  })
+}
+
 test "a second ALIAS record with another target is an error" with scenarios {
   with_tool(() => {
     lines = "@ A 192.0.2.1\nx ALIAS @\nx ALIAS y\ny CNAME x\nshop ALIAS @\nshop ANAME ACME.com."
@@ -174,6 +276,98 @@ test "a loop that only IPv4 visitors meet is reported" with scenarios {
 
         Checked acme.com (6 records in acme.zone).
         2 errors, 0 warnings, 0 unverified.
+
+        """,
+    }
+  })
+}
+
+test "a parent and a child that disagree get warnings" with scenarios {
+  with_tool(() => {
+    lines = """
+      shop NS ns.shop
+      shop NS ns2.shop
+      ns.shop A 192.0.2.7
+      www.shop A 192.0.2.1
+      """
+    child = """
+      $ORIGIN shop.acme.com.
+      @ SOA ns admin 1 2 3 4 5
+      @ NS ns
+      ns A 192.0.2.8
+      ns2 A 192.0.2.9
+      www A 192.0.2.1
+      """
+    write_file("acme.zone", acme_zone(lines))
+    write_file("shop.zone", child)
+    expect run_command("check acme.zone shop.zone") == CommandResult {
+      stdout: """
+        acme.zone:5: warning: the zone shop.acme.com lists other name servers than those that it's delegated to here [servers-differ]
+          Symptom: Changes to shop.acme.com show up for some people and not for others.
+          To do:   Give shop.acme.com the same NS records in both zones.
+
+        acme.zone:6: warning: ns2.shop.acme.com is inside the zone that it serves, and acme.com doesn't give its address [missing-glue]
+          Symptom: The website and mail of shop.acme.com are slow to reach, or can't be reached at all.
+          To do:   Add an A or AAAA record for ns2.shop.acme.com to this file.
+
+        acme.zone:7: warning: the zone shop.acme.com doesn't give ns.shop.acme.com the address 192.0.2.7 [stale-glue]
+          Symptom: Names in shop.acme.com fail or show old records on some networks.
+          To do:   Give ns.shop.acme.com the same addresses in both zones.
+
+        acme.zone:8: warning: this A record for www.shop.acme.com is never used, because shop.acme.com is delegated to other servers [hidden-record]
+          Symptom: Changes to this record have no effect.
+          To do:   Move it to the zone shop.acme.com.
+
+        shop.zone:6: warning: www.shop.acme.com is set up, but shop.acme.com has no address [bare-name-without-address]
+          Symptom: The website opens with www in front, and gives "server not found" without it.
+          To do:   Add an A or AAAA record for @.
+
+        Checked acme.com (7 records in acme.zone).
+        Checked shop.acme.com (5 records in shop.zone).
+        0 errors, 5 warnings, 0 unverified.
+
+        """,
+    }
+  })
+}
+
+test "mail settings that can't work are reported, and a . that means no service isn't"
+    with scenarios {
+  with_tool(() => {
+    lines = """
+      @ MX 0 .
+      @ MX 10 mx1
+      @ MX 20 mx2
+      mx1 AAAA fd00::1
+      mx1 ALIAS ns1
+      mx2 A 10.0.0.5
+      *.eu MX 0 .
+      web.eu A 192.0.2.1
+      _sip._tcp SRV 0 0 0 .
+      @ TXT "v=DMARC1; p=reject"
+      news TXT v=spf1 a -all
+      """
+    expect check_acme(lines) == CommandResult {
+      exit_code: 1,
+      stdout: """
+        acme.zone:5: error: this says that acme.com takes no mail, but line 6 names a server [mail-refused]
+          Symptom: Mail to acme.com bounces from some senders.
+          To do:   Remove this record, if the name should get mail.
+
+        acme.zone:15: error: a sender list has to begin with v=spf1 and a space, and this one reads "v=spf1a-all" [ignored-sender-list]
+          Symptom: Receivers ignore it, so mail from news.acme.com may land in spam.
+          To do:   Put the whole list inside one pair of straight quotes, with v=spf1 first.
+
+        acme.zone:7: warning: mail for acme.com goes to mx2.acme.com, whose addresses can't be reached from the internet [private-mail-server]
+          Symptom: Mail to acme.com is delayed or bounces.
+          To do:   Give mx2.acme.com a public address, unless this zone is only for internal use.
+
+        acme.zone:14: warning: this DMARC policy isn't at _dmarc.acme.com [misplaced-mail-policy]
+          Symptom: The policy isn't applied, so forged mail gets through and bulk mail may be refused.
+          To do:   Change its name to _dmarc.
+
+        Checked acme.com (14 records in acme.zone).
+        2 errors, 2 warnings, 0 unverified.
 
         """,
     }

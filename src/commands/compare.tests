@@ -21,6 +21,19 @@ test "compare refuses two different zones, and what check would refuse" with sce
   })
 }
 
+test "compare refuses the first thing that's wrong" with scenarios {
+  with_tool(() => {
+    write_file("new.zone", acme_zone(""))
+    write_file("a.test", basics)
+    expect run_command("compare --origin acme.com gone.zone new.zone")
+      == refusal("give --origin once for each file, or not at all")
+    expect run_command("compare a.test new.zone gone.zone")
+      == refusal("a.test is the zone a.test, but new.zone is acme.com")
+    expect run_command("compare new.zone new.zone new.zone gone.zone")
+      == refusal("new.zone: an earlier file is also the zone acme.com")
+  })
+}
+
 test "compare takes an origin for each file, in order" with scenarios {
   with_tool(() => {
     write_file("one", "@ CAA x")
@@ -509,6 +522,54 @@ test "an ALIAS beside an AAAA record is compared by the A records that it gives"
 
         Compared acme.com (8 records in old.zone, 7 in new.zone).
         0 errors, 0 warnings, 1 unverified.
+
+        """,
+    }
+  })
+}
+
+test "IPv4 and IPv6 are compared apart beside an ALIAS or an unread address" with scenarios {
+  with_tool(() => {
+    before = """
+      app AAAA 2001:db8::1
+      app ALIAS site.host.net.
+      app TXT x
+      web A bad
+      web AAAA 2001:db8::2
+      """
+    after = """
+      app TXT x
+      web A bad
+      web AAAA 2001:db8::3
+      """
+    expect compare_zones(acme_zone(before), acme_zone(after)) == CommandResult {
+      exit_code: 1,
+      stdout: """
+        old.zone:5: error: app.acme.com lost its AAAA records [lost-answer]
+          Before:  2001:db8::1
+          After:   app.acme.com has no AAAA record
+          Symptom: IPv6 visitors to app.acme.com get "server not found".
+          To do:   Restore what it had, unless this was meant.
+
+        old.zone:6: error: app.acme.com lost its A records [lost-answer]
+          Before:  site.host.net is outside the supplied zones
+          After:   app.acme.com has no A record
+          Symptom: IPv4 visitors to app.acme.com get "server not found".
+          To do:   Restore what it had, unless this was meant.
+
+        new.zone:7: warning: the AAAA records of web.acme.com changed [changed-answer]
+          Before:  2001:db8::2
+          After:   2001:db8::3
+          Symptom: IPv6 visitors to web.acme.com may reach a different server.
+          To do:   Make sure that this was meant.
+
+        Compared acme.com (8 records in old.zone, 6 in new.zone).
+        2 errors, 1 warning, 0 unverified.
+
+        """,
+      stderr: """
+        whydns: old.zone:8 wasn't read: the A record needs one IPv4 address
+        whydns: new.zone:6 wasn't read: the A record needs one IPv4 address
 
         """,
     }

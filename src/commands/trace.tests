@@ -1,6 +1,6 @@
 // Runs `trace`, and reads all that it prints.
 import server/scenarios { CommandResult, run_command, write_file }
-import ../main { basics, with_tool }
+import ../main { acme_zone, basics, with_tool }
 
 test "trace shows each alias, delegation and wildcard on the way" with scenarios {
   with_tool(() => {
@@ -17,6 +17,28 @@ test "trace shows each alias, delegation and wildcard on the way" with scenarios
 
           """,
       }
+  })
+}
+
+test "trace follows a DNAME record, a wildcard and an ANAME for one family" with scenarios {
+  with_tool(() => {
+    lines = """
+      old DNAME new
+      *.new A 192.0.2.1
+      *.new ANAME v6
+      v6 AAAA 2001:db8::6
+      """
+    write_file("acme.zone", acme_zone(lines))
+    expect run_command("trace WWW.old.acme.com acme.zone --type AAAA") == CommandResult {
+      stdout: """
+        www.old.acme.com -> www.new.acme.com -> v6.acme.com
+          acme.zone:5: old.acme.com DNAME new
+          acme.zone:7: *.new.acme.com ANAME v6
+          acme.zone:8: v6.acme.com AAAA 2001:db8::6
+        Found: v6.acme.com has its own AAAA record.
+
+        """,
+    }
   })
 }
 
