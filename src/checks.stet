@@ -205,7 +205,7 @@ fn check_record(supplied: Zones, record: Record) -> List<Finding> {
   prove if targets.is_followed(record)
       and record.value is :target(target)
       and is_unverifiable(supplied, record.kind, target) {
-    (forgotten.is_empty() or dots.rests_on_lost_dots(supplied, target.name))
+    (forgotten.is_empty() or dots.rests_on_forgotten_dots(supplied, target.name))
       and targets.end_of(supplied, record) is some(:unverified(_))
       and followed.all(finding => finding.problem.severity != :error)
       and followed[0].problem == :unverified_target
@@ -224,9 +224,9 @@ fn check_record(supplied: Zones, record: Record) -> List<Finding> {
     return followed + [caught]
   }
 
-  // If other lost dots keep the target from failing, what's been found of it still holds.
+  // If other forgotten dots keep the target from failing, what's been found of it still holds.
   if record.target() is some(target)
-      and dots.rests_on_lost_dots(supplied, target)
+      and dots.rests_on_forgotten_dots(supplied, target)
       and forgotten[0].problem == :likely_missing_dot {
     return forgotten + followed
   }

@@ -14,7 +14,7 @@ pub fn check_owner(apex: Name, record: Record) -> Finding? {
       and not record.is_indented
   }
 
-  if record.is_indented or not record.owner.repeats(apex) { return none }
+  if record.is_indented or not record.owner.has_forgotten_dot(apex) { return none }
 
   meant = try record.owner.with_final_dot()
   Finding {
@@ -31,19 +31,19 @@ pub spec fn is_unknown_relative(supplied: Zones, mention: Mention) -> Bool {
   mention.appended > 0 and supplied.holder(mention.name) is some(zone) and zone.lacks(mention.name)
 }
 
-// Whether the name only exists, or is only answered for, through records whose own names lost their
-// dots.
-pub fn rests_on_lost_dots(supplied: Zones, name: Name) -> Bool {
+// Whether the name only exists, or is only answered for, through records whose own names have
+// forgotten dots.
+pub fn rests_on_forgotten_dots(supplied: Zones, name: Name) -> Bool {
   zone = supplied.holder(name) else return false
-  if zone.nodes.get(name) is some(node) { return node.is_accidental }
+  if zone.nodes.get(name) is some(node) { return node.rests_on_forgotten_dots }
 
   zone.find(name) is :wildcard(source) | :delegated(source) | :redirected(source)
-    and zone.nodes[source].is_accidental
+    and zone.nodes[source].rests_on_forgotten_dots
 }
 
 // Whether the name has no final dot, and nothing that's known was meant for the longer one.
 spec fn is_doubtful(supplied: Zones, mention: Mention) -> Bool {
-  (mention.appended > 0 and rests_on_lost_dots(supplied, mention.name))
+  (mention.appended > 0 and rests_on_forgotten_dots(supplied, mention.name))
     or (is_unknown_relative(supplied, mention)
       and not resolver.is_out_of_reach(supplied, mention.name))
 }
@@ -61,9 +61,9 @@ pub fn check_value(supplied: Zones, record: Record) -> List<Finding> {
     }
   }
 
-  // Other lost dots never make an error of a target that can't be verified.
+  // Other forgotten dots never make an error of a target that can't be verified.
   claim if record.value is :target(target)
-      and rests_on_lost_dots(supplied, target.name)
+      and rests_on_forgotten_dots(supplied, target.name)
       and targets.end_of(supplied, record) is some(:unverified(_)) {
     every finding in result { finding.problem == :likely_missing_dot }
   }
@@ -79,7 +79,7 @@ pub fn check_value(supplied: Zones, record: Record) -> List<Finding> {
         return [finding(record, mention, doubt, :missing_dot, targets.symptom(record))]
       }
 
-      if rests_on_lost_dots(supplied, mention.name) {
+      if rests_on_forgotten_dots(supplied, mention.name) {
         symptom = "None yet. Once the other dots are added: {targets.symptom(record)}"
         advice = "Write \"{doubt.meant}.\" with its final dot."
         return [Finding { ..finding(record, mention, doubt, :likely_missing_dot, symptom), advice }]
@@ -115,7 +115,7 @@ fn doubt_about(supplied: Zones, mention: Mention) -> Doubt? {
   is_supplied = supplied.holder(meant) is some(holder) and holder.apex.depth() > 0
   if not is_supplied and not meant.looks_complete() { return none }
 
-  if rests_on_lost_dots(supplied, mention.name) {
+  if rests_on_forgotten_dots(supplied, mention.name) {
     return Doubt { meant, is_supplied, is_caught_by_wildcard: false }
   }
 

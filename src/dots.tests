@@ -1,7 +1,7 @@
 import ./samples { findings_of, name_of, problems_in, zones_of }
 import ./wildcards
 
-test "a target that looks complete, and doesn't exist below the origin, lost its dot" {
+test "a target that looks complete, and doesn't exist below the origin, has a forgotten dot" {
   record = each("www CNAME", "@ MX 10", "@ NS", "_a._tcp SRV 0 0 1", "1 PTR")
   target = each("ns.example.com", "EXAMPLE.com", "ghs.Google.com", "mx.host.co.uk")
   expect problems_in("{record} {target}") == ["1 missing_dot"]
@@ -101,7 +101,7 @@ fn zone_of(lines: [Line]) -> Text {
   text + "@ A 192.0.2.1"
 }
 
-test "each target that lost its dot is named, whichever other dots were lost" (lines: Lines) {
+test "each target's forgotten dot is named, whichever other dots were forgotten" (lines: Lines) {
   zone = zone_of(lines)
   supplied = zones_of([zone])
   found = findings_of(zone)
@@ -128,26 +128,26 @@ test "each target that lost its dot is named, whichever other dots were lost" (l
 }
 
 test "the longer name is left alone if any record was meant for it" {
-  lost = "@ MX 10 mail.example.com\nmail.example.com A 192.0.2.25\n"
-  expect problems_in(lost + " AAAA 2001:db8::1") == ["1 likely_missing_dot", "2 missing_dot"]
+  forgotten = "@ MX 10 mail.example.com\nmail.example.com A 192.0.2.25\n"
+  expect problems_in(forgotten + " AAAA 2001:db8::1") == ["1 likely_missing_dot", "2 missing_dot"]
 
   meant = each("mail.example.com.example.com. TXT x", "a.mail.example.com.example.com. TXT x")
-  expect problems_in(lost + meant) == ["2 missing_dot"]
-  expect problems_in("{meant}\n{lost}") == ["3 missing_dot"]
+  expect problems_in(forgotten + meant) == ["2 missing_dot"]
+  expect problems_in("{meant}\n{forgotten}") == ["3 missing_dot"]
 }
 
-test "a target that lost dots lead outside is still unverified, and isn't an error" {
+test "a target that forgotten dots lead outside is still unverified, and isn't an error" {
   leaves = each("CNAME example.net.", "NS example.net.")
   expect problems_in("www CNAME web.example.com\nweb.example.com {leaves}")
     == ["1 likely_missing_dot", "1 unverified_target", "2 missing_dot", "2 unverified_target"]
 }
 
-test "a loop among names that lost their dots is still reported" {
+test "a loop among names with forgotten dots is still reported" {
   expect problems_in("a.example.com CNAME a.example.com")
     == ["1 missing_dot", "1 missing_dot", "1 alias_loop"]
 }
 
-test "a lost dot doesn't hide one in the SOA record's names" {
+test "a forgotten dot doesn't hide one in the SOA record's names" {
   expect problems_in("@ SOA a.example.com admin 1 2 3 4 5\na.example.com A 192.0.2.2")
     == ["1 likely_missing_dot", "2 missing_dot"]
 }

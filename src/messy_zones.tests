@@ -8,7 +8,7 @@ import ./samples { every_finding, name_of, versions_of, zones_of }
 import ./regressions
 import ./comparison
 
-// Relative names, complete ones, and those that have lost their dot.
+// Relative names, complete ones, and those with a forgotten dot.
 const spellings: List<Text> = """
   @ a b ns www * *.a a.b _dmarc a.example.com. b.example.com. ns.example.com. a.example.com
   example.com example.net. a.example.net. mail.example.org. mail.example.org a..b

@@ -172,8 +172,8 @@ pub fn Mention.with_final_dot(self) -> Name? {
   if @appended == 0 { none } else { Name { labels: @name.labels[@appended..] } }
 }
 
-// Whether it has no final dot, and spells out the zone's name, which is then added again.
-pub fn Mention.repeats(self, apex: Name) -> Bool {
+// A dot was surely forgotten if the name spells out the zone's, which is then added again.
+pub fn Mention.has_forgotten_dot(self, apex: Name) -> Bool {
   written = @name.labels[@appended..]
   @appended > 0 and 0 < apex.depth() <= written.size and written[..apex.depth()] == apex.labels[..]
 }

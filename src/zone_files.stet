@@ -322,7 +322,7 @@ fn Reader.read_value(
 // rest of the file is read as it was meant.
 fn Reader.repair_dot(edit self, mention: Mention, what: Str, place: Place) -> Mention {
   meant = mention.with_final_dot() else return mention
-  if not mention.repeats(@file.apex) { return mention }
+  if not mention.has_forgotten_dot(@file.apex) { return mention }
 
   @file.findings.push(Finding {
     place,

@@ -4,8 +4,8 @@ import ./records { Kind, Place, Record }
 
 // The records of one name, by type. A name that only has names below it has an empty node.
 pub data Node {
-  place: Place,         // Its first record's, or if it has none, that of the first record below it.
-  is_accidental: Bool,  // It only exists through records whose names lost their final dots.
+  place: Place,  // Its first record's, or if it has none, that of the first record below it.
+  rests_on_forgotten_dots: Bool,  // It only exists through records whose names have forgotten dots.
   sets: Map<Kind, List<Record>> = Map(),
 }
 
@@ -76,7 +76,7 @@ pub fn Zone.new(apex: Name, file: Size, take all: List<Record>, is_complete: Boo
   claim result.strays == (old all).filter(record => not record.owner.name.is_within(apex))
 
   var nodes = Map<Name, Node>(), strays = List<Record>()
-  nodes[apex] = Node { place: Place { file, line: 1 }, is_accidental: false }
+  nodes[apex] = Node { place: Place { file, line: 1 }, rests_on_forgotten_dots: false }
   for at, record in take all {
     invariant every other: Record {
       is_filed(nodes, other) == ((old all)[..at].has(other) and other.owner.name.is_within(apex))
@@ -107,19 +107,23 @@ fn add_record(edit nodes: Map<Name, Node>, apex: Name, take record: Record) {
 
   owner = record.owner.name
   place = record.place
-  is_accidental = record.owner.repeats(apex)
+  is_dot_forgotten = record.owner.has_forgotten_dot(apex)
   for depth in apex.depth()..owner.depth() {
     invariant if has_ancestors(old nodes, apex) { has_ancestors(nodes, apex) }
     invariant every done in apex.depth()..depth { nodes.has(owner.ancestor(done)) }
     invariant every name, node in nodes { name.is_within(apex) and node.is_for(name) }
     invariant every other: Record { is_filed(nodes, other) == is_filed(old nodes, other) }
 
-    edit above = nodes.get_or_insert(owner.ancestor(depth), Node { place, is_accidental })
-    if not is_accidental { above.is_accidental = false }
+    edit above = nodes.get_or_insert(owner.ancestor(depth), Node {
+      place,
+      rests_on_forgotten_dots: is_dot_forgotten,
+    })
+
+    if not is_dot_forgotten { above.rests_on_forgotten_dots = false }
   }
 
-  edit node = nodes.get_or_insert(owner, Node { place, is_accidental })
-  if not is_accidental { node.is_accidental = false }
+  edit node = nodes.get_or_insert(owner, Node { place, rests_on_forgotten_dots: is_dot_forgotten })
+  if not is_dot_forgotten { node.rests_on_forgotten_dots = false }
   if node.sets.is_empty() { node.place = place }
   node.sets.get_or_insert(record.kind, []).push(record)
 }

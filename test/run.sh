@@ -88,6 +88,6 @@ mv big.example.zone db.big.example
 make_zone 50000 'printf "@ MX 10 h%d\n", 2 * i'
 expect_last_line 1 '25,000 errors, 1 warning, 0 unverified.' compare db.big.example big.example.zone
 
-# Every name and every target has lost its dot.
+# Every name and every target has a forgotten dot.
 make_zone 50000 'printf "h%d.big.example A 192.0.2.1\n MX 10 h%d.big.example\n", i, i'
 expect_last_line 1 '50,000 errors, 50,000 warnings, 0 unverified.' check big.example.zone
