@@ -198,41 +198,17 @@ fn check_record(supplied: Zones, record: Record) -> List<Finding> {
     result.any(finding => finding.problem == problem)
   }
 
+  if record.value is :authority(_) { return dots.check_authority(supplied, record) }
+
   followed = targets.check(supplied, record)
-  forgotten = dots.check_value(supplied, record)
-
-  // This step keeps the proof quick.
-  prove if targets.is_followed(record)
-      and record.value is :target(target)
-      and is_unverifiable(supplied, record.kind, target) {
-    (forgotten.is_empty() or dots.rests_on_forgotten_dots(supplied, target.name))
-      and targets.end_of(supplied, record) is some(:unverified(_))
-      and followed.all(finding => finding.problem.severity != :error)
-      and followed[0].problem == :unverified_target
+  match dots.check_target(supplied, record) {
+    none => {
+      caught = wildcards.check_target(supplied, record, followed) else return followed
+      followed + [caught]
+    }
+    some(:masked(dot)) => [dot] + followed
+    // The dot takes the place of the other findings, but a loop is always named.
+    some(:at_fault(dot)) =>
+      [dot] + followed.filter(finding => finding.problem is :alias_loop | :endless_aliases)
   }
-
-  prove if targets.is_followed(record)
-      and record.kind != :dname
-      and record.value is :target(target)
-      and resolver.resolve_host(supplied, target.name).end.is_endless() {
-    followed.size > 0 and followed[0].problem is :alias_loop | :endless_aliases
-  }
-
-  if forgotten.is_empty() {
-    caught = wildcards.check_target(supplied, record, followed) else return followed
-    prove caught.problem.severity == :warning
-    return followed + [caught]
-  }
-
-  // If other forgotten dots keep the target from failing, what's been found of it still holds.
-  if record.target() is some(target)
-      and dots.rests_on_forgotten_dots(supplied, target)
-      and forgotten[0].problem == :likely_missing_dot {
-    return forgotten + followed
-  }
-
-  // A forgotten dot explains whatever else is wrong with the target, but a loop is always named.
-  found = forgotten + followed.filter(finding => finding.problem is :alias_loop | :endless_aliases)
-  prove if targets.cannot_work(supplied, record) { found[0].problem == :missing_dot }
-  found
 }
