@@ -2,12 +2,11 @@
 import ./blame
 import ./delegations
 import ./dots
-import ./findings { Finding, Problem }
+import ./findings { Finding }
 import ./layout
 import ./mail
-import ./names { Mention }
-import ./records { Kind, Record }
-import ./resolver
+import ./promises
+import ./records { Record }
 import ./senders
 import ./targets
 import ./wildcards
@@ -40,23 +39,9 @@ pub fn run_all(supplied: Zones) -> List<Finding> {
   found
 }
 
-// What has to be reported of a record that's served.
-spec fn owed(supplied: Zones, record: Record) -> Problem? {
-  opaque
-
-  end = try targets.end_of(supplied, record)
-  if end is :circular { return :alias_loop }
-  if end.is_endless() { return :endless_aliases }
-  if record.value is :target(target) and is_unverifiable(supplied, record.kind, target) {
-    :unverified_target
-  } else {
-    none
-  }
-}
-
 spec fn covers_set(supplied: Zones, zone: Zone, set: [Record], found: [Finding]) -> Bool {
   every record in set {
-    if supplied.serves(zone, record) and owed(supplied, record) is some(problem) {
+    if supplied.serves(zone, record) and promises.owed(supplied, record) is some(problem) {
       any finding in found { finding.place == record.place and finding.problem == problem }
     }
   }
@@ -133,77 +118,32 @@ fn check_records(supplied: Zones, zone: Zone, node: Node, standing: Standing) ->
   found
 }
 
-// Whether the target's lookup can't be finished. That leaves out faults of the supplied files: a
-// dot that was forgotten, so that the name doesn't exist, DNAME records that loop, and aliases that
-// loop for one family while the other's address wasn't read.
-spec fn is_unverifiable(supplied: Zones, kind: Kind, target: Mention) -> Bool {
-  if resolver.is_out_of_reach(supplied, target.name) { return true }
-
-  resolver.resolve_host(supplied, target.name).end is :unverified(_)
-    and not dots.is_unknown_relative(supplied, target)
-    and not (kind == :dname and targets.end_below(supplied, target.name).is_endless())
-}
-
 fn check_record(supplied: Zones, record: Record) -> List<Finding> {
-  // A target outside the supplied zones is reported as unverified, and never as broken.
-  claim if record.value is :target(target) and supplied.is_outside(target.name) {
-    result.all(finding => finding.problem.severity != :error)
-      and (target.name.depth() == 0
-        or result.any(finding => finding.problem.severity == :unverified))
-  }
-
-  // So is one that's in a delegated zone that wasn't supplied, or whose aliases lead to such a
-  // name.
-  claim if targets.is_followed(record)
-      and record.value is :target(target)
-      and is_unverifiable(supplied, record.kind, target) {
-    result.all(finding => finding.problem.severity != :error)
-      and result.any(finding => finding.problem == :unverified_target)
-  }
-
-  // A target that can't work is an error, whatever else is said of it.
-  claim if targets.cannot_work(supplied, record) {
-    result.any(finding => finding.problem.severity == :error)
-  }
-
-  // A wildcard never makes a target that doesn't exist pass in silence.
-  claim if record.value is :target(target)
-      and supplied.holder(target.name) is some(zone)
-      and zone.find(target.name) is :wildcard(_) {
-    not result.is_empty()
-  }
-
-  // A loop is reported, and nothing else is called one.
-  claim result.any(finding => finding.problem == :alias_loop)
-    == (targets.end_of(supplied, record) is some(:circular))
-  claim if targets.end_of(supplied, record) is some(:too_many_aliases) {
-    result.any(finding => finding.problem == :endless_aliases)
-  }
-
-  // By the claims of `resolve_host`, this covers a loop that only IPv4 or only IPv6 meets.
-  claim if targets.is_followed(record)
-      and record.kind != :dname
-      and record.value is :target(target)
-      and resolver.resolve_host(supplied, target.name).end.is_endless() {
-    result.any(finding => finding.problem is :alias_loop | :endless_aliases)
-  }
-
-  claim every finding in result {
-    blame.points_to(finding, record)
-      and blame.fits_lookup(supplied, record, finding.problem)
-      and finding.problem != :hidden_record
-  }
-
-  claim if owed(supplied, record) is some(problem) {
-    result.any(finding => finding.problem == problem)
-  }
+  claim promises.outside_is_unverified(supplied, record, result)
+  claim promises.unfinished_lookup_is_unverified(supplied, record, result)
+  claim promises.broken_target_is_an_error(supplied, record, result)
+  claim promises.wildcard_is_never_silent(supplied, record, result)
+  claim promises.only_a_loop_is_called_one(supplied, record, result)
+  claim promises.has_what_is_owed(supplied, record, result)
+  claim promises.blames_fairly(supplied, record, result)
 
   if record.value is :authority(_) { return dots.check_authority(supplied, record) }
 
   followed = targets.check(supplied, record)
-  match dots.check_target(supplied, record) {
+  verdict = dots.check_target(supplied, record)
+
+  // This step keeps the proof quick.
+  prove if promises.has_unverifiable_target(supplied, record) {
+    targets.end_of(supplied, record) is some(:unverified(_))
+      and verdict is not some(:at_fault(_))
+      and not promises.has_error(followed)
+      and followed[0].problem == :unverified_target
+  }
+
+  match verdict {
     none => {
       caught = wildcards.check_target(supplied, record, followed) else return followed
+      prove caught.problem.severity == :warning  // This step keeps the proof quick too.
       followed + [caught]
     }
     some(:masked(dot)) => [dot] + followed
