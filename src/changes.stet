@@ -186,13 +186,12 @@ fn questions_for(before: Zones, after: Zones, name: Name) -> List<Question> {
 
 // Whether one lookup for both IPv4 and IPv6 could miss what happens to one of them.
 fn needs_each_family(before: Zones, after: Zones, name: Name) -> Bool {
-  had = resolver.resolve(before, name, :address).answering_node(before)
-  has = resolver.resolve(after, name, :address).answering_node(after)
-  if had?.is_split() == true or has?.is_split() == true { return true }
+  (had, has) = (resolver.resolve(before, name, :address), resolver.resolve(after, name, :address))
+  if had.misses_a_family(before) or has.misses_a_family(after) { return true }
 
   // Two answers that both depend on unread lines aren't compared, but one family's may be known.
-  had?.has_unread_address() == true
-    and has?.has_unread_address() == true
+  had.node(before)?.has_unread_address() == true
+    and has.node(after)?.has_unread_address() == true
     and resolver.families.any(family => is_known_to_differ(before, after, name, family))
 }
 
@@ -220,11 +219,17 @@ fn has_own(supplied: Zones, name: Name, question: Question) -> Bool {
     and node.sets.any((kind, _) => resolver.is_answer(question, kind))
 }
 
-// Whether a name whose lookup used to leave the supplied zones has stopped working. If any lookup
-// left them then the one for an address did, so that's the first to differ if it's now nothing.
+// Whether a name whose lookup for `question` used to leave the supplied zones has stopped working.
 fn is_gone(after: Zones, name: Name, question: Question, asked: [Question]) -> Bool {
-  asked.all(each => {
-    (question.is_address() and not each.is_address())
-      or answers.look_up(after, name, each) == :nothing
-  })
+  // A name that gave an address is gone once it has none, whatever other records it has.
+  if question.is_address() {
+    return answers_none_of(after, name, asked.filter(each => each.is_address()))
+  }
+
+  // Any other name may be there for any of its records.
+  answers_none_of(after, name, asked)
+}
+
+fn answers_none_of(supplied: Zones, name: Name, questions: [Question]) -> Bool {
+  questions.all(question => answers.look_up(supplied, name, question) == :nothing)
 }

@@ -182,9 +182,9 @@ test "an address is said to differ just if it does, for IPv4 or for IPv6" (seed:
 test "a name is asked for A and AAAA if its lookup ends at an ALIAS beside just one of them" {
   (own, family) = each(("AAAA ::1", "a"), ("A 192.0.2.1", "aaaa"), ("AAAA bad", "a"))
   rest = "web A 192.0.2.2\n AAAA ::2\n* {own}\nwww CNAME x\n"
-  split = rest + each("* ALIAS web", "* ANAME web")
-  expect changes_of(split, rest) == ["* {family} lost", "www {family} lost"]
-  expect changes_of(rest, split) == ["* {family} gained", "www {family} gained"]
+  aliased = rest + each("* ALIAS web", "* ANAME web")
+  expect changes_of(aliased, rest) == ["* {family} lost", "www {family} lost"]
+  expect changes_of(rest, aliased) == ["* {family} gained", "www {family} gained"]
 }
 
 test "a family that left the zones is lost only if the name has no address now" {

@@ -3,7 +3,7 @@ import ./blame
 import ./findings { Finding }
 import ./names { Name }
 import ./records { Record }
-import ./resolver { Question }
+import ./resolver { Question, Trace }
 import ./spf
 import ./targets
 import ./zones { Node, Zone, Zones }
@@ -55,16 +55,15 @@ fn private_server(supplied: Zones, record: Record) -> Finding? {
 
   server = try record.target()
   trace = resolver.resolve(supplied, server, :address)
-  if trace.end is not :answered(_) { return none }
-
-  node = trace.node(supplied) else panic("the trace ended at a node")
-  if node.of_kind(:a).any(may_be_reachable) or node.of_kind(:aaaa).any(may_be_reachable) {
+  if trace.end is not :answered(_) or may_give_public_address(supplied, trace, :address) {
     return none
   }
 
-  if node.is_split() and resolver.families.any(family => may_reach(supplied, server, family)) {
-    return none
-  }
+  has_public_family = trace.misses_a_family(supplied) and resolver.families.any(family => {
+    may_give_public_address(supplied, resolver.resolve(supplied, server, family), family)
+  })
+
+  if has_public_family { return none }
 
   Finding {
     place: record.place,
@@ -76,15 +75,16 @@ fn private_server(supplied: Zones, record: Record) -> Finding? {
   }
 }
 
-fn may_reach(supplied: Zones, server: Name, family: Question) -> Bool {
-  trace = resolver.resolve(supplied, server, family)
-  node = trace.node(supplied) else return not trace.end.is_broken()
-  node.of_kind(if family == :a { :a } else { :aaaa }).any(may_be_reachable)
+fn may_give_public_address(supplied: Zones, trace: Trace, question: Question) -> Bool {
+  if trace.end is not :answered(_) { return not trace.end.is_broken() }
+
+  node = trace.node(supplied) else panic("the trace ended at a node")
+  node.sets.any((kind, set) => resolver.is_answer(question, kind) and not set.all(is_private))
 }
 
-fn may_be_reachable(record: Record) -> Bool {
-  :address(address) = record.value else return true
-  address.scope() is :public | :special
+// An address that wasn't read may be public.
+fn is_private(record: Record) -> Bool {
+  record.value is :address(address) and address.scope() is not (:public | :special)
 }
 
 fn text_of(record: Record) -> [u8]? {

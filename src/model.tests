@@ -442,7 +442,7 @@ fn World.points_at_top(self, name: Str) -> Bool {
 }
 
 // Whether the name's address lookup ends where an ALIAS sits beside just one of A and AAAA.
-fn World.is_split(self, name: Str) -> Bool {
+fn World.ends_at_alias_for_one_family(self, name: Str) -> Bool {
   lookup = @look_up(name, :address)
   :found(source) = lookup.outcome else return false
   own = @last_zone(lookup).data_at(source)
@@ -458,10 +458,10 @@ pub fn changes_between(before: World, after: World) -> List<Text> {
 
     is_alias_of_top = before.points_at_top(name) or after.points_at_top(name)
     own = before.own_data(name) + after.own_data(name)
-    is_split = before.is_split(name) or after.is_split(name)
+    asks_each_family = [before, after].any(side => side.ends_at_alias_for_one_family(name))
     var unverified = 0
     for wanted in Wanted.all {
-      if wanted.is_address() and is_split == (wanted == :address) { continue }
+      if wanted.is_address() and asks_each_family == (wanted == :address) { continue }
       if is_alias_of_top
           and not wanted.is_address()
           and not own.any(data => answers(data, wanted)) {

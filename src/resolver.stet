@@ -123,7 +123,7 @@ pub fn resolve_host(supplied: Zones, start: Name) -> Trace {
   }
 
   both = resolve(supplied, start, :address)
-  if both.answering_node(supplied)?.is_split() != true {
+  if not both.misses_a_family(supplied) {
     prove if not both.end.is_endless() {
       next_name(supplied, :a, both.name) is none and next_name(supplied, :aaaa, both.name) is none
     }
@@ -338,27 +338,26 @@ fn follow(name: Name, record: Record) -> Step {
   :follow(Alias { name, record, next })
 }
 
-// The node that the trace ended at, if it ended at one.
+// The node that the lookup ended at, if it's known, even if some of its records weren't read.
 pub fn Trace.node(self, supplied: Zones) -> read Node? {
   from supplied
 
   match @end {
     :answered(source) | :no_such_records(source) => (try supplied.holder(@name)).nodes.get(source)
+    :unverified(:unread) => {
+      zone = try supplied.holder(@name)
+      match zone.find(@name) {
+        :exact(source) => zone.nodes.get(source)
+        :wildcard(source) if zone.is_complete => zone.nodes.get(source)
+        else => none
+      }
+    }
     else => none
   }
 }
 
-// The node whose records answered, or might have if they had all been read.
-pub fn Trace.answering_node(self, supplied: Zones) -> read Node? {
-  from supplied
-
-  if @end is :answered(_) { return @node(supplied) }
-  if @end is not :unverified(:unread) { return none }
-
-  zone = try supplied.holder(@name)
-  match zone.find(@name) {
-    :exact(source) => zone.nodes.get(source)
-    :wildcard(source) if zone.is_complete => zone.nodes.get(source)
-    else => none
-  }
+// Whether this lookup of an address stopped at one family's records, where that of the other family
+// would go on by an alias. To learn what both get, look up each of `families`.
+pub fn Trace.misses_a_family(self, supplied: Zones) -> Bool {
+  not @end.is_broken() and @node(supplied) is some(node) and node.has_alias_for_one_family()
 }

@@ -17,7 +17,9 @@ pub fn Node.is_hashed(self) -> Bool {
 }
 
 // Whether it has its own records for one of IPv4 and IPv6, and an ALIAS or ANAME for the other.
-pub fn Node.is_split(self) -> Bool { (@has(:alias) or @has(:aname)) and @has(:a) != @has(:aaaa) }
+pub fn Node.has_alias_for_one_family(self) -> Bool {
+  (@has(:alias) or @has(:aname)) and @has(:a) != @has(:aaaa)
+}
 
 pub fn Node.has_unread_address(self) -> Bool {
   [Kind.a, :aaaa].any(kind => @of_kind(kind).any(record => record.value == :unread))
