@@ -35,8 +35,8 @@ fn contradicted_null_mx(set: [Record]) -> Finding? {
     }
   }
 
-  null = try set.first_where(record => record.target()?.depth() == 0)
-  real = try set.first_where(record => record.target() is some(server) and server.depth() > 0)
+  null = try set.first_where(record => record.means_no_service())
+  real = try set.first_where(record => record.real_target() is not none)
   Finding {
     place: null.place,
     problem: :mail_refused,

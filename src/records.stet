@@ -106,6 +106,14 @@ pub fn Record.target(self) -> read Name? {
   if @value is :target(mention) { mention.name } else { none }
 }
 
+// An MX or SRV record whose target is "." says that there's no such service (RFC 7505, RFC 2782).
+pub fn Record.means_no_service(self) -> Bool { @kind is :mx | :srv and @target()?.depth() == 0 }
+
+// The target, unless it's the "." that means "no service".
+pub fn Record.real_target(self) -> read Name? {
+  if @means_no_service() { none } else { @target() }
+}
+
 pub fn Record.authority(self) -> read Authority? {
   if @value is :authority(authority) { authority } else { none }
 }

@@ -331,8 +331,7 @@ fn has_too_many_servers(set: [Record]) -> Bool {
 
   var servers = Set<Name>()
   for record in set {
-    // "." means "no service".
-    if record.target() is some(server) and server.depth() > 0 { _ = servers.add(server) }
+    if record.real_target() is some(server) { _ = servers.add(server) }
   }
 
   servers.size > max_mail_servers

@@ -85,9 +85,7 @@ pub fn check(supplied: Zones, record: Record) -> List<Finding> {
     result.size > 0 and result[0].problem.severity == :error
   }
 
-  target = record.target() else return []
-  if record.kind is :mx | :srv and target.depth() == 0 { return [] }  // "." means "no service".
-
+  target = record.real_target() else return []
   trace = trace_target(supplied, record.kind, target) else return []
   var found = List<Finding>()
   if problem_at_end(supplied, record, trace) is some(problem) {

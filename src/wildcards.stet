@@ -19,8 +19,7 @@ pub fn check_name(supplied: Zones, zone: Zone, name: Name, node: Node) -> Findin
   star = name.ancestor(name.depth() - 1).child("*")
   wildcard = try zone.nodes.get(star)
   loses_address = leads_to_address(supplied, star) and lacks(supplied, name, :address)
-  loses_mail = wildcard.of_kind(:mx)
-      .any(record => record.target() is some(server) and server.depth() > 0)
+  loses_mail = wildcard.of_kind(:mx).any(record => record.real_target() is not none)
     and lacks(supplied, name, :mx)
   if not loses_address and not loses_mail { return none }
 
