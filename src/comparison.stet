@@ -6,11 +6,8 @@ import ./findings { Contrast, Finding, Problem }
 import ./names { Name }
 import ./records { Kind, Place, Record }
 import ./resolver { Question, Trace }
+import ./versions { new_file }
 import ./zones { Zones }
-
-// The positions of the zone's two versions on the command line.
-pub const old_file = 0
-pub const new_file = 1
 
 pub fn changed_answers(before: Zones, after: Zones) -> List<Finding> {
   changes.find(before, after).map(change => finding_for(before, after, change))

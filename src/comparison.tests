@@ -1,8 +1,8 @@
 import ./samples { versions_of }
 
 fn first_change(before: Str, after: Str) -> Finding {
-  versions = versions_of([before, after])
-  changed_answers(versions.before, versions.after)[0]
+  (sides, _) = versions_of([before, after])
+  changed_answers(sides.before, sides.after)[0]
 }
 
 fn line_of(before: Str, after: Str) -> Text {

@@ -4,15 +4,16 @@ import io
 import printf
 import system
 import ./checks
-import ./comparison { new_file, old_file }
+import ./comparison
 import ./explain
 import ./findings { Finding }
 import ./names { Name }
 import ./regressions
 import ./report { Source }
 import ./resolver { Question }
+import ./versions { Versions, new_file, old_file }
 import ./zone_files
-import ./zones { Zone, Zones }
+import ./zones { RepeatedZone, Zone, Zones }
 
 // Finds out why a domain misbehaves, from its zone files alone.
 data Options {
@@ -43,7 +44,8 @@ TraceOptions is cli.Cli { question as "--type TYPE" }
 // A reason why nothing could be checked.
 type Refusal { message: Text }
 
-data Input { supplied: Zones = Zones(), sources: List<Source> = [], found: List<Finding> = [] }
+// The files that were read, and what was found in reading them.
+data Input { sources: List<Source> = [], found: List<Finding> = [] }
 
 data Answer {
   text: Text,
@@ -59,10 +61,6 @@ fn parse_argument(written: Str) -> Name {
 
 // Reads the file at this position, and notes its name and the lines that weren't read.
 fn Input.read_zone(edit self, files: [cli.File], origins: [Text], position: Size) -> Zone {
-  if not origins.is_empty() and origins.size != files.size {
-    fail Refusal { message: "give --origin once for each file, or not at all" }
-  }
-
   file = files[position]
   given: Name? = if origins.is_empty() { none } else { parse_argument(origins[position]) }
   file_name = printf.replace_control_chars(file.text())
@@ -77,31 +75,61 @@ fn Input.read_zone(edit self, files: [cli.File], origins: [Text], position: Size
   Zone(apex, position, zone_file.records, zone_file.is_complete)
 }
 
-fn add_zone(edit supplied: Zones, take zone: Zone, source: Source) {
-  supplied.add(zone) catch _ {
-    fail Refusal { message: "{source.file_name}: an earlier file is also the zone {source.apex}" }
+// Hands each zone to `keep` with the sources so far, before the next file is read. So it's the
+// first file that can't be used that gets refused.
+fn read_zone_files(
+  files: [cli.File],
+  origins: [Text],
+  keep: fn(take Zone, [Source]) fails RepeatedZone | Refusal,
+) -> Input {
+  if not origins.is_empty() and origins.size != files.size {
+    fail Refusal { message: "give --origin once for each file, or not at all" }
   }
-}
 
-fn read_zone_files(files: [cli.File], origins: [Text]) -> Input {
   var input = Input {}
   for position in 0..files.size {
     zone = input.read_zone(files, origins, position)
-    add_zone(edit input.supplied, zone, input.sources[position])
+    keep(zone, input.sources) catch RepeatedZone(repeated) {
+      file_name = input.sources[position].file_name
+      fail Refusal { message: "{file_name}: an earlier file is also the zone {repeated.apex}" }
+    }
   }
 
   input
 }
 
+fn read_supplied(files: [cli.File], origins: [Text]) -> (Zones, Input) {
+  var supplied = Zones()
+  input = read_zone_files(files, origins, (zone, _) => supplied.add(zone))
+  (supplied, input)
+}
+
+fn read_versions(files: [cli.File], origins: [Text]) -> (Versions, Input) {
+  var sides = Versions {}
+  input = read_zone_files(files, origins, (zone, sources) => {
+    if zone.file == new_file { check_same_zone(sources[old_file], sources[new_file]) }
+    sides.add(zone)
+  })
+
+  (sides, input)
+}
+
+fn check_same_zone(before: Source, after: Source) {
+  if before.apex == after.apex { return }
+
+  fail Refusal {
+    message: "{before.file_name} is the zone {before.apex}, but {after.file_name} is {after.apex}",
+  }
+}
+
 fn has_error(found: [Finding]) -> Bool { found.any(finding => finding.problem.severity == :error) }
 
-fn check(input: Input, hides_unverified: Bool) -> Answer {
+fn check(supplied: Zones, input: Input, hides_unverified: Bool) -> Answer {
   // The exit code goes by all the findings, whether or not some are hidden.
-  claim result.is_broken == any finding in input.found + checks.run_all(input.supplied) {
-    finding.problem.severity == :error
-  }
+  claim result.is_broken
+    == any finding in input.found + checks.run_all(supplied) { finding.problem.severity == :error }
 
-  found = input.found + checks.run_all(input.supplied)
+  found = input.found + checks.run_all(supplied)
   Answer {
     text: report.of_findings(found, input.sources, hides_unverified),
     is_broken: has_error(found),
@@ -112,30 +140,20 @@ fn check(input: Input, hides_unverified: Bool) -> Answer {
   }
 }
 
-fn trace_name(input: Input, name: Name, question: Question) -> Answer {
+fn trace_name(supplied: Zones, input: Input, name: Name, question: Question) -> Answer {
   // Each line that wasn't taken as it's written gets a notice.
   claim result.notices.size == input.found.size
 
-  resolved = resolver.resolve(input.supplied, name, question)
+  resolved = resolver.resolve(supplied, name, question)
   Answer {
-    text: explain.in_full(input.supplied, resolved, question, input.sources),
+    text: explain.in_full(supplied, resolved, question, input.sources),
     is_broken: resolved.end.is_broken(),
     notices: input.found.map(finding => notice_of(finding, input.sources)),
   }
 }
 
-// The first two files are the versions of one zone, and the rest apply on both sides.
-fn compare(files: [cli.File], origins: [Text]) -> Answer {
-  var input = Input {}, before = Zones(), after = Zones()
-  for position in 0..files.size {
-    zone = input.read_zone(files, origins, position)
-    if position == new_file {
-      check_same_zone(input.sources[old_file], input.sources[new_file])
-    }
-
-    if position != new_file { add_zone(edit before, zone, input.sources[position]) }
-    if position != old_file { add_zone(edit after, zone, input.sources[position]) }
-  }
+fn compare(sides: Versions, input: Input) -> Answer {
+  (before, after) = (sides.before, sides.after)
 
   // The report keeps this order among the findings on one line.
   found = regressions.find(before, after, input.found) + comparison.changed_answers(before, after)
@@ -143,14 +161,6 @@ fn compare(files: [cli.File], origins: [Text]) -> Answer {
     text: report.of_comparison(found, input.sources),
     is_broken: has_error(found),
     notices: input.found.map(finding => notice_of(finding, input.sources)),
-  }
-}
-
-fn check_same_zone(before: Source, after: Source) {
-  if before.apex == after.apex { return }
-
-  fail Refusal {
-    message: "{before.file_name} is the zone {before.apex}, but {after.file_name} is {after.apex}",
   }
 }
 
@@ -167,13 +177,20 @@ fn notice_of(finding: Finding, sources: [Source]) -> Text {
 
 fn run(options: Options) -> Answer {
   match options.command {
-    :check(files, asked) => check(read_zone_files(files, options.origins), asked.hides_unverified)
+    :check(files, asked) => {
+      (supplied, input) = read_supplied(files, options.origins)
+      check(supplied, input, asked.hides_unverified)
+    }
     :trace(name, files, asked) => {
       question = Question.from_name(asked.question.lower_ascii())
         else fail Refusal { message: "--type can't be \"{asked.question}\" (see trace --help)" }
-      trace_name(read_zone_files(files, options.origins), parse_argument(name), question)
+      (supplied, input) = read_supplied(files, options.origins)
+      trace_name(supplied, input, parse_argument(name), question)
     }
-    :compare(before, after, others) => compare([before, after] + others, options.origins)
+    :compare(before, after, others) => {
+      (sides, input) = read_versions([before, after] + others, options.origins)
+      compare(sides, input)
+    }
   }
 }
 

@@ -206,9 +206,9 @@ test "hiding takes out the unverified paragraphs, counts them, and changes nothi
 
 // What `compare` reports. The first two files are the versions of one zone.
 fn compared(files: [List<Text>]) -> List<Finding> {
-  versions = versions_of(files.map(lines => lines.join("\n")))
-  regressions.find(versions.before, versions.after, versions.unread)
-    + comparison.changed_answers(versions.before, versions.after)
+  (sides, unread) = versions_of(files.map(lines => lines.join("\n")))
+  regressions.find(sides.before, sides.after, unread)
+    + comparison.changed_answers(sides.before, sides.after)
 }
 
 test "compare finds nothing in a zone that's only written differently" (seed: u64) {

@@ -1,9 +1,9 @@
 // Finds the errors and warnings of `check` that a change to a zone brings with it.
 import ./checks
-import ./comparison { new_file, old_file }
 import ./findings { Finding, Problem }
 import ./names { Name }
 import ./records { Place }
+import ./versions { new_file, old_file }
 import ./zones { Zones }
 
 // `from_reading` is what was found as the files were read, on either side.

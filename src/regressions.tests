@@ -2,8 +2,8 @@ import ./samples { versions_of }
 
 // Lists each new finding's file, line and problem. The texts are as for `versions_of`.
 fn new_problems(texts: [Text]) -> List<Text> {
-  versions = versions_of(texts)
-  find(versions.before, versions.after, versions.unread).map(finding => {
+  (sides, unread) = versions_of(texts)
+  find(sides.before, sides.after, unread).map(finding => {
     "{finding.place.file}:{finding.place.line} {finding.problem.name}"
   })
 }

@@ -2,6 +2,7 @@
 import ./findings { Finding, Severity }
 import ./names { Name }
 import ./records { Place }
+import ./versions { new_file, old_file }
 
 // One of the supplied files.
 pub data Source { file_name: Text, apex: Name, record_count: Size }
@@ -10,11 +11,11 @@ pub fn of_findings(all: [Finding], sources: [Source], hides_unverified: Bool = f
   lay_out(all, sources, sources.map(checked), hides_unverified)
 }
 
-// The first two sources are the versions of one zone.
 pub fn of_comparison(all: [Finding], sources: [Source]) -> Text {
-  (before, after) = (sources[0], sources[1])
+  (before, after) = (sources[old_file], sources[new_file])
   counts = "{records_in(before)}, {after.record_count.with_commas()} in {after.file_name}"
-  lay_out(all, sources, ["Compared {after.apex} ({counts})."] + sources[2..].map(checked))
+  others = sources[new_file + 1..].map(checked)
+  lay_out(all, sources, ["Compared {after.apex} ({counts})."] + others)
 }
 
 fn checked(source: Source) -> Text { "Checked {source.apex} ({records_in(source)})." }

@@ -2,6 +2,7 @@
 import ./checks
 import ./findings { Finding }
 import ./names
+import ./versions { Versions }
 import ./zone_files
 import ./zones { Zone, Zones }
 
@@ -34,16 +35,13 @@ pub fn every_finding(texts: [Text]) -> List<Finding> {
   files.unread + checks.run_all(together(files.zones))
 }
 
-pub data Versions { before: Zones, after: Zones, unread: List<Finding> }
-
-// The first two texts are the versions of one zone, and the rest apply on both sides.
-pub fn versions_of(texts: [Text]) -> Versions {
+// The first two texts are the versions of one zone, and the rest apply on both sides. This also
+// returns what reading them finds.
+pub fn versions_of(texts: [Text]) -> (Versions, List<Finding>) {
   files = read_all(texts)
-  Versions {
-    before: together(files.zones.filter(zone => zone.file != 1)),
-    after: together(files.zones.filter(zone => zone.file != 0)),
-    unread: files.unread,
-  }
+  var sides = Versions {}
+  for zone in files.zones { sides.add(zone) }
+  (sides, files.unread)
 }
 
 // A name with no final dot is in example.com.
