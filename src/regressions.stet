@@ -11,28 +11,39 @@ pub fn find(before: Zones, after: Zones, from_reading: [Finding]) -> List<Findin
   had = from_reading.filter(finding => finding.place.file != new_file) + checks.run_all(before)
   has = from_reading.filter(finding => finding.place.file != old_file) + checks.run_all(after)
   (old_owners, new_owners) = (owners_of(before, had), owners_of(after, has))
-  var known = Map<(Problem, Subject), Set<Name>>()  // The targets that OLD has each problem with.
+  var known = Set<Identity>()
   for finding in had {
-    edit targets = known.get_or_insert(identity(finding, old_owners), Set())
-    if finding.target is some(target) { _ = targets.add(target) }
+    identity = identify(finding, old_owners)
+
+    // A finding with no target isn't new if OLD has it with any target.
+    if identity.target is not none { _ = known.add(Identity { ..identity, target: none }) }
+    _ = known.add(identity)
   }
 
   has.filter(finding => {
-    if finding.problem.severity == :unverified { return false }
-
-    targets = known.get(identity(finding, new_owners)) else return true
-    finding.target is some(target) and not targets.has(target)
+    finding.problem.severity != :unverified and not known.has(identify(finding, new_owners))
   })
 }
+
+// What makes a finding the same one on both sides, wherever its line has moved to.
+data Identity { problem: Problem, subject: Subject, target: Name? }
 
 // A line that has no name can only be recognized by what's said of it.
 type Subject = name(Name) | words(Text)
 
-fn identity(finding: Finding, owners: Map<Place, Name>) -> (Problem, Subject) {
-  if finding.about is some(name) { return (finding.problem, :name(name)) }
-  if owners.get(finding.place) is some(name) { return (finding.problem, :name(name)) }
+fn identify(finding: Finding, owners: Map<Place, Name>) -> Identity {
+  Identity {
+    problem: finding.problem,
+    subject: subject_of(finding, owners),
+    target: finding.target,
+  }
+}
 
-  (finding.problem, :words(finding.cause.lower_ascii()))
+fn subject_of(finding: Finding, owners: Map<Place, Name>) -> Subject {
+  if finding.about is some(name) { return :name(name) }
+  if owners.get(finding.place) is some(name) { return :name(name) }
+
+  :words(finding.cause.lower_ascii())
 }
 
 // The name of the record on each finding's line, if there's one.
