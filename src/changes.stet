@@ -103,7 +103,10 @@ pub fn find(before: Zones, after: Zones) -> List<Change> {
   sorted
 }
 
-// Leaves out the hashed names of NSEC3 records, since nobody looks them up.
+// Leaves out the hashed names of NSEC3 records, since nobody looks them up. `Node.is_hashed` can't
+// tell which those are, because it sees one zone, and a name's records in every supplied zone
+// count. Its NSEC3 record may be in one zone, while another has just a signature or a name below
+// it.
 fn add_names(supplied: Zones, edit compared: Set<Name>) {
   claim every name in old compared { compared.has(name) }
   claim every name: Name {
@@ -115,9 +118,8 @@ fn add_names(supplied: Zones, edit compared: Set<Name>) {
   owners = nsec3_owners(supplied)
   for _, zone in supplied.by_apex {
     for name, node in zone.nodes {
-      if not owners.has(name) or node.sets.any((kind, _) => kind is not (:nsec3 | :rrsig)) {
-        _ = compared.add(name)
-      }
+      is_hashed = owners.has(name) and node.could_be_hashed()
+      if not is_hashed { _ = compared.add(name) }
     }
   }
 }

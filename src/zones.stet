@@ -12,9 +12,10 @@ pub data Node {
 pub fn Node.has(self, kind: Kind) -> Bool { @sets.has(kind) }
 
 // A signed zone's NSEC3 records are kept at hashed names, which nobody looks up (RFC 5155).
-pub fn Node.is_hashed(self) -> Bool {
-  @has(:nsec3) and @sets.all((kind, _) => kind is :nsec3 | :rrsig)
-}
+pub fn Node.is_hashed(self) -> Bool { @has(:nsec3) and @could_be_hashed() }
+
+// Whether it has no records but those that a hashed name has. It may have none at all.
+pub fn Node.could_be_hashed(self) -> Bool { @sets.all((kind, _) => kind is :nsec3 | :rrsig) }
 
 // Whether it has its own records for one of IPv4 and IPv6, and an ALIAS or ANAME for the other.
 pub fn Node.has_alias_for_one_family(self) -> Bool {
