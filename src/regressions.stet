@@ -8,8 +8,8 @@ import ./zones { Zones }
 
 // `from_reading` is what was found as the files were read, on either side.
 pub fn find(before: Zones, after: Zones, from_reading: [Finding]) -> List<Finding> {
-  had = from_reading.filter(finding => finding.place.file != new_file) + checks.run_all(before)
-  has = from_reading.filter(finding => finding.place.file != old_file) + checks.run_all(after)
+  had = errors_and_warnings(before, from_reading.filter(finding => finding.place.file != new_file))
+  has = errors_and_warnings(after, from_reading.filter(finding => finding.place.file != old_file))
   (old_owners, new_owners) = (owners_of(before, had), owners_of(after, has))
   var known = Set<Identity>()
   for finding in had {
@@ -20,9 +20,13 @@ pub fn find(before: Zones, after: Zones, from_reading: [Finding]) -> List<Findin
     _ = known.add(identity)
   }
 
-  has.filter(finding => {
-    finding.problem.severity != :unverified and not known.has(identify(finding, new_owners))
-  })
+  has.filter(finding => not known.has(identify(finding, new_owners)))
+}
+
+fn errors_and_warnings(supplied: Zones, take from_reading: List<Finding>) -> List<Finding> {
+  var found = from_reading + checks.run_all(supplied)
+  found.retain(finding => finding.problem.severity != :unverified)
+  found
 }
 
 // What makes a finding the same one on both sides, wherever its line has moved to.
