@@ -192,8 +192,8 @@ fn needs_each_family(before: Zones, after: Zones, name: Name) -> Bool {
   if had.misses_a_family(before) or has.misses_a_family(after) { return true }
 
   // Two answers that both depend on unread lines aren't compared, but one family's may be known.
-  had.node(before)?.has_unread_address() == true
-    and has.node(after)?.has_unread_address() == true
+  had.meets_unread_address(before)
+    and has.meets_unread_address(after)
     and resolver.families.any(family => is_known_to_differ(before, after, name, family))
 }
 

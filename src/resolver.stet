@@ -361,3 +361,7 @@ pub fn Trace.node(self, supplied: Zones) -> read Node? {
 pub fn Trace.misses_a_family(self, supplied: Zones) -> Bool {
   not @end.is_broken() and @node(supplied) is some(node) and node.has_alias_for_one_family()
 }
+
+pub fn Trace.meets_unread_address(self, supplied: Zones) -> Bool {
+  not @end.is_broken() and @node(supplied) is some(node) and node.has_unread_address()
+}
