@@ -42,17 +42,17 @@ On standard error, `trace` lists any line that it couldn't read, and any `$ORIGI
 that it read as if a forgotten dot were there.
 
 `compare OLD NEW` shows what a change to a zone does. Name any other zones after those two, and they
-apply on both sides.
+apply on both sides. Here a record was deleted, and the wildcard now answers in its place.
 
-    $ tmp/main compare old.zone new.zone
-    old.zone:7: error: mail.acme.com lost its address [lost-answer]
+    $ tmp/main compare examples/bakery.example.zone examples/changed/bakery.example.zone
+    examples/changed/bakery.example.zone:10: warning: the address of mail.bakery.example changed [changed-answer]
       Before:  192.0.2.25
-      After:   mail.acme.com doesn't exist
-      Symptom: Visitors to mail.acme.com get "server not found".
-      To do:   Restore what it had, unless this was meant.
-    ...
-    Compared acme.com (8 records in old.zone, 6 in new.zone).
-    4 errors, 0 warnings, 0 unverified.
+      After:   192.0.2.10 (from *.bakery.example)
+      Symptom: Visitors to mail.bakery.example may reach a different server.
+      To do:   Make sure that this was meant.
+
+    Compared bakery.example (14 records in examples/bakery.example.zone, 13 in examples/changed/bakery.example.zone).
+    0 errors, 1 warning, 0 unverified.
 
 Each file holds one zone, in the usual BIND format. The zone's name comes from its `$ORIGIN` line or
 SOA record. To name it yourself, pass `--origin example.com`, once for each file.

@@ -50,6 +50,29 @@ test "compare takes an origin for each file, in order" with scenarios {
   })
 }
 
+const bakery: [u8] = embed "../../examples/bakery.example.zone"
+const changed_bakery: [u8] = embed "../../examples/changed/bakery.example.zone"
+
+test "the example change" with scenarios {
+  with_tool(() => {
+    write_file("old.zone", bakery)
+    write_file("new.zone", changed_bakery)
+    expect run_command("compare old.zone new.zone") == CommandResult {
+      stdout: """
+        new.zone:10: warning: the address of mail.bakery.example changed [changed-answer]
+          Before:  192.0.2.25
+          After:   192.0.2.10 (from *.bakery.example)
+          Symptom: Visitors to mail.bakery.example may reach a different server.
+          To do:   Make sure that this was meant.
+
+        Compared bakery.example (14 records in old.zone, 13 in new.zone).
+        0 errors, 1 warning, 0 unverified.
+
+        """,
+    }
+  })
+}
+
 test "another provider's export of the same zone has no changes" with scenarios {
   with_tool(() => {
     before = """
