@@ -66,14 +66,13 @@
   longer name doesn't exist, or rests on other forgotten dots: it exists only through records whose
   own names get `missing-dot`, or only such a wildcard, DNAME record or delegation answers for it. An
   indented record counts with the name above it.
-  - If the target fails now, it's an error.
-  - If other forgotten dots make it work or leave it unverified, even by leading it outside the
-    supplied zones, it gets the warning `likely-missing-dot`. That only replaces `wildcard-target`, so
-    an unverified finding stays.
-  - If a wildcard or an unread line may give the longer name what the record needs, it's an error if
-    the name that was meant is in a supplied zone, and otherwise a warning.
-  - In the first and third cases it replaces the target's other findings, but for a loop or an endless
-    chain.
+  - If the target fails now, it's an error. If a wildcard or an unread line may give the longer name
+    what the record needs, it's only an error if the name that was meant is in a supplied zone, and is
+    otherwise a warning. Either way it replaces the target's other findings, but for a loop or an
+    endless chain.
+  - If other forgotten dots make the target work or leave it unverified, even by leading it outside
+    the supplied zones, it gets the warning `likely-missing-dot`. That only replaces `wildcard-target`,
+    so an unverified finding stays.
   - The names in an SOA record are judged in the same way, but only ever get a warning.
 
 ### Mail
